@@ -1,0 +1,71 @@
+// Straight edges, and exact comparisons between them.
+//
+// An edge is only ever looked at in columns, which are the whole values of x. That loses nothing,
+// since two straight edges come closest at one of their ends, and it means that where two slopes
+// cross, an outline can change from one to the other between two columns, with no fractions to
+// keep.
+
+// A coordinate, with room for a horizontal clearance on either side.
+pub type Column = Int where -3_000_000_000 <= it <= 3_000_000_000
+pub type Rise = Int where -2_000_000_000 <= it <= 2_000_000_000
+pub type Run = Int where 1 <= it <= 2_000_000_000
+
+// The line through (x, y) whose y grows by `rise` in every `run` columns.
+pub data Line { x: Column, y: Int, rise: Rise = 0, run: Run = 1 }
+
+// Which shape of which row an edge belongs to.
+pub data Source { row: Size, index: Size }
+
+// The part of a line from column `left` to column `right`, including both.
+pub data Edge { left: Column, right: Column, line: Line, source: Source } where left <= right
+
+// How far something has to move down, and a column in which no less would do.
+pub data Drop { distance: Int, column: Column }
+
+// The line's y in a column, times its run, which makes it a whole number.
+fn Line.scaled_y(self, column: Column) -> i128 { i128(@y) * @run + i128(@rise) * (column - @x) }
+
+// How far this line is below another in a column, times both runs.
+fn Line.lead_over(self, other: Line, column: Column) -> i128 {
+  @scaled_y(column) * other.run - other.scaled_y(column) * @run
+}
+
+// Whether this line is level with another in a column, or below it.
+pub fn Line.reaches(self, other: Line, column: Column) -> Bool { @lead_over(other, column) >= 0 }
+
+// Given that this line reaches another in column `left`, returns the last column up to `right` in
+// which it still does.
+pub fn Line.last_reaching(self, other: Line, left: Column, right: Column) -> Column {
+  if @reaches(other, right) { return right }
+  loss_per_column = other.rise * @run - @rise * other.run
+  left + Int(@lead_over(other, left) / loss_per_column)
+}
+
+// The columns of this edge from `left` to `right`.
+pub fn Edge.between(self, left: Column, right: Column) -> Edge { Edge { ..self, left, right } }
+
+pub fn Edge.moved_down(self, distance: Int) -> Edge {
+  Edge { ..self, line: Line { ..@line, y: @line.y + distance } }
+}
+
+// The least whole distance that a top edge has to move down, so that no part of it is above
+// `bottom`. The two have to share a column. Top edges are kept upside down, with y negated, so that
+// one kind of skyline serves for both sides of a row.
+pub fn drop_to_clear(bottom: Edge, flipped_top: Edge) -> Drop {
+  // Both are straight, so the worst column is at one end of those that they share.
+  is_worse_on_right =
+    bottom.line.rise * flipped_top.line.run + flipped_top.line.rise * bottom.line.run > 0
+  column = if is_worse_on_right {
+    min(bottom.right, flipped_top.right)
+  } else {
+    max(bottom.left, flipped_top.left)
+  }
+
+  Drop { distance: sum_rounded_up(bottom.line, flipped_top.line, column), column }
+}
+
+// The sum of two lines' y in a column, rounded up.
+fn sum_rounded_up(a: Line, b: Line, column: Column) -> Int {
+  scaled_sum = a.scaled_y(column) * b.run + b.scaled_y(column) * a.run
+  Int(-(-scaled_sum).floor_div(a.run * b.run))
+}
