@@ -5,8 +5,10 @@
 // cross, an outline can change from one to the other between two columns, with no fractions to
 // keep.
 
+pub const last_column = 3_000_000_000
+
 // A coordinate, with room for a horizontal clearance on either side.
-pub type Column = Int where -3_000_000_000 <= it <= 3_000_000_000
+pub type Column = Int where -last_column <= it <= last_column
 pub type Rise = Int where -2_000_000_000 <= it <= 2_000_000_000
 pub type Run = Int where 1 <= it <= 2_000_000_000
 
