@@ -1,0 +1,38 @@
+import ./samples { Sample, are_left_to_right, edge, edges_of, lowest, parts_per_unit }
+
+test "a frontier keeps the lowest edge in every column" (samples: List<Sample>) {
+  edges = edges_of(samples)
+  var frontier = Frontier()
+  frontier.add(edges)
+  pieces = frontier.pieces.values()
+  expect are_left_to_right(pieces)
+  for column in -13..=13 { expect lowest(pieces, column) == lowest(edges, column) }
+}
+
+test "a landing is set by the worst column" (placed: List<Sample>, arriving: List<Sample>) {
+  (bottoms, tops) = (edges_of(placed), edges_of(arriving))
+  var frontier = Frontier(), distances = List<Int>()
+  frontier.add(bottoms)
+  for column in -12..=12 {
+    if lowest(bottoms, column) is some(bottom) and lowest(tops, column) is some(top) {
+      distances.push((bottom + top).ceil_div(parts_per_unit))
+    }
+  }
+
+  expect frontier.landing(tops)?.distance == distances.max()
+}
+
+test "a landing names the two edges that meet" {
+  var frontier = Frontier()
+  frontier.add([edge(0, 1, 9, 1, 0), edge(4, 1, 6, 5, 1)])
+  landing = frontier.landing([edge(0, 2, 3, 2, 7), edge(5, 0, 9, 0, 8)]) else panic("they overlap")
+  expect (landing.distance, landing.column) == (5, 6)
+  expect (landing.upper.index, landing.lower.index) == (1, 8)
+}
+
+test "what has been covered over is forgotten" {
+  var frontier = Frontier()
+  for n in 0..100 { frontier.add([edge(n, 0, n, 0, n)]) }
+  frontier.add([edge(0, 1, 99, 1, 100)])
+  expect frontier.pieces.size == 1
+}
