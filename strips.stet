@@ -5,4 +5,7 @@
 
 pub module
 
-part shapes
+import ./outline/edges { Edge, Line, Source, level_edge }
+import ./outline/skyline
+
+part shapes, outlines

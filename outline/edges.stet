@@ -43,11 +43,20 @@ pub fn Line.last_reaching(self, other: Line, left: Column, right: Column) -> Col
   left + Int(@lead_over(other, left) / loss_per_column)
 }
 
+pub fn level_edge(left: Column, right: Column, y: Int, source: Source) -> Edge {
+  Edge { left, right, line: Line { x: left, y }, source }
+}
+
 // The columns of this edge from `left` to `right`.
 pub fn Edge.between(self, left: Column, right: Column) -> Edge { Edge { ..self, left, right } }
 
 pub fn Edge.moved_down(self, distance: Int) -> Edge {
   Edge { ..self, line: Line { ..@line, y: @line.y + distance } }
+}
+
+pub fn Edge.moved_right(self, distance: Int) -> Edge {
+  line = Line { ..@line, x: @line.x + distance }
+  Edge { ..self, left: @left + distance, right: @right + distance, line }
 }
 
 // The least whole distance that a top edge has to move down, so that no part of it is above
