@@ -6,6 +6,47 @@
 pub module
 
 import ./outline/edges { Edge, Line, Source, level_edge }
+import ./outline/frontier { Frontier, Landing }
 import ./outline/skyline
 
-part shapes, outlines
+part shapes, outlines, packing
+
+// All rows share one x axis, but each has its own y axis. A row only ever moves up or down.
+pub data Row {
+  shapes: List<Shape>,
+  baseline: Coordinate = 0,  // Where the baseline is on the row's own y axis.
+  min_distance: Length = 0,  // The least distance from the baseline before. The first row has none.
+}
+
+pub data Spacing { between_rows: Clearance }
+
+pub data Layout {
+  // Where each baseline is on the page. To draw row i, add `baselines[i] - rows[i].baseline` to
+  // each of its y.
+  baselines: List<Int>,
+  // `limits[i]` is what keeps row i + 1 from coming any closer to row i.
+  limits: List<Limit>,
+  // Everything, including the baselines, lies between y = 0 and this, and reaches both.
+  height: Int,
+}
+
+// If a contact and the minimum distance both limit a gap, it's the contact that's named.
+pub type Limit = contact(Contact) | min_distance
+
+// `lower` is a part of the row below the gap. If it moved up by 1, it would be too close to the
+// bottom of `upper` at `x`. `upper_row` needn't be the row just above the gap.
+pub data Contact { upper_row: Size, upper: Part, lower: Part, x: Int }
+
+// A position in a row's list of shapes.
+pub type Part = shape(Size)
+
+// Stacks the rows from top to bottom, each as high as it can go.
+pub fn stack(rows: [Row], spacing: Spacing) -> Layout {
+  packing = pack(rows, spacing.between_rows)
+  extent = total_extent(rows.map(extent_of), packing.baselines)
+  Layout {
+    baselines: packing.baselines.map(baseline => baseline - extent.top),
+    limits: packing.limits,
+    height: extent.bottom - extent.top,
+  }
+}

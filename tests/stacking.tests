@@ -1,0 +1,84 @@
+import strips { Clearance, Contact, Layout, Row, Shape, Spacing, stack }
+
+fn spacing(vertical: strips.Length, horizontal: strips.Length = 0) -> Spacing {
+  Spacing { between_rows: Clearance { vertical, horizontal } }
+}
+
+// A level line on the baseline, from x = 0 to 100.
+fn ground() -> Shape { Shape.box(0, 0, 100, 0) }
+
+test "no rows take no height" {
+  expect stack([], spacing(5)) == Layout { baselines: [], limits: [], height: 0 }
+}
+
+test "the highest point is put at the top of the page" {
+  layout = stack([Row { shapes: [Shape.box(0, -7, 10, 3)] }], spacing(5))
+  expect layout == Layout { baselines: [7], limits: [], height: 10 }
+}
+
+test "a peak fits into the valley above it" {
+  valley = Row { shapes: [Shape.slope(0, 40, 50, 0), Shape.slope(50, 0, 100, 40)] }
+  peak = Row { shapes: [Shape.slope(0, 0, 50, -40), Shape.slope(50, -40, 100, 0)] }
+  layout = stack([valley, peak], spacing(5))
+  expect layout.baselines == [0, 45] and layout.height == 45
+}
+
+test "the contact names both shapes, and where they meet" {
+  upper = Row { shapes: [ground(), Shape.slope(20, 0, 60, 20)] }
+  lower = Row { shapes: [ground(), Shape.box(80, -12, 90, 0), Shape.box(30, -9, 40, 0)] }
+  layout = stack([upper, lower], spacing(2))
+  expect layout.baselines == [0, 22]
+  expect layout.limits
+    == [:contact(Contact { upper_row: 0, upper: :shape(1), lower: :shape(0), x: 60 })]
+}
+
+test "rows that aren't neighbors keep their clearance" {
+  hanging = Row { shapes: [Shape.box(0, 0, 10, 50)] }
+  aside = Row { shapes: [Shape.box(50, 0, 60, 1)], min_distance: 3 }
+  standing = Row { shapes: [Shape.box(5, -20, 15, 0)] }
+  layout = stack([hanging, aside, standing], spacing(2))
+  expect layout.baselines == [0, 3, 72]
+  expect layout.limits[0] == :min_distance
+  expect layout.limits[1] is :contact(Contact { upper_row: 0, .. })
+}
+
+test "a peak only passes what's beyond its horizontal clearance" {
+  hanging = Row { shapes: [Shape.box(0, 0, 10, 30)] }
+  standing = Row { shapes: [Shape.box(14, -30, 20, 0)], min_distance: 30 }
+  expect stack([hanging, standing], spacing(2, 3)).baselines == [0, 30]
+  expect stack([hanging, standing], spacing(2, 4)).baselines == [0, 62]
+}
+
+test "rows that never meet stay in order" {
+  rows = [
+    Row { shapes: [Shape.box(0, 0, 1, 9)] },
+    Row { shapes: [] },
+    Row { shapes: [Shape.box(5, 0, 6, 9)] },
+  ]
+  expect stack(rows, spacing(2)).baselines == [0, 0, 0]
+}
+
+test "a later row may be the highest, and an earlier one the lowest" {
+  hanging = Row { shapes: [Shape.box(0, 0, 10, 30)], min_distance: 99 }
+  standing = Row { shapes: [Shape.box(50, -20, 60, 0)], min_distance: 5 }
+  expect stack([hanging, standing], spacing(2))
+    == Layout { baselines: [15, 20], limits: [:min_distance], height: 45 }
+}
+
+test "a row may be drawn around any baseline" {
+  row = Row { shapes: [Shape.box(0, 490, 10, 503)], baseline: 500 }
+  expect stack([row, row], spacing(2)).baselines == [10, 25]
+}
+
+test "a contact is named when it ties with the minimum distance" {
+  row = Row { shapes: [ground()], min_distance: 5 }
+  expect stack([row, row], spacing(5)).limits[0] is :contact(_)
+  expect stack([row, row], spacing(4)).limits[0] is :min_distance
+}
+
+test "the largest coordinates and clearances don't overflow" {
+  far = 1_000_000_000
+  cross = [Shape.slope(-far, -far, far, far, 2 * far), Shape.slope(-far, far, far, -far, 2 * far)]
+  layout = stack(List.filled(1000, Row { shapes: cross }), spacing(2 * far, 2 * far))
+  expect layout.baselines[999] == far + 999 * 6 * far
+}
