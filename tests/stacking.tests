@@ -8,12 +8,12 @@ fn spacing(vertical: strips.Length, horizontal: strips.Length = 0) -> Spacing {
 fn ground() -> Shape { Shape.box(0, 0, 100, 0) }
 
 test "no rows take no height" {
-  expect stack([], spacing(5)) == Layout { baselines: [], limits: [], height: 0 }
+  expect stack([], spacing(5)) == Layout { baselines: [], marks: [], limits: [], height: 0 }
 }
 
 test "the highest point is put at the top of the page" {
   layout = stack([Row { shapes: [Shape.box(0, -7, 10, 3)] }], spacing(5))
-  expect layout == Layout { baselines: [7], limits: [], height: 10 }
+  expect layout == Layout { baselines: [7], marks: [[]], limits: [], height: 10 }
 }
 
 test "a peak fits into the valley above it" {
@@ -62,7 +62,7 @@ test "a later row may be the highest, and an earlier one the lowest" {
   hanging = Row { shapes: [Shape.box(0, 0, 10, 30)], min_distance: 99 }
   standing = Row { shapes: [Shape.box(50, -20, 60, 0)], min_distance: 5 }
   expect stack([hanging, standing], spacing(2))
-    == Layout { baselines: [15, 20], limits: [:min_distance], height: 45 }
+    == Layout { baselines: [15, 20], marks: [[], []], limits: [:min_distance], height: 45 }
 }
 
 test "a row may be drawn around any baseline" {

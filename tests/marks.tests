@@ -1,0 +1,71 @@
+import strips { Clearance, Contact, Mark, Row, Shape, Side, Spacing, stack }
+
+const spacing = Spacing { between_rows: Clearance(5), around_marks: Clearance(1) }
+
+fn mark(left: Int, right: Int, side: Side, priority: Int = 0) -> Mark {
+  Mark { left, right, height: 10, side, priority }
+}
+
+// The y of each mark's top, once it's settled.
+fn tops(row: Row) -> List<Int> { stack([row], spacing).marks[0].map(box => box.top()) }
+
+fn band() -> List<Shape> { [Shape.box(0, -4, 100, 4)] }
+
+test "marks settle just outside their row" {
+  row = Row { shapes: band(), marks: [mark(0, 20, :above), mark(0, 20, :below)] }
+  layout = stack([row], spacing)
+  expect layout.marks == [[Shape.box(0, -15, 20, -5), Shape.box(0, 5, 20, 15)]]
+  expect layout.baselines == [15] and layout.height == 30
+}
+
+test "the higher priority is nearer, on either side" {
+  for side in Side.all {
+    marks = [
+      mark(0, 20, side, Int.min_value()),
+      mark(10, 30, side, Int.max_value()),
+      mark(5, 15, side),
+    ]
+    expect tops(Row { shapes: band(), marks })
+      == if side is :above { [-37, -15, -26] } else { [27, 5, 16] }
+  }
+}
+
+test "marks that tie are settled in the order given" {
+  marks = List.filled(50, mark(0, 20, :below))
+  expect tops(Row { shapes: band(), marks }) == List.filled_by(50, n => 5 + 11 * n)
+}
+
+test "marks that are out of each other's way sit side by side" {
+  expect tops(Row { shapes: band(), marks: [mark(0, 20, :below), mark(22, 40, :below)] }) == [5, 5]
+  expect tops(Row { shapes: band(), marks: [mark(0, 20, :below), mark(21, 40, :below)] }) == [5, 16]
+}
+
+test "a mark settles into a valley" {
+  shapes = [Shape.slope(0, -50, 50, 0), Shape.slope(50, 0, 100, -50)]
+  expect tops(Row { shapes, marks: [mark(45, 55, :above)] }) == [-17]
+}
+
+test "a lower priority doesn't slip under a mark that a peak holds up" {
+  shapes = [Shape.box(0, -80, 2, 0)]
+  expect tops(Row { shapes, marks: [mark(0, 50, :above, 1), mark(40, 50, :above)] }) == [-91, -102]
+}
+
+test "a mark stays on its own side of the baseline" {
+  marks = [mark(0, 20, :above), mark(200, 220, :above), mark(200, 220, :below)]
+  expect tops(Row { shapes: [Shape.box(0, 130, 20, 140)], marks, baseline: 100 }) == [89, 89, 101]
+}
+
+test "a mark can be the contact that limits a gap" {
+  upper = Row { shapes: band(), marks: [mark(60, 70, :above), mark(0, 20, :below)] }
+  lower = Row { shapes: band(), marks: [mark(10, 30, :above)] }
+  layout = stack([upper, lower], spacing)
+  expect layout.baselines == [15, 50]
+  expect layout.limits
+    == [:contact(Contact { upper_row: 0, upper: :mark(1), lower: :mark(0), x: 5 })]
+}
+
+test "a mark below its row keeps clear of the rows above" {
+  hanging = Row { shapes: [Shape.box(200, 0, 210, 50)] }
+  layout = stack([hanging, Row { shapes: band(), marks: [mark(200, 220, :below)] }], spacing)
+  expect layout.baselines == [0, 54]
+}
