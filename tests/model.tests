@@ -1,0 +1,154 @@
+// Compares the package with a plain version, which has no skylines and tries every pair of shapes.
+
+import strips { Clearance, Layout, Mark, Part, Row, Shape, stack }
+import ./scenes { Scene, random_scene }
+
+// A shape's top runs from (left, y) to (right, y + rise).
+data Solid { left: Int, right: Int, y: Int, rise: Int, thickness: Int }
+
+fn solid_of(shape: Shape) -> Solid {
+  rise = shape.top_right - shape.top_left
+  Solid {
+    left: shape.left,
+    right: shape.right,
+    y: shape.top_left,
+    rise,
+    thickness: shape.thickness,
+  }
+}
+
+// The y of a solid's top, as a numerator and a denominator.
+fn Solid.top_at(self, x: Int) -> (i128, i128) {
+  width = i128(max(@right - @left, 1))
+  (@y * width + i128(@rise) * (x - @left), width)
+}
+
+// How far `lower` has to move down to clear the point of `upper`'s bottom that's at x.
+fn drop_at(upper: Solid, x: Int, lower: Solid, clearance: Clearance) -> Int? {
+  first = max(lower.left, x - clearance.horizontal)
+  last = min(lower.right, x + clearance.horizontal)
+  if x < upper.left or x > upper.right or first > last { return none }
+  [first, last]
+    .map(lower_x => {
+      (a, a_width) = upper.top_at(x)
+      (b, b_width) = lower.top_at(lower_x)
+      room = Int((b * a_width - a * b_width).floor_div(a_width * b_width))
+      upper.thickness + clearance.vertical - room
+    })
+    .max()
+}
+
+// The worst x is an end of `upper`, or is where an end of `lower` comes within the clearance.
+fn drop(upper: Solid, lower: Solid, clearance: Clearance) -> Int? {
+  var corners: List<Int> = [upper.left, upper.right]
+  for end in [lower.left, lower.right] {
+    corners.extend([end - clearance.horizontal, end + clearance.horizontal])
+  }
+
+  corners.filter_map(x => drop_at(upper, x, lower, clearance)).max()
+}
+
+fn plain_marks(row: Row, clearance: Clearance) -> List<Solid> {
+  var obstacles = row.shapes.map(solid_of), settled = Map<Int, Solid>()
+  for index in List.filled_by(row.marks.size, i => i).sorted_by(i => (-row.marks[i].priority, i)) {
+    mark = row.marks[index]
+    at_zero = Solid { left: mark.left, right: mark.right, y: 0, rise: 0, thickness: mark.height }
+    var y = 0
+    if mark.side is :below {
+      y = row.baseline + clearance.vertical
+      for each in obstacles { y = max(y, drop(each, at_zero, clearance) else y) }
+    } else {
+      y = row.baseline - clearance.vertical - mark.height
+      for each in obstacles { y = min(y, -(drop(at_zero, each, clearance) else -y)) }
+    }
+
+    settled[index] = Solid { ..at_zero, y }
+    obstacles.push(Solid { ..at_zero, y })
+  }
+
+  List.filled_by(row.marks.size, index => settled[index])
+}
+
+// A row's shapes and marks, with y measured from its baseline.
+fn plain_parts(row: Row, clearance: Clearance) -> List<Solid> {
+  parts = row.shapes.map(solid_of) + plain_marks(row, clearance)
+  parts.map(each => Solid { ..each, y: each.y - row.baseline })
+}
+
+// The baselines on the page, and its height.
+fn plain_stack(scene: Scene) -> (List<Int>, Int) {
+  var baselines = List<Int>(), placed = List<Solid>()
+  for row in scene.rows {
+    parts = plain_parts(row, scene.spacing.around_marks)
+    var baseline = if baselines.last() is some(previous) { previous + row.min_distance } else { 0 }
+    for upper in placed {
+      for lower in parts {
+        baseline = max(baseline, drop(upper, lower, scene.spacing.between_rows) else baseline)
+      }
+    }
+
+    baselines.push(baseline)
+    for each in parts { placed.push(Solid { ..each, y: each.y + baseline }) }
+  }
+
+  var ys = copy baselines
+  for each in placed {
+    for y in [each.y, each.y + each.rise] { ys.extend([y, y + each.thickness]) }
+  }
+
+  top = ys.min() else 0
+  (baselines.map(baseline => baseline - top), (ys.max() else 0) - top)
+}
+
+fn on_page(scene: Scene, layout: Layout, row: Int, part: Part) -> Solid {
+  solid = solid_of(match part {
+    :shape(index) => scene.rows[row].shapes[index]
+    :mark(index) => layout.marks[row][index]
+  })
+
+  Solid { ..solid, y: solid.y + layout.baselines[row] - scene.rows[row].baseline }
+}
+
+// Each limit has to be one that its row is right up against.
+fn check_limits(scene: Scene, layout: Layout) {
+  expect layout.limits.size == max(scene.rows.size - 1, 0)
+  for gap, limit in layout.limits {
+    match limit {
+      :min_distance => {
+        expect layout.baselines[gap + 1] - layout.baselines[gap] == scene.rows[gap + 1].min_distance
+      }
+      :contact(contact) => {
+        expect contact.upper_row <= gap
+        upper = on_page(scene, layout, contact.upper_row, contact.upper)
+        lower = on_page(scene, layout, gap + 1, contact.lower)
+        expect drop_at(upper, contact.x, lower, scene.spacing.between_rows) == 0
+      }
+    }
+  }
+}
+
+fn check(scene: Scene) {
+  layout = stack(scene.rows, scene.spacing)
+  for index, row in scene.rows {
+    expect layout.marks[index].map(solid_of) == plain_marks(row, scene.spacing.around_marks)
+  }
+
+  expect (layout.baselines, layout.height) == plain_stack(scene)
+  check_limits(scene, layout)
+}
+
+test "small, crowded scenes match the plain version" {
+  for seed in 0..3000 { check(random_scene(seed, 5, 8)) }
+}
+
+test "scenes that use the whole range match the plain version" {
+  for seed in 0..500 { check(random_scene(seed, 6, 1_000_000_000)) }
+}
+
+test "larger scenes match the plain version" {
+  for seed in 0..15 { check(random_scene(seed, 30, 300)) }
+}
+
+test "any scene matches the plain version" (seed: Int, reach: u16) {
+  check(random_scene(seed, 6, Int(reach) + 4))
+}

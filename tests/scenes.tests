@@ -1,0 +1,58 @@
+// Random rows for tests.
+
+import random { Rng }
+import strips { Clearance, Mark, Row, Shape, Spacing }
+
+pub data Scene { rows: List<Row>, spacing: Spacing }
+
+// Up to `count` rows, each with up to `count` shapes and marks, within `reach` of the origin. A
+// small reach makes ties and near misses common, and a large one tries the arithmetic.
+pub fn random_scene(seed: Int, count: Int, reach: Int) -> Scene {
+  var rng = random.new(seed), rows = List<Row>()
+  for _ in 0..rng.below(count + 1) {
+    var row = Row { shapes: [], baseline: rng.below(reach) - reach / 2 }
+    if rng.chance(0.5) { row.min_distance = rng.below(reach) }
+    for _ in 0..rng.below(count + 1) { row.shapes.push(random_shape(edit rng, reach)) }
+    for _ in 0..rng.below(count + 1) { row.marks.push(random_mark(edit rng, reach)) }
+    rows.push(row)
+  }
+
+  between_rows = random_clearance(edit rng, reach)
+  Scene { rows, spacing: Spacing { between_rows, around_marks: random_clearance(edit rng, reach) } }
+}
+
+fn random_shape(edit rng: Rng, reach: Int) -> Shape {
+  (left, right) = random_span(edit rng, reach)
+  y1 = rng.below(2 * reach + 1) - reach
+  y2 = rng.below(2 * reach + 1) - reach
+  match rng.below(3) {
+    0 => Shape.box(left, y1, right, y2)
+    1 => Shape.slope(left, y1, right, y2)
+    else => Shape.slope(left, y1, right, y2, thickness: rng.below(reach))
+  }
+}
+
+fn random_mark(edit rng: Rng, reach: Int) -> Mark {
+  (left, right) = random_span(edit rng, reach)
+  height = rng.below(reach / 2)
+  Mark {
+    left,
+    right,
+    height,
+    side: if rng.chance(0.5) { :above } else { :below },
+    priority: rng.below(3),
+  }
+}
+
+// Most spans are short, so that outlines have gaps for other rows to reach through.
+fn random_span(edit rng: Rng, reach: Int) -> (Int, Int) {
+  longest = if rng.chance(0.7) { reach / 3 } else { 2 * reach }
+  width = rng.below(longest + 1)
+  left = rng.below(2 * reach - width + 1) - reach
+  (left, left + width)
+}
+
+fn random_clearance(edit rng: Rng, reach: Int) -> Clearance {
+  vertical = rng.below(reach / 4 + 1)
+  Clearance { vertical, horizontal: if rng.chance(0.3) { 0 } else { rng.below(reach / 4 + 1) } }
+}
