@@ -50,6 +50,8 @@ fn part_at(source: Source, rows: [Row]) -> Part {
 // The y of the highest and lowest points of something.
 data Extent { top: Int, bottom: Int }
 
+fn Extent.height(self) -> Int { @bottom - @top }
+
 // Each row's extent, measured from its baseline.
 fn extents_of(rows: [Row], marks: [List<Shape>]) -> List<Extent> {
   List.filled_by(rows.size, i => extent_of(rows[i].shapes + marks[i], rows[i].baseline))
@@ -66,9 +68,10 @@ fn extent_of(parts: [Shape], baseline: Int) -> Extent {
   Extent { top, bottom }
 }
 
-// The extent of all the rows together, when the first baseline is at 0.
+// The extent of all the rows together.
 fn total_extent(extents: [Extent], baselines: [Int]) -> Extent {
-  var top = 0, bottom = 0
+  first = baselines.first() else return Extent { top: 0, bottom: 0 }
+  var top = first, bottom = first
   for index, extent in extents {
     top = min(top, baselines[index] + extent.top)
     bottom = max(bottom, baselines[index] + extent.bottom)

@@ -9,14 +9,19 @@ import ./outline/edges { Edge, Line, Source, level_edge }
 import ./outline/frontier { Frontier, Landing }
 import ./outline/skyline
 
-part shapes, outlines, marks, packing
+part shapes, outlines, marks, packing, stretching
 
 // All rows share one x axis, but each has its own y axis. A row only ever moves up or down.
 pub data Row {
   shapes: List<Shape>,
   marks: List<Mark> = [],
-  baseline: Coordinate = 0,  // Where the baseline is on the row's own y axis.
-  min_distance: Length = 0,  // The least distance from the baseline before. The first row has none.
+  // Where the baseline is on the row's own y axis.
+  baseline: Coordinate = 0,
+  // The last two are about the gap above the row, so the first row's aren't used. One is the least
+  // distance between the two baselines, and the other is the gap's weight when spare height is
+  // shared.
+  min_distance: Length = 0,
+  stretch: u32 = 1,
 }
 
 pub data Spacing {
@@ -49,15 +54,40 @@ pub data Contact { upper_row: Size, upper: Part, lower: Part, x: Int }
 // A position in a row's list of shapes, or in its list of marks.
 pub type Part = shape(Size) | mark(Size)
 
+// The rows take `needed` when they're as close as they can be, which is more than was `available`.
+pub data TooTall { needed: Int, available: Int }
+
+TooTall is Shown {
+  fn text(self) -> Text {
+    "the rows need a height of {@needed}, but only {@available} is available"
+  }
+}
+
 // Settles each row's marks, and then stacks the rows from top to bottom, each as high as it can go.
 pub fn stack(rows: [Row], spacing: Spacing) -> Layout {
   marks = rows.map(row => settle_marks(row, spacing.around_marks))
   packing = pack(rows, marks, spacing.between_rows)
-  extent = total_extent(extents_of(rows, marks), packing.baselines)
-  Layout {
-    baselines: packing.baselines.map(baseline => baseline - extent.top),
-    marks,
-    limits: packing.limits,
-    height: extent.bottom - extent.top,
-  }
+  extents = extents_of(rows, marks)
+  on_page(packing.baselines, extents, marks, packing.limits)
+}
+
+// Stacks the rows, and then widens the gaps in proportion to their `stretch` until the rows fill
+// `height`. If no gap may stretch, the layout stays as it was, and so may be shorter. The limits
+// are those of the rows before they were moved apart.
+pub fn stack_to_height(rows: [Row], spacing: Spacing, height: Size) -> Layout fails TooTall {
+  packed = stack(rows, spacing)
+  if packed.height > height { fail TooTall { needed: packed.height, available: height } }
+  extents = extents_of(rows, packed.marks)
+  on_page(stretch(rows, extents, packed.baselines, height), extents, packed.marks, packed.limits)
+}
+
+// Moves the rows together until their highest point is at y = 0.
+fn on_page(
+  baselines: [Int],
+  extents: [Extent],
+  take marks: List<List<Shape>>,
+  take limits: List<Limit>,
+) -> Layout {
+  whole = total_extent(extents, baselines)
+  Layout { baselines: baselines.map(y => y - whole.top), marks, limits, height: whole.height() }
 }

@@ -10,7 +10,7 @@ pub data Scene { rows: List<Row>, spacing: Spacing }
 pub fn random_scene(seed: Int, count: Int, reach: Int) -> Scene {
   var rng = random.new(seed), rows = List<Row>()
   for _ in 0..rng.below(count + 1) {
-    var row = Row { shapes: [], baseline: rng.below(reach) - reach / 2 }
+    var row = Row { shapes: [], baseline: rng.below(reach) - reach / 2, stretch: u32(rng.below(4)) }
     if rng.chance(0.5) { row.min_distance = rng.below(reach) }
     for _ in 0..rng.below(count + 1) { row.shapes.push(random_shape(edit rng, reach)) }
     for _ in 0..rng.below(count + 1) { row.marks.push(random_mark(edit rng, reach)) }
