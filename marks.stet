@@ -17,47 +17,48 @@ pub data Mark {
 // Returns the box of each mark, on the row's own y axis.
 fn settle_marks(row: Row, clearance: Clearance) -> List<Shape> {
   var boxes = row.marks.map(mark => mark.box_at(row.baseline))
-  for side in Side.all { settle_side(row, side, clearance, edit boxes) }
+  if boxes.is_empty() { return boxes }
+
+  var hull = Hull { upper: Frontier(), lower: Frontier() }
+  hull.add(row.shapes)
+  for index in settling_order(row.marks) {
+    box = hull.settle(row.marks[index], row.baseline, clearance)
+    hull.add([box])
+    boxes[index] = box
+  }
+
   boxes
 }
 
-// The marks above a row are settled in the same way as those below it, with the row upside down.
-fn settle_side(row: Row, side: Side, clearance: Clearance, edit boxes: List<Shape>) {
-  order = settling_order(row.marks, side)
-  if order.is_empty() { return }
-
-  // A mark stays on its own side of the baseline, so the two sides never meet.
-  nearest = (if side is :above { -row.baseline } else { row.baseline }) + clearance.vertical
-  var frontier = Frontier()
-  frontier.add(lower_skyline(row.shapes.map(shape => shape.turned(side)), 0))
-  for index in order {
-    mark = row.marks[index]
-    landing = frontier.landing(upper_skyline([mark.box_at(nearest)], 0, clearance))
-    box = mark.box_at(nearest + max(landing?.distance else 0, 0))
-    frontier.add(lower_skyline([box], 0))
-    boxes[index] = box.turned(side)
-  }
-}
-
-// The positions of one side's marks, in the order that they're settled.
-fn settling_order(marks: [Mark], side: Side) -> List<Size> {
-  var order = List<Size>()
-  for index, mark in marks {
-    if mark.side == side { order.push(index) }
-  }
-
+// The positions of the marks, in the order that they're settled.
+fn settling_order(marks: [Mark]) -> List<Size> {
+  var order: List<Size> = List.filled_by(marks.size, index => index)
   order.sort_with((a, b) => marks[a].priority > marks[b].priority)
   order
 }
 
-fn Mark.box_at(self, top: Int) -> Shape {
-  Shape { left: @left, right: @right, top_left: top, top_right: top, thickness: @height }
+// Both outlines of a row and the marks that it has so far. The upper one is upside down.
+data Hull { upper: Frontier, lower: Frontier }
+
+// A mark goes into both outlines, since it may stick out past the shapes that it rests on.
+fn Hull.add(edit self, parts: [Shape]) {
+  @upper.add(lower_skyline(parts.map(shape => shape.flipped()), 0))
+  @lower.add(lower_skyline(parts, 0))
 }
 
-// Turns a shape so that `side` is at the bottom, or turns it back.
-fn Shape.turned(self, side: Side) -> Shape {
-  match side {
-    :above => @flipped()
-    :below => self
+fn Hull.settle(self, mark: Mark, baseline: Int, clearance: Clearance) -> Shape {
+  match mark.side {
+    :above => hang(mark, @upper, -baseline, clearance).flipped()
+    :below => hang(mark, @lower, baseline, clearance)
   }
+}
+
+// Puts a mark just below an outline, or against the baseline if nothing is in its way.
+fn hang(mark: Mark, outline: Frontier, baseline: Int, clearance: Clearance) -> Shape {
+  landing = outline.landing(upper_skyline([mark.box_at(0)], 0, clearance))
+  mark.box_at(landing?.distance else baseline)
+}
+
+fn Mark.box_at(self, top: Int) -> Shape {
+  Shape { left: @left, right: @right, top_left: top, top_right: top, thickness: @height }
 }

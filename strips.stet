@@ -27,7 +27,7 @@ pub data Row {
 pub data Spacing {
   // Between any shape or mark of one row and any of another.
   between_rows: Clearance,
-  // Between a mark and its own row's shapes, baseline and other marks.
+  // Between a mark and its own row's shapes and other marks.
   around_marks: Clearance = Clearance { vertical: 0, horizontal: 0 },
 }
 

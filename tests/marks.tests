@@ -50,9 +50,20 @@ test "a lower priority doesn't slip under a mark that a peak holds up" {
   expect tops(Row { shapes, marks: [mark(0, 50, :above, 1), mark(40, 50, :above)] }) == [-91, -102]
 }
 
-test "a mark stays on its own side of the baseline" {
-  marks = [mark(0, 20, :above), mark(200, 220, :above), mark(200, 220, :below)]
-  expect tops(Row { shapes: [Shape.box(0, 130, 20, 140)], marks, baseline: 100 }) == [89, 89, 101]
+test "a mark follows its row across the baseline" {
+  row = Row { shapes: [Shape.box(0, 130, 20, 140)], marks: [mark(0, 20, :above)], baseline: 100 }
+  expect tops(row) == [119]
+}
+
+test "a mark with nothing in its way rests against the baseline" {
+  marks = [mark(200, 220, :above), mark(300, 320, :below)]
+  expect tops(Row { shapes: band(), marks, baseline: 100 }) == [90, 100]
+}
+
+test "where marks of opposite sides would meet, the lower priority gives way" {
+  shapes = [Shape.box(0, -100, 10, -100), Shape.box(50, 0, 60, 0)]
+  expect tops(Row { shapes, marks: [mark(15, 60, :above), mark(0, 20, :below, 1)] }) == [-110, -99]
+  expect tops(Row { shapes, marks: [mark(15, 60, :above, 1), mark(0, 20, :below)] }) == [-11, 0]
 }
 
 test "a mark can be the contact that limits a gap" {
@@ -67,5 +78,5 @@ test "a mark can be the contact that limits a gap" {
 test "a mark below its row keeps clear of the rows above" {
   hanging = Row { shapes: [Shape.box(200, 0, 210, 50)] }
   layout = stack([hanging, Row { shapes: band(), marks: [mark(200, 220, :below)] }], spacing)
-  expect layout.baselines == [0, 54]
+  expect layout.baselines == [0, 55]
 }

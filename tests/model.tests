@@ -53,13 +53,11 @@ fn plain_marks(row: Row, clearance: Clearance) -> List<Solid> {
   for index in List.filled_by(row.marks.size, i => i).sorted_by(i => (-row.marks[i].priority, i)) {
     mark = row.marks[index]
     at_zero = Solid { left: mark.left, right: mark.right, y: 0, rise: 0, thickness: mark.height }
-    var y = 0
-    if mark.side is :below {
-      y = row.baseline + clearance.vertical
-      for each in obstacles { y = max(y, drop(each, at_zero, clearance) else y) }
+    y = if mark.side is :below {
+      obstacles.filter_map(each => drop(each, at_zero, clearance)).max() else row.baseline
     } else {
-      y = row.baseline - clearance.vertical - mark.height
-      for each in obstacles { y = min(y, -(drop(at_zero, each, clearance) else -y)) }
+      lifts = obstacles.filter_map(each => drop(at_zero, each, clearance))
+      if lifts.max() is some(lift) { -lift } else { row.baseline - mark.height }
     }
 
     settled[index] = Solid { ..at_zero, y }
