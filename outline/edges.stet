@@ -5,6 +5,10 @@
 // cross, an outline can change from one to the other between two columns, with no fractions to
 // keep.
 
+import ./fractions { fine, parts }
+
+part lemmas/edges
+
 pub const last_column = 3_000_000_000
 
 // A coordinate, with room for a horizontal clearance on either side.
@@ -33,17 +37,32 @@ fn Line.lead_over(self, other: Line, column: Column) -> i128 {
 }
 
 // Whether this line is level with another in a column, or below it.
-pub fn Line.reaches(self, other: Line, column: Column) -> Bool { @lead_over(other, column) >= 0 }
+pub fn Line.reaches(self, other: Line, column: Column) -> Bool {
+  claim result == (@y_at(column) >= other.y_at(column))
+
+  proof compare(self, other, column)
+  @lead_over(other, column) >= 0
+}
 
 // Given that this line reaches another in column `left`, returns the last column up to `right` in
 // which it still does.
 pub fn Line.last_reaching(self, other: Line, left: Column, right: Column) -> Column {
+  proved require left <= right, @y_at(left) >= other.y_at(left)
+  claim left <= result <= right
+  claim every x in left..=result { @y_at(x) >= other.y_at(x) } by {
+    stays_lower(self, other, left, x, result)
+  }
+
   if @reaches(other, right) { return right }
   loss_per_column = other.rise * @run - @rise * other.run
+  proof crossing(self, other, left, right)
   left + Int(@lead_over(other, left) / loss_per_column)
 }
 
 pub fn level_edge(left: Column, right: Column, y: Int, source: Source) -> Edge {
+  claim result.left == left and result.right == right and result.source == source
+  claim every x: Int { result.line.y_at(x) == parts(y) } by { is_level(result.line, x) }
+
   Edge { left, right, line: Line { x: left, y }, source }
 }
 
@@ -51,10 +70,20 @@ pub fn level_edge(left: Column, right: Column, y: Int, source: Source) -> Edge {
 pub fn Edge.between(self, left: Column, right: Column) -> Edge { Edge { ..self, left, right } }
 
 pub fn Edge.moved_down(self, distance: Int) -> Edge {
+  claim result.left == @left and result.right == @right and result.source == @source
+  claim result.line.rise == @line.rise
+  claim every x: Int { result.line.y_at(x) == @line.y_at(x) + parts(distance) } by {
+    lowering_adds(@line, result.line, distance, x)
+  }
+
   Edge { ..self, line: Line { ..@line, y: @line.y + distance } }
 }
 
 pub fn Edge.moved_right(self, distance: Int) -> Edge {
+  claim result.left == @left + distance and result.right == @right + distance
+  claim result.source == @source
+  claim every x: Int { result.line.y_at(x) == @line.y_at(x - distance) }
+
   line = Line { ..@line, x: @line.x + distance }
   Edge { ..self, left: @left + distance, right: @right + distance, line }
 }
@@ -63,6 +92,19 @@ pub fn Edge.moved_right(self, distance: Int) -> Edge {
 // `bottom`. The two have to share a column. Top edges are kept upside down, with y negated, so that
 // one kind of skyline serves for both sides of a row.
 pub fn drop_to_clear(bottom: Edge, flipped_top: Edge) -> Drop {
+  require bottom.left <= flipped_top.right, flipped_top.left <= bottom.right
+  claim every x: Int {
+    if bottom.spans(x) and flipped_top.spans(x) {
+      bottom.line.y_at(x) + flipped_top.line.y_at(x) <= parts(result.distance)
+    }
+  } by {
+    sum_is_worst_at_end(bottom.line, flipped_top.line, x, result.column, result.distance)
+  }
+
+  claim bottom.spans(result.column) and flipped_top.spans(result.column)
+  claim bottom.line.y_at(result.column) + flipped_top.line.y_at(result.column)
+    > parts(result.distance - 1)
+
   // Both are straight, so the worst column is at one end of those that they share.
   is_worse_on_right =
     bottom.line.rise * flipped_top.line.run + flipped_top.line.rise * bottom.line.run > 0
@@ -77,6 +119,27 @@ pub fn drop_to_clear(bottom: Edge, flipped_top: Edge) -> Drop {
 
 // The sum of two lines' y in a column, rounded up.
 fn sum_rounded_up(a: Line, b: Line, column: Column) -> Int {
+  claim parts(result - 1) < a.y_at(column) + b.y_at(column) <= parts(result) by {
+    compare_sum(a, b, column, result)
+    compare_sum(a, b, column, result - 1)
+  }
+
   scaled_sum = a.scaled_y(column) * b.run + b.scaled_y(column) * a.run
   Int(-(-scaled_sum).floor_div(a.run * b.run))
+}
+
+// The claims are written in terms of these definitions, which are never compiled.
+
+// The line's exact y in a column, counted in the parts of fractions.stet.
+pub spec fn Line.y_at(self, x: Int) -> Int {
+  opaque
+  fine(@numerator(x), @run)
+}
+
+pub spec fn Line.numerator(self, x: Int) -> Int { @y * @run + @rise * (x - @x) }
+
+pub spec fn Edge.spans(self, x: Int) -> Bool { @left <= x <= @right }
+
+pub spec fn Edge.overlaps(self, other: Edge) -> Bool {
+  @left <= other.right and other.left <= @right
 }
