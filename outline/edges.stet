@@ -143,3 +143,18 @@ pub spec fn Edge.spans(self, x: Int) -> Bool { @left <= x <= @right }
 pub spec fn Edge.overlaps(self, other: Edge) -> Bool {
   @left <= other.right and other.left <= @right
 }
+
+// Its y is counted in parts, as `y_at` is.
+pub spec data Point { x: Int, y: Int }
+
+pub spec fn Edge.point_at(self, x: Int) -> Point { Point { x, y: @line.y_at(x) } }
+
+// Whether a point is on this edge, or straight above it.
+pub spec fn Edge.covers(self, point: Point) -> Bool {
+  @spans(point.x) and point.y <= @line.y_at(point.x)
+}
+
+// Whether a point is on this edge, and the edge is from `source`.
+pub spec fn Edge.has(self, point: Point, source: Source) -> Bool {
+  @spans(point.x) and point.y == @line.y_at(point.x) and @source == source
+}

@@ -2,37 +2,150 @@
 // time, so it's kept in a sorted map, where a change costs only as much as the pieces that it
 // touches.
 
-import sorted { SortedMap }
-import ./edges { Column, Edge, Source, drop_to_clear }
+import sorted { Entry, SortedMap }
+import ./edges { Column, Edge, Point, Source, drop_to_clear }
+import ./fractions { parts }
 import ./skyline
 
 // Each piece is kept under its right column.
 pub type Frontier { pieces: SortedMap<Int, Edge> }
+  claim is_skyline(@pieces)
 
 // How far something has to move down to clear a frontier, and the two edges that then meet.
 pub data Landing { distance: Int, column: Column, upper: Source, lower: Source }
 
-pub fn Frontier.new() -> Frontier { Frontier { pieces: SortedMap.new() } }
+pub fn Frontier.new() -> Frontier {
+  claim every point: Point, source: Source { not result.has(point, source) }
+
+  Frontier { pieces: SortedMap.new() }
+}
 
 // Takes in the lower outline of something that has been placed.
 pub fn Frontier.add(edit self, bottoms: [Edge]) {
-  for bottom in bottoms { @add_edge(bottom) }
+  claim every point: Point {
+    if (old self).covers(point) or skyline.covers(bottoms, point) { @covers(point) }
+  }
+
+  claim every point: Point, source: Source {
+    if @has(point, source) {
+      (old self).has(point, source) or skyline.has(bottoms, point, source)
+    }
+  }
+
+  for at, bottom in bottoms {
+    invariant every point: Point {
+      if (old self).covers(point) or skyline.covers(bottoms[..at], point) { @covers(point) }
+    }
+
+    invariant every point: Point, source: Source {
+      if @has(point, source) {
+        (old self).has(point, source) or skyline.has(bottoms, point, source)
+      }
+    }
+
+    @add_edge(bottom)
+  }
 }
 
 fn Frontier.add_edge(edit self, bottom: Edge) {
+  claim every point: Point {
+    if (old self).covers(point) or bottom.covers(point) { @covers(point) }
+  }
+
+  claim every point: Point, source: Source {
+    if @has(point, source) { (old self).has(point, source) or bottom.has(point, source) }
+  }
+
   touched = @overlapping(bottom)
-  for piece in touched { _ = @pieces.remove(piece.right) }
-  for piece in skyline.merge(touched, [bottom]) { _ = @pieces.put(piece.right, piece) }
+  merged = skyline.merge(touched, [bottom])
+  remove_all(edit @pieces, touched)
+
+  // The new pieces only have columns that the old ones or `bottom` had, and those are now free.
+  prove every piece in merged {
+    every other: Edge {
+      if holds(@pieces, other) { not piece.overlaps(other) }
+    }
+  } by {
+    stays_apart(touched, bottom, merged, piece, other)
+  }
+
+  put_all(edit @pieces, merged)
+}
+
+fn remove_all(edit pieces: SortedMap<Int, Edge>, gone: [Edge]) {
+  proved require is_skyline(pieces), every piece in gone { holds(pieces, piece) }
+  claim is_skyline(pieces)
+  claim every edge: Edge {
+    holds(pieces, edge) == (holds(old pieces, edge) and not gone.has(edge))
+  }
+
+  for at, piece in gone {
+    invariant is_skyline(pieces)
+    invariant every edge: Edge {
+      holds(pieces, edge) == (holds(old pieces, edge) and not gone[..at].has(edge))
+    }
+
+    _ = pieces.remove(piece.right)
+  }
+}
+
+fn put_all(edit pieces: SortedMap<Int, Edge>, added: [Edge]) {
+  proved require is_skyline(pieces), skyline.is_ordered(added)
+  proved require every piece in added {
+    every other: Edge {
+      if holds(pieces, other) { not piece.overlaps(other) }
+    }
+  }
+
+  claim is_skyline(pieces)
+  claim every edge: Edge {
+    holds(pieces, edge) == (holds(old pieces, edge) or added.has(edge))
+  }
+
+  for at, piece in added {
+    invariant is_skyline(pieces)
+    invariant every edge: Edge {
+      holds(pieces, edge) == (holds(old pieces, edge) or added[..at].has(edge))
+    }
+
+    _ = pieces.put(piece.right, piece)
+  }
 }
 
 // Where an upper outline, given upside down, first clears the frontier as it moves down. If it
 // meets the frontier in several places, this names the first. Returns none if they share no column.
 pub fn Frontier.landing(self, flipped_tops: [Edge]) -> Landing? {
+  claim every bottom: Point, top: Point {
+    if @covers(bottom) and skyline.covers(flipped_tops, top) { is_cleared(bottom, top, result) }
+  }
+
+  claim if result is some(found) { @is_needed(found, flipped_tops) }
+
   var furthest: Landing? = none
-  for top in flipped_tops {
-    for bottom in @overlapping(top) {
+  for at, top in flipped_tops {
+    invariant every piece: Edge {
+      every k in 0..at {
+        if holds(@pieces, piece) { are_clear(piece, flipped_tops[k], furthest) }
+      }
+    }
+
+    invariant if furthest is some(found) { @is_needed(found, flipped_tops) }
+
+    bottoms = @overlapping(top)
+    for seen, bottom in bottoms {
+      invariant every piece: Edge {
+        every k in 0..at {
+          if holds(@pieces, piece) { are_clear(piece, flipped_tops[k], furthest) }
+        }
+      }
+
+      invariant every k in 0..seen { are_clear(bottoms[k], top, furthest) }
+      invariant if furthest is some(found) { @is_needed(found, flipped_tops) }
+
       drop = drop_to_clear(bottom, top)
       if furthest is some(found) and found.distance >= drop.distance { continue }
+      prove @has(bottom.point_at(drop.column), bottom.source)
+      prove skyline.has(flipped_tops, top.point_at(drop.column), top.source)
       furthest = Landing {
         distance: drop.distance,
         column: drop.column,
@@ -47,11 +160,124 @@ pub fn Frontier.landing(self, flipped_tops: [Edge]) -> Landing? {
 
 // The pieces that share a column with an edge, from left to right.
 fn Frontier.overlapping(self, edge: Edge) -> List<Edge> {
+  claim skyline.is_ordered(result)
+  claim every piece in result { holds(@pieces, piece) and piece.overlaps(edge) }
+  claim every piece: Edge {
+    if holds(@pieces, piece) and piece.overlaps(edge) { result.has(piece) }
+  }
+
   var found = List<Edge>()
-  for entry in @pieces.iter().at_least(edge.left) {
+  onward = @pieces.iter().at_least(edge.left)
+  spec entries = onward.entries()
+  proof entries_are_in_order(@pieces, edge.left, entries)
+  for entry in onward {
+    invariant found.size <= entries.size and identical(_rest.entries(), entries[found.size..])
+    invariant every i in 0..found.size {
+      found[i] == entries[i].value and found[i].left <= edge.right
+    }
+
     if entry.value.left > edge.right { break }
     found.push(entry.value)
   }
 
   found
+}
+
+// The claims are written in terms of these definitions, which are never compiled.
+
+// Whether a point is on the frontier, or straight above it.
+pub spec fn Frontier.covers(self, point: Point) -> Bool {
+  any piece: Edge { holds(@pieces, piece) and piece.covers(point) }
+}
+
+// Whether a point is on the frontier, in a piece that's from `source`.
+pub spec fn Frontier.has(self, point: Point, source: Source) -> Bool {
+  any piece: Edge { holds(@pieces, piece) and piece.has(point, source) }
+}
+
+// If two points are in the same column, the landing moves the top one to the bottom one or past it.
+pub spec fn is_cleared(bottom: Point, flipped_top: Point, landing: Landing?) -> Bool {
+  bottom.x != flipped_top.x
+    or (landing is some(found) and bottom.y + flipped_top.y <= parts(found.distance))
+}
+
+// With 1 less, the two edges that the landing names would cross in its column.
+pub spec fn Frontier.is_needed(self, landing: Landing, flipped_tops: [Edge]) -> Bool {
+  any bottom: Point, top: Point {
+    @has(bottom, landing.upper)
+      and skyline.has(flipped_tops, top, landing.lower)
+      and bottom.x == landing.column
+      and top.x == landing.column
+      and bottom.y + top.y > parts(landing.distance - 1)
+  }
+}
+
+spec fn are_clear(bottom: Edge, flipped_top: Edge, landing: Landing?) -> Bool {
+  every x: Int {
+    if bottom.spans(x) and flipped_top.spans(x) {
+      landing is some(found)
+        and bottom.line.y_at(x) + flipped_top.line.y_at(x) <= parts(found.distance)
+    }
+  }
+}
+
+spec fn holds(pieces: SortedMap<Int, Edge>, piece: Edge) -> Bool {
+  pieces.get(piece.right) == piece
+}
+
+spec fn is_skyline(pieces: SortedMap<Int, Edge>) -> Bool {
+  pieces.is_valid()
+    and (every key: Int {
+      if pieces.get(key) is some(piece) { piece.right == key }
+    })
+    and every a: Edge, b: Edge {
+      if holds(pieces, a) and holds(pieces, b) and a.overlaps(b) { a == b }
+    }
+}
+
+proof fn stays_apart(touched: [Edge], bottom: Edge, merged: [Edge], piece: Edge, other: Edge) {
+  require every point: Point, source: Source {
+    if skyline.has(merged, point, source) {
+      skyline.has(touched, point, source) or bottom.has(point, source)
+    }
+  }
+
+  claim if merged.has(piece) and piece.overlaps(other) {
+    bottom.overlaps(other) or any each in touched { each.overlaps(other) }
+  }
+
+  x = max(piece.left, other.left)
+  if merged.has(piece) and piece.overlaps(other) {
+    prove skyline.has(merged, piece.point_at(x), piece.source)
+  }
+}
+
+// The entries from a key onward are the pieces that end there or later, from left to right.
+proof fn entries_are_in_order(pieces: SortedMap<Int, Edge>, key: Int, entries: [Entry<Int, Edge>]) {
+  require is_skyline(pieces), identical(entries, sorted.entries_from(pieces.entries(), key))
+  require every entry in entries {
+    entry.key >= key and sorted.has_entry(pieces.entries(), entry)
+  }
+
+  require every entry in pieces.entries() { entry.key < key or sorted.has_entry(entries, entry) }
+  claim every entry in entries { holds(pieces, entry.value) and entry.value.right >= key }
+  claim every j in 0..entries.size {
+    every i in 0..j { entries[i].value.right < entries[j].value.left }
+  }
+
+  claim every piece: Edge {
+    if holds(pieces, piece) and piece.right >= key {
+      any entry in entries { entry.value == piece }
+    }
+  }
+
+  pieces.is_ascending_when_valid()
+  unfold sorted.is_ascending(pieces.entries())
+  unfold sorted.entries_from(pieces.entries(), key)
+  prove every entry in pieces.entries() { pieces.get(entry.key) == entry.value }
+  prove every entry in entries { pieces.get(entry.key) == entry.value }
+  prove every entry in entries { entry.key == entry.value.right }
+  prove every j in 0..entries.size {
+    every i in 0..j { entries[i].key < entries[j].key }
+  }
 }
