@@ -41,9 +41,9 @@ fn settling_order(marks: [Mark]) -> List<Size> {
 data Hull { upper: Frontier, lower: Frontier }
 
 // A mark goes into both outlines, since it may stick out past the shapes that it rests on.
-fn Hull.add(edit self, parts: [Shape]) {
-  @upper.add(lower_skyline(parts.map(shape => shape.flipped()), 0))
-  @lower.add(lower_skyline(parts, 0))
+fn Hull.add(edit self, solids: [Shape]) {
+  @upper.add(lower_skyline(solids.map(shape => shape.flipped()), 0))
+  @lower.add(lower_skyline(solids, 0))
 }
 
 fn Hull.settle(self, mark: Mark, baseline: Int, clearance: Clearance) -> Shape {

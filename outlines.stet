@@ -11,40 +11,111 @@ pub fn Clearance.new(distance: Length) -> Clearance {
   Clearance { vertical: distance, horizontal: distance }
 }
 
-// The skyline of the shapes' bottoms.
-fn lower_skyline(shapes: [Shape], row: Size) -> List<Edge> {
-  skyline.of(List.filled_by(shapes.size, index => shapes[index].bottom_edge(Source { row, index })))
+// The skyline of the shapes' bottoms, once they've been moved down by `shift`.
+fn lower_skyline(shapes: [Shape], row: Size, shift: Int = 0) -> List<Edge> {
+  claim every shape in shapes {
+    every point: Point {
+      if shape.bottom_has(point, shift) { skyline.covers(result, point) }
+    }
+  }
+
+  claim every point: Point, source: Source {
+    if skyline.has(result, point, source) {
+      source.row == row
+        and source.index < shapes.size
+        and shapes[source.index].bottom_has(point, shift)
+    }
+  }
+
+  bottoms = List.filled_by(shapes.size, index => {
+    shapes[index].bottom_edge(Source { row, index }).moved_down(shift)
+  })
+
+  prove every index in 0..shapes.size {
+    every point: Point {
+      if shapes[index].bottom_has(point, shift) { bottoms[index].covers(point) }
+    }
+  }
+
+  skyline.of(bottoms)
 }
 
 // The skyline of the shapes' tops, upside down, and grown by the clearance. Whatever stays above
 // this keeps its clearance from every shape.
 fn upper_skyline(shapes: [Shape], row: Size, clearance: Clearance) -> List<Edge> {
+  claim every shape in shapes {
+    every point: Point {
+      if shape.flipped_zone_has(point, clearance) { skyline.covers(result, point) }
+    }
+  }
+
+  claim every point: Point, source: Source {
+    if skyline.has(result, point, source) {
+      source.row == row
+        and source.index < shapes.size
+        and shapes[source.index].flipped_zone_has(point, clearance)
+    }
+  }
+
   var tops = List<Edge>()
   for index, shape in shapes {
-    add_grown_bottom(edit tops, shape.flipped(), Source { row, index }, clearance)
+    invariant every done in 0..index {
+      every point: Point {
+        if shapes[done].flipped_zone_has(point, clearance) { skyline.covers(tops, point) }
+      }
+    }
+
+    invariant every point: Point, source: Source {
+      if skyline.has(tops, point, source) {
+        source.row == row
+          and source.index < shapes.size
+          and shapes[source.index].flipped_zone_has(point, clearance)
+      }
+    }
+
+    add_grown_top(edit tops, shape, Source { row, index }, clearance)
   }
 
   skyline.of(tops)
 }
 
-// Adds the edges that a shape's bottom sweeps out as it moves anywhere within the clearance. Its
-// lowest point becomes a level edge, and a sloping bottom moves aside to make room for that.
-fn add_grown_bottom(edit edges: List<Edge>, shape: Shape, source: Source, clearance: Clearance) {
-  bottom = shape.bottom_edge(source).moved_down(clearance.vertical)
+// Adds the edges, upside down, that a shape's top sweeps out as it moves anywhere within the
+// clearance. Its peak becomes a level edge, and a sloping top moves aside to make room for that.
+fn add_grown_top(edit edges: List<Edge>, shape: Shape, source: Source, clearance: Clearance) {
+  claim every point: Point {
+    if skyline.covers(old edges, point) or shape.flipped_zone_has(point, clearance) {
+      skyline.covers(edges, point)
+    }
+  }
+
+  claim every point: Point, from: Source {
+    if skyline.has(edges, point, from) {
+      skyline.has(old edges, point, from)
+        or (from == source and shape.flipped_zone_has(point, clearance))
+    }
+  }
+
+  top = shape.flipped().bottom_edge(source).moved_down(clearance.vertical)
+  peak_y = clearance.vertical - shape.top()
   margin = clearance.horizontal
-  lowest = shape.bottom() + clearance.vertical
-  if bottom.line.rise > 0 {
-    edges.push(bottom.moved_right(-margin))
-    edges.push(level_edge(shape.right - margin, shape.right + margin, lowest, source))
-  } else if bottom.line.rise < 0 {
-    edges.push(level_edge(shape.left - margin, shape.left + margin, lowest, source))
-    edges.push(bottom.moved_right(margin))
+  proof top_is_straight(shape)
+  if shape.top_right < shape.top_left {
+    edges.push(top.moved_right(-margin))
+    edges.push(level_edge(shape.right - margin, shape.right + margin, peak_y, source))
+  } else if shape.top_left < shape.top_right {
+    edges.push(level_edge(shape.left - margin, shape.left + margin, peak_y, source))
+    edges.push(top.moved_right(margin))
   } else {
-    edges.push(level_edge(shape.left - margin, shape.right + margin, lowest, source))
+    edges.push(level_edge(shape.left - margin, shape.right + margin, peak_y, source))
   }
 }
 
 fn Shape.bottom_edge(self, source: Source) -> Edge {
+  claim result.left == @left and result.right == @right and result.source == source
+  claim every x: Int { result.line.y_at(x) == @bottom_at(x) } by {
+    line_is_bottom(self, result.line, x)
+  }
+
   line = Line {
     x: @left,
     y: @top_left + @thickness,
@@ -57,5 +128,29 @@ fn Shape.bottom_edge(self, source: Source) -> Edge {
 
 // The shape upside down, with every y negated.
 fn Shape.flipped(self) -> Shape {
+  claim result.is_flipped(self) by { flipping_negates(self, result) }
+
   Shape { ..self, top_left: -(@top_left + @thickness), top_right: -(@top_right + @thickness) }
+}
+
+// The claims above are written in terms of these definitions, which are never compiled.
+
+// Whether a point is on the shape's bottom, once that has been moved down by `shift`.
+spec fn Shape.bottom_has(self, point: Point, shift: Int) -> Bool {
+  @spans(point.x) and point.y == @bottom_at(point.x) + parts(shift)
+}
+
+// Whether a point, turned the right way up, is the vertical clearance above some point of the
+// shape's top, and within the horizontal clearance of it.
+spec fn Shape.flipped_zone_has(self, point: Point, clearance: Clearance) -> Bool {
+  any x: Int {
+    @spans(x) and clearance.joins(x, point.x) and point.y == parts(clearance.vertical) - @top_at(x)
+  }
+}
+
+spec fn Shape.is_flipped(self, other: Shape) -> Bool {
+  @left == other.left
+    and @right == other.right
+    and @thickness == other.thickness
+    and every x: Int { @top_at(x) == -other.bottom_at(x) }
 }

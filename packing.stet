@@ -12,11 +12,11 @@ fn pack(rows: [Row], marks: [List<Shape>], clearance: Clearance) -> Packing {
   var frontier = Frontier()
   for index, row in rows {
     // Both skylines have the marks of both sides, since a mark may stick out past the row's ends.
-    parts = row.shapes + marks[index]
+    solids = row.shapes + marks[index]
     var baseline = 0
     if baselines.last() is some(previous) {
       baseline = previous + row.min_distance
-      landing = frontier.landing(upper_skyline(parts, index, clearance))
+      landing = frontier.landing(upper_skyline(solids, index, clearance))
       if landing is some(found) and row.baseline + found.distance >= baseline {
         baseline = row.baseline + found.distance
         limits.push(:contact(contact_of(found, rows)))
@@ -26,7 +26,7 @@ fn pack(rows: [Row], marks: [List<Shape>], clearance: Clearance) -> Packing {
     }
 
     baselines.push(baseline)
-    frontier.add(lower_skyline(parts, index).map(edge => edge.moved_down(baseline - row.baseline)))
+    frontier.add(lower_skyline(solids, index, baseline - row.baseline))
   }
 
   Packing { baselines, limits }
@@ -58,9 +58,9 @@ fn extents_of(rows: [Row], marks: [List<Shape>]) -> List<Extent> {
 }
 
 // The baseline counts as part of the row.
-fn extent_of(parts: [Shape], baseline: Int) -> Extent {
+fn extent_of(solids: [Shape], baseline: Int) -> Extent {
   var top = 0, bottom = 0
-  for shape in parts {
+  for shape in solids {
     top = min(top, shape.top() - baseline)
     bottom = max(bottom, shape.bottom() - baseline)
   }

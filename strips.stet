@@ -5,11 +5,12 @@
 
 pub module
 
-import ./outline/edges { Edge, Line, Source, level_edge }
+import ./outline/edges { Edge, Line, Point, Source, level_edge }
+import ./outline/fractions { fine, parts }
 import ./outline/frontier { Frontier, Landing }
 import ./outline/skyline
 
-part shapes, outlines, marks, packing, stretching
+part shapes, outlines, marks, packing, stretching, rules, lemmas/outlines
 
 // All rows share one x axis, but each has its own y axis. A row only ever moves up or down.
 pub data Row {
