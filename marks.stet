@@ -55,8 +55,7 @@ fn Hull.settle(self, mark: Mark, baseline: Int, clearance: Clearance) -> Shape {
 
 // Puts a mark just below an outline, or against the baseline if nothing is in its way.
 fn hang(mark: Mark, outline: Frontier, baseline: Int, clearance: Clearance) -> Shape {
-  landing = outline.landing(upper_skyline([mark.box_at(0)], 0, clearance))
-  mark.box_at(landing?.distance else baseline)
+  mark.box_at(land([mark.box_at(0)], 0, outline, clearance)?.distance else baseline)
 }
 
 fn Mark.box_at(self, top: Int) -> Shape {

@@ -11,6 +11,39 @@ pub fn Clearance.new(distance: Length) -> Clearance {
   Clearance { vertical: distance, horizontal: distance }
 }
 
+// How far some shapes have to move down to keep their clearance from a frontier. Returns none if
+// nothing is in their way.
+fn land(shapes: [Shape], row: Size, frontier: Frontier, clearance: Clearance) -> Landing? {
+  claim every shape in shapes {
+    every point: Point, x: Int {
+      if frontier.covers(point) and shape.spans(x) and clearance.joins(point.x, x) {
+        result is some(landing)
+          and point.y + parts(clearance.vertical) <= shape.top_at(x) + parts(landing.distance)
+      }
+    }
+  } by {
+    prove if shape.spans(x) and clearance.joins(point.x, x) {
+      shape.flipped_zone_has(
+        Point { x: point.x, y: parts(clearance.vertical) - shape.top_at(x) },
+        clearance,
+      )
+    }
+  }
+
+  claim if result is some(landing) {
+    landing.lower.row == row and landing.lower.index < shapes.size and any point: Point, x: Int {
+      frontier.has(point, landing.upper)
+        and point.x == landing.column
+        and shapes[landing.lower.index].spans(x)
+        and clearance.joins(point.x, x)
+        and point.y + parts(clearance.vertical)
+          > shapes[landing.lower.index].top_at(x) + parts(landing.distance - 1)
+    }
+  }
+
+  frontier.landing(upper_skyline(shapes, row, clearance))
+}
+
 // The skyline of the shapes' bottoms, once they've been moved down by `shift`.
 fn lower_skyline(shapes: [Shape], row: Size, shift: Int = 0) -> List<Edge> {
   claim every shape in shapes {

@@ -6,30 +6,68 @@ part of strips
 data Packing { baselines: List<Int>, limits: List<Limit> }
 
 fn pack(rows: [Row], marks: [List<Shape>], clearance: Clearance) -> Packing {
+  require marks.size == rows.size
+  claim has_every_row(rows, marks, result.baselines)
+  claim are_in_order(rows, result.baselines)
+  claim keep_clear(rows, marks, result.baselines, clearance)
+  claim are_tight(rows, marks, result.baselines, result.limits, clearance)
+
   var baselines = List<Int>(), limits = List<Limit>()
 
   // This has every earlier row, and not just the last, since a peak may reach past its neighbor.
   var frontier = Frontier()
   for index, row in rows {
+    invariant baselines.size == index and is_frontier_of(frontier, rows, marks, baselines)
+    invariant are_in_order(rows, baselines)
+    invariant keep_clear(rows, marks, baselines, clearance)
+    invariant are_tight(rows, marks, baselines, limits, clearance)
+
+    spec (earlier, earlier_limits, earlier_frontier) = (baselines, limits, frontier)
+
     // Both skylines have the marks of both sides, since a mark may stick out past the row's ends.
     solids = row.shapes + marks[index]
-    var baseline = 0
-    if baselines.last() is some(previous) {
-      baseline = previous + row.min_distance
-      landing = frontier.landing(upper_skyline(solids, index, clearance))
-      if landing is some(found) and row.baseline + found.distance >= baseline {
-        baseline = row.baseline + found.distance
-        limits.push(:contact(contact_of(found, rows)))
-      } else {
-        limits.push(:min_distance)
-      }
+    if index == 0 {
+      baselines.push(0)
+    } else {
+      (baseline, limit) = place_next(frontier, rows, marks, baselines, solids, clearance)
+      baselines.push(baseline)
+      limits.push(limit)
+      proof one_more_is_clear(rows, marks, earlier, baselines, clearance)
+      proof one_more_is_tight(rows, marks, earlier, baselines, earlier_limits, limits, clearance)
     }
 
-    baselines.push(baseline)
-    frontier.add(lower_skyline(solids, index, baseline - row.baseline))
+    frontier.add(lower_skyline(solids, index, baselines[index] - row.baseline))
   }
 
   Packing { baselines, limits }
+}
+
+// The highest baseline that the next row can have, and what stops it from going higher.
+fn place_next(
+  frontier: Frontier,
+  rows: [Row],
+  marks: [List<Shape>],
+  baselines: [Int],
+  solids: [Shape],
+  clearance: Clearance,
+) -> (Int, Limit) {
+  spec next = baselines.size
+  proved require 0 < next < rows.size, marks.size == rows.size
+  proved require identical(solids, solids_of(rows, marks, next))
+  proved require is_frontier_of(frontier, rows, marks, baselines)
+  claim result.0 >= baselines[next - 1] + rows[next].min_distance
+  claim clears_earlier_rows(rows, marks, baselines, next, result.0, clearance)
+  claim is_against(rows, marks, baselines, next, result.0, result.1, clearance)
+
+  index = baselines.size
+  row = rows[index]
+  nearest = baselines[index - 1] + row.min_distance
+  if land(solids, index, frontier, clearance) is some(landing)
+      and row.baseline + landing.distance >= nearest {
+    (row.baseline + landing.distance, :contact(contact_of(landing, rows)))
+  } else {
+    (nearest, :min_distance)
+  }
 }
 
 fn contact_of(landing: Landing, rows: [Row]) -> Contact {

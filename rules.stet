@@ -17,3 +17,141 @@ pub spec fn Shape.bottom_at(self, x: Int) -> Int { @top_at(x) + parts(@thickness
 
 // Whether two x are near enough for the vertical clearance to apply.
 pub spec fn Clearance.joins(self, a: Int, b: Int) -> Bool { -@horizontal <= a - b <= @horizontal }
+
+// Once `lower` has moved down by `drop`, every point of it is at least the vertical clearance below
+// every point of `upper` that's within the horizontal clearance.
+pub spec fn keeps_clear(upper: Shape, lower: Shape, drop: Int, clearance: Clearance) -> Bool {
+  every upper_x: Int, lower_x: Int {
+    if upper.spans(upper_x) and lower.spans(lower_x) and clearance.joins(upper_x, lower_x) {
+      upper.bottom_at(upper_x) + parts(clearance.vertical) <= lower.top_at(lower_x) + parts(drop)
+    }
+  }
+}
+
+// If `lower` moved down by 1 less than `drop`, it would be too close to `upper`'s bottom at
+// `upper_x`.
+pub spec fn touches(
+  upper: Shape,
+  upper_x: Int,
+  lower: Shape,
+  drop: Int,
+  clearance: Clearance,
+) -> Bool {
+  upper.spans(upper_x) and any lower_x: Int {
+    lower.spans(lower_x)
+      and clearance.joins(upper_x, lower_x)
+      and upper.bottom_at(upper_x) + parts(clearance.vertical)
+        > lower.top_at(lower_x) + parts(drop - 1)
+  }
+}
+
+pub spec fn has_every_row(rows: [Row], marks: [List<Shape>], baselines: [Int]) -> Bool {
+  marks.size == rows.size and baselines.size == rows.size
+}
+
+// Each baseline is at least its minimum distance below the one before.
+pub spec fn are_in_order(rows: [Row], baselines: [Int]) -> Bool {
+  baselines.size <= rows.size and every row in 1..baselines.size {
+    baselines[row] >= baselines[row - 1] + rows[row].min_distance
+  }
+}
+
+// Every shape and mark of each row keeps clear of every shape and mark of all the rows before it.
+pub spec fn keep_clear(
+  rows: [Row],
+  marks: [List<Shape>],
+  baselines: [Int],
+  clearance: Clearance,
+) -> Bool {
+  every row in 0..baselines.size {
+    clears_earlier_rows(rows, marks, baselines, row, baselines[row], clearance)
+  }
+}
+
+pub spec fn clears_earlier_rows(
+  rows: [Row],
+  marks: [List<Shape>],
+  baselines: [Int],
+  row: Int,
+  baseline: Int,
+  clearance: Clearance,
+) -> Bool {
+  0 <= row <= baselines.size
+    and row < rows.size
+    and marks.size == rows.size
+    and every earlier in 0..row {
+      drop = (baseline - rows[row].baseline) - (baselines[earlier] - rows[earlier].baseline)
+      all_keep_clear(solids_of(rows, marks, earlier), solids_of(rows, marks, row), drop, clearance)
+    }
+}
+
+pub spec fn all_keep_clear(
+  uppers: [Shape],
+  lowers: [Shape],
+  drop: Int,
+  clearance: Clearance,
+) -> Bool {
+  every upper in uppers {
+    every lower in lowers { keeps_clear(upper, lower, drop, clearance) }
+  }
+}
+
+// Each gap has a limit, which the row below it would break by moving up.
+pub spec fn are_tight(
+  rows: [Row],
+  marks: [List<Shape>],
+  baselines: [Int],
+  limits: [Limit],
+  clearance: Clearance,
+) -> Bool {
+  limits.size == max(baselines.size - 1, 0) and every row in 1..baselines.size {
+    is_against(rows, marks, baselines, row, baselines[row], limits[row - 1], clearance)
+  }
+}
+
+pub spec fn is_against(
+  rows: [Row],
+  marks: [List<Shape>],
+  baselines: [Int],
+  row: Int,
+  baseline: Int,
+  limit: Limit,
+  clearance: Clearance,
+) -> Bool {
+  if not (0 < row <= baselines.size and row < rows.size and marks.size == rows.size) {
+    return false
+  }
+
+  :contact(contact) = limit else return baseline == baselines[row - 1] + rows[row].min_distance
+  earlier = contact.upper_row
+  earlier < row
+    and shape_named(rows[earlier], marks[earlier], contact.upper) is some(upper)
+    and shape_named(rows[row], marks[row], contact.lower) is some(lower)
+    and touches(
+      upper,
+      contact.x,
+      lower,
+      (baseline - rows[row].baseline) - (baselines[earlier] - rows[earlier].baseline),
+      clearance,
+    )
+}
+
+pub spec fn solids_of(rows: [Row], marks: [List<Shape>], row: Int) -> [Shape] {
+  require 0 <= row < rows.size, row < marks.size
+
+  rows[row].shapes + marks[row]
+}
+
+pub spec fn shape_named(row: Row, marks: [Shape], name: Part) -> Shape? {
+  match name {
+    :shape(index) => if index < row.shapes.size { some(row.shapes[index]) } else { none }
+    :mark(index) => if index < marks.size { some(marks[index]) } else { none }
+  }
+}
+
+// No two rows are closer together than they were.
+pub spec fn are_no_closer(before: [Int], after: [Int]) -> Bool {
+  after.size == before.size and every row in 0..before.size {
+    every earlier in 0..row { after[row] - after[earlier] >= before[row] - before[earlier] }
+  }
+}

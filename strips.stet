@@ -10,7 +10,7 @@ import ./outline/fractions { fine, parts }
 import ./outline/frontier { Frontier, Landing }
 import ./outline/skyline
 
-part shapes, outlines, marks, packing, stretching, rules, lemmas/outlines
+part shapes, outlines, marks, packing, stretching, rules, lemmas/outlines, lemmas/packing
 
 // All rows share one x axis, but each has its own y axis. A row only ever moves up or down.
 pub data Row {
@@ -66,10 +66,24 @@ TooTall is Shown {
 
 // Settles each row's marks, and then stacks the rows from top to bottom, each as high as it can go.
 pub fn stack(rows: [Row], spacing: Spacing) -> Layout {
+  claim has_every_row(rows, result.marks, result.baselines)
+  claim are_in_order(rows, result.baselines)
+  claim keep_clear(rows, result.marks, result.baselines, spacing.between_rows)
+  claim are_tight(rows, result.marks, result.baselines, result.limits, spacing.between_rows)
+
   marks = rows.map(row => settle_marks(row, spacing.around_marks))
   packing = pack(rows, marks, spacing.between_rows)
   extents = extents_of(rows, marks)
-  on_page(packing.baselines, extents, marks, packing.limits)
+  spec packed = packing.baselines
+  layout = on_page(packing.baselines, extents, marks, packing.limits)
+  proof {
+    spreading_keeps_rules(rows, layout.marks, packed, layout.baselines, spacing.between_rows)
+    moving_keeps_limits(
+      rows, layout.marks, packed, layout.baselines, layout.limits, spacing.between_rows,
+    )
+  }
+
+  layout
 }
 
 // Stacks the rows, and then widens the gaps in proportion to their `stretch` until the rows fill
