@@ -16,12 +16,29 @@ pub data Mark {
 
 // Returns the box of each mark, on the row's own y axis.
 fn settle_marks(row: Row, clearance: Clearance) -> List<Shape> {
+  claim are_settled(row, result, clearance)
+
   var boxes = row.marks.map(mark => mark.box_at(row.baseline))
   if boxes.is_empty() { return boxes }
 
   var hull = Hull { upper: Frontier(), lower: Frontier() }
   hull.add(row.shapes)
-  for index in settling_order(row.marks) {
+  order = settling_order(row.marks)
+  for turn, index in order {
+    invariant boxes.size == row.marks.size and every shape in row.shapes { hull.encloses(shape) }
+    invariant every done in 0..turn { hull.encloses(boxes[order[done]]) }
+    invariant every done in 0..turn {
+      row.marks[order[done]].is_placed_as(boxes[order[done]]) and every shape in row.shapes {
+        is_outside(boxes[order[done]], row.marks[order[done]].side, shape, clearance)
+      }
+    }
+
+    invariant every done in 0..turn {
+      every before in 0..done {
+        is_outside(boxes[order[done]], row.marks[order[done]].side, boxes[order[before]], clearance)
+      }
+    }
+
     box = hull.settle(row.marks[index], row.baseline, clearance)
     hull.add([box])
     boxes[index] = box
@@ -32,8 +49,19 @@ fn settle_marks(row: Row, clearance: Clearance) -> List<Shape> {
 
 // The positions of the marks, in the order that they're settled.
 fn settling_order(marks: [Mark]) -> List<Size> {
+  claim result.size == marks.size and every index in result { index < marks.size }
+  claim every index in 0..marks.size {
+    any turn in 0..result.size { result[turn] == index }
+  }
+
+  claim every turn in 0..result.size {
+    every before in 0..turn { goes_before(marks, result[before], result[turn]) }
+  }
+
   var order: List<Size> = List.filled_by(marks.size, index => index)
+  spec unsorted = order
   order.sort_with((a, b) => marks[a].priority > marks[b].priority)
+  prove every index in 0..marks.size { order.has(unsorted[index]) }
   order
 }
 
@@ -41,12 +69,24 @@ fn settling_order(marks: [Mark]) -> List<Size> {
 data Hull { upper: Frontier, lower: Frontier }
 
 // A mark goes into both outlines, since it may stick out past the shapes that it rests on.
-fn Hull.add(edit self, solids: [Shape]) {
-  @upper.add(lower_skyline(solids.map(shape => shape.flipped()), 0))
-  @lower.add(lower_skyline(solids, 0))
+fn Hull.add(edit self, shapes: [Shape]) {
+  claim every shape in shapes { @encloses(shape) }
+  claim every shape: Shape {
+    if (old self).encloses(shape) { @encloses(shape) }
+  }
+
+  flipped = shapes.map(shape => shape.flipped())
+  prove every i in 0..shapes.size { flipped[i].is_flipped(shapes[i]) }
+  @upper.add(lower_skyline(flipped, 0))
+  @lower.add(lower_skyline(shapes, 0))
 }
 
 fn Hull.settle(self, mark: Mark, baseline: Int, clearance: Clearance) -> Shape {
+  claim mark.is_placed_as(result)
+  claim every shape: Shape {
+    if @encloses(shape) { is_outside(result, mark.side, shape, clearance) }
+  }
+
   match mark.side {
     :above => hang(mark, @upper, -baseline, clearance).flipped()
     :below => hang(mark, @lower, baseline, clearance)
@@ -55,9 +95,28 @@ fn Hull.settle(self, mark: Mark, baseline: Int, clearance: Clearance) -> Shape {
 
 // Puts a mark just below an outline, or against the baseline if nothing is in its way.
 fn hang(mark: Mark, outline: Frontier, baseline: Int, clearance: Clearance) -> Shape {
+  claim mark.is_placed_as(result)
+  claim every point: Point, x: Int {
+    if outline.covers(point) and result.spans(x) and clearance.joins(point.x, x) {
+      point.y + parts(clearance.vertical) <= result.top_at(x)
+    }
+  }
+
   mark.box_at(land([mark.box_at(0)], 0, outline, clearance)?.distance else baseline)
 }
 
 fn Mark.box_at(self, top: Int) -> Shape {
+  claim every x: Int { result.top_at(x) == parts(top) } by { top_is_straight(result) }
+
   Shape { left: @left, right: @right, top_left: top, top_right: top, thickness: @height }
+}
+
+// No part of the shape sticks out of either outline.
+spec fn Hull.encloses(self, shape: Shape) -> Bool {
+  every x: Int {
+    if shape.spans(x) {
+      @upper.covers(Point { x, y: -shape.top_at(x) })
+        and @lower.covers(Point { x, y: shape.bottom_at(x) })
+    }
+  }
 }

@@ -45,6 +45,40 @@ pub spec fn touches(
   }
 }
 
+// Each mark has a box of its own size, outside the row's shapes and the marks that go before it.
+pub spec fn are_settled(row: Row, boxes: [Shape], clearance: Clearance) -> Bool {
+  boxes.size == row.marks.size and every index in 0..boxes.size {
+    mark = row.marks[index]
+    mark.is_placed_as(boxes[index])
+      and (every shape in row.shapes { is_outside(boxes[index], mark.side, shape, clearance) })
+      and every other in 0..boxes.size {
+        if goes_before(row.marks, other, index) {
+          is_outside(boxes[index], mark.side, boxes[other], clearance)
+        }
+      }
+  }
+}
+
+pub spec fn Mark.is_placed_as(self, box: Shape) -> Bool {
+  box.left == @left
+    and box.right == @right
+    and box.thickness == @height
+    and box.top_left == box.top_right
+}
+
+pub spec fn goes_before(marks: [Mark], a: Int, b: Int) -> Bool {
+  require 0 <= a < marks.size, 0 <= b < marks.size
+
+  marks[a].priority > marks[b].priority or (marks[a].priority == marks[b].priority and a < b)
+}
+
+pub spec fn is_outside(box: Shape, side: Side, inner: Shape, clearance: Clearance) -> Bool {
+  match side {
+    :above => keeps_clear(box, inner, 0, clearance)
+    :below => keeps_clear(inner, box, 0, clearance)
+  }
+}
+
 pub spec fn has_every_row(rows: [Row], marks: [List<Shape>], baselines: [Int]) -> Bool {
   marks.size == rows.size and baselines.size == rows.size
 }

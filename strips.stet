@@ -67,6 +67,7 @@ TooTall is Shown {
 // Settles each row's marks, and then stacks the rows from top to bottom, each as high as it can go.
 pub fn stack(rows: [Row], spacing: Spacing) -> Layout {
   claim has_every_row(rows, result.marks, result.baselines)
+  claim every i in 0..rows.size { are_settled(rows[i], result.marks[i], spacing.around_marks) }
   claim are_in_order(rows, result.baselines)
   claim keep_clear(rows, result.marks, result.baselines, spacing.between_rows)
   claim are_tight(rows, result.marks, result.baselines, result.limits, spacing.between_rows)
