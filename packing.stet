@@ -92,13 +92,20 @@ fn Extent.height(self) -> Int { @bottom - @top }
 
 // Each row's extent, measured from its baseline.
 fn extents_of(rows: [Row], marks: [List<Shape>]) -> List<Extent> {
+  require marks.size == rows.size
+  claim are_extents_of(rows, marks, result)
+
   List.filled_by(rows.size, i => extent_of(rows[i].shapes + marks[i], rows[i].baseline))
 }
 
 // The baseline counts as part of the row.
 fn extent_of(solids: [Shape], baseline: Int) -> Extent {
+  claim result.is_extent_of(solids, baseline)
+
   var top = 0, bottom = 0
-  for shape in solids {
+  for at, shape in solids {
+    invariant Extent { top, bottom }.is_extent_of(solids[..at], baseline)
+
     top = min(top, shape.top() - baseline)
     bottom = max(bottom, shape.bottom() - baseline)
   }
@@ -108,9 +115,28 @@ fn extent_of(solids: [Shape], baseline: Int) -> Extent {
 
 // The extent of all the rows together.
 fn total_extent(extents: [Extent], baselines: [Int]) -> Extent {
+  proved require baselines.size == extents.size, have_baselines(extents)
+  claim result.is_total_of(extents, baselines)
+
   first = baselines.first() else return Extent { top: 0, bottom: 0 }
   var top = first, bottom = first
   for index, extent in extents {
+    invariant every i in 0..index {
+      top <= baselines[i] + extents[i].top and baselines[i] + extents[i].bottom <= bottom
+    }
+
+    invariant if index == 0 {
+      top == first
+    } else {
+      any i in 0..index { top == baselines[i] + extents[i].top }
+    }
+
+    invariant if index == 0 {
+      bottom == first
+    } else {
+      any i in 0..index { bottom == baselines[i] + extents[i].bottom }
+    }
+
     top = min(top, baselines[index] + extent.top)
     bottom = max(bottom, baselines[index] + extent.bottom)
   }

@@ -189,3 +189,28 @@ pub spec fn are_no_closer(before: [Int], after: [Int]) -> Bool {
     every earlier in 0..row { after[row] - after[earlier] >= before[row] - before[earlier] }
   }
 }
+
+pub spec fn can_stretch(rows: [Row]) -> Bool {
+  any row in 1..rows.size { rows[row].stretch > 0 }
+}
+
+// Every baseline, shape and mark lies between y = 0 and the layout's height.
+pub spec fn is_on_page(rows: [Row], layout: Layout) -> Bool {
+  has_every_row(rows, layout.marks, layout.baselines) and every row in 0..rows.size {
+    baseline = layout.baselines[row]
+    lie_within(
+      solids_of(rows, layout.marks, row),
+      rows[row].baseline,
+      -baseline,
+      layout.height - baseline,
+    )
+  }
+}
+
+// Measured from the baseline, it and all the shapes' corners are between `top` and `bottom`.
+pub spec fn lie_within(shapes: [Shape], baseline: Int, top: Int, bottom: Int) -> Bool {
+  top <= 0 <= bottom and every shape in shapes {
+    top <= shape.top_left - baseline <= bottom - shape.thickness
+      and top <= shape.top_right - baseline <= bottom - shape.thickness
+  }
+}

@@ -5,6 +5,11 @@ part of strips
 // Widens the gaps until the rows take exactly `height`, or leaves them as they are if none of them
 // may stretch. The rows mustn't already be taller than that.
 fn stretch(rows: [Row], extents: [Extent], packed: [Int], height: Size) -> List<Int> {
+  proved require extents.size == rows.size, packed.size == rows.size, have_baselines(extents)
+  proved require are_in_order(rows, packed), fit(extents, packed, height)
+  claim are_no_closer(packed, result) and fit(extents, result, height)
+  claim if can_stretch(rows) { not fit(extents, result, height - 1) }
+
   weights = running_weights(rows)
   total = weights.last() else 0
   if total == 0 or total_extent(extents, packed).height() == height { return copy packed }
@@ -13,7 +18,15 @@ fn stretch(rows: [Row], extents: [Extent], packed: [Int], height: Size) -> List<
   // needn't be in the first and last rows. So search for the amount. One more unit never makes the
   // rows more than one unit taller, so the search ends on `height` exactly.
   var too_little: Size = 0, enough = height
+  prove packed[0] <= packed[rows.size - 1] by { first_is_highest(rows, packed, rows.size - 1) }
+  prove share(weights, total, height, rows.size - 1) == height
+    and share(weights, total, height, 0) == 0
   while enough - too_little > 1 {
+    invariant too_little < enough
+    invariant fit_with(extents, packed, weights, total, too_little, height - 1)
+    invariant not fit_with(extents, packed, weights, total, enough, height - 1)
+    decreases enough - too_little
+
     spare = (too_little + enough) / 2
     if total_extent(extents, spread(packed, weights, total, spare)).height() < height {
       too_little = spare
@@ -22,13 +35,21 @@ fn stretch(rows: [Row], extents: [Extent], packed: [Int], height: Size) -> List<
     }
   }
 
+  proof one_more_adds_at_most_one(extents, packed, weights, total, too_little, height - 1)
+  proof later_rows_move_further(weights, total, enough)
   spread(packed, weights, total, enough)
 }
 
 // For each row, the total weight of the gaps above it.
 fn running_weights(rows: [Row]) -> List<Int> {
+  claim result.size == rows.size and are_running_totals(result)
+  claim if can_stretch(rows) { result[rows.size - 1] > 0 }
+
   var weights = List<Int>()
-  for row in rows {
+  for index, row in rows {
+    invariant weights.size == index and are_running_totals(weights)
+    invariant every i in 1..index { rows[i].stretch <= weights[index - 1] }
+
     weights.push(if weights.last() is some(above) { above + row.stretch } else { 0 })
   }
 
@@ -38,5 +59,11 @@ fn running_weights(rows: [Row]) -> List<Int> {
 // Moves each baseline down by the shares of all the gaps above it. Rounding that sum, and not each
 // share, keeps the errors from adding up.
 fn spread(packed: [Int], weights: [Int], total: Int, spare: Size) -> List<Int> {
+  require weights.size == packed.size, total > 0
+  claim result.size == packed.size
+  claim every row in 0..packed.size {
+    result[row] == packed[row] + share(weights, total, spare, row)
+  }
+
   List.filled_by(packed.size, i => packed[i] + Int(i128(spare) * weights[i] / total))
 }

@@ -10,7 +10,15 @@ import ./outline/fractions { fine, parts }
 import ./outline/frontier { Frontier, Landing }
 import ./outline/skyline
 
-part shapes, outlines, marks, packing, stretching, rules, lemmas/outlines, lemmas/packing
+part shapes
+part outlines
+part marks
+part packing
+part stretching
+part rules
+part lemmas/outlines
+part lemmas/packing
+part lemmas/stretching
 
 // All rows share one x axis, but each has its own y axis. A row only ever moves up or down.
 pub data Row {
@@ -71,6 +79,7 @@ pub fn stack(rows: [Row], spacing: Spacing) -> Layout {
   claim are_in_order(rows, result.baselines)
   claim keep_clear(rows, result.marks, result.baselines, spacing.between_rows)
   claim are_tight(rows, result.marks, result.baselines, result.limits, spacing.between_rows)
+  claim is_on_page(rows, result)
 
   marks = rows.map(row => settle_marks(row, spacing.around_marks))
   packing = pack(rows, marks, spacing.between_rows)
@@ -78,6 +87,7 @@ pub fn stack(rows: [Row], spacing: Spacing) -> Layout {
   spec packed = packing.baselines
   layout = on_page(packing.baselines, extents, marks, packing.limits)
   proof {
+    extents_bound_rows(rows, layout, extents)
     spreading_keeps_rules(rows, layout.marks, packed, layout.baselines, spacing.between_rows)
     moving_keeps_limits(
       rows, layout.marks, packed, layout.baselines, layout.limits, spacing.between_rows,
@@ -91,10 +101,35 @@ pub fn stack(rows: [Row], spacing: Spacing) -> Layout {
 // `height`. If no gap may stretch, the layout stays as it was, and so may be shorter. The limits
 // are those of the rows before they were moved apart.
 pub fn stack_to_height(rows: [Row], spacing: Spacing, height: Size) -> Layout fails TooTall {
+  spec tightest = stack(rows, spacing)
+  claim fails == (tightest.height > height)
+  claim if succeeds {
+    result.marks == tightest.marks and result.limits == tightest.limits
+  }
+
+  claim if succeeds { are_no_closer(tightest.baselines, result.baselines) }
+  claim if succeeds { are_in_order(rows, result.baselines) }
+  claim if succeeds {
+    keep_clear(rows, result.marks, result.baselines, spacing.between_rows)
+  }
+
+  claim if succeeds { is_on_page(rows, result) and result.height <= height }
+  claim if succeeds and can_stretch(rows) { result.height == height }
+
   packed = stack(rows, spacing)
   if packed.height > height { fail TooTall { needed: packed.height, available: height } }
   extents = extents_of(rows, packed.marks)
-  on_page(stretch(rows, extents, packed.baselines, height), extents, packed.marks, packed.limits)
+  proof page_bounds_extents(rows, packed, extents)
+  layout =
+    on_page(stretch(rows, extents, packed.baselines, height), extents, packed.marks, packed.limits)
+  proof {
+    extents_bound_rows(rows, layout, extents)
+    spreading_keeps_rules(
+      rows, layout.marks, tightest.baselines, layout.baselines, spacing.between_rows,
+    )
+  }
+
+  layout
 }
 
 // Moves the rows together until their highest point is at y = 0.
@@ -104,6 +139,8 @@ fn on_page(
   take marks: List<List<Shape>>,
   take limits: List<Limit>,
 ) -> Layout {
+  proved require baselines.size == extents.size, have_baselines(extents)
+
   whole = total_extent(extents, baselines)
   Layout { baselines: baselines.map(y => y - whole.top), marks, limits, height: whole.height() }
 }

@@ -1,0 +1,120 @@
+// Why the rows lie on the page, and why stretching ends on the height that was asked for.
+
+part of strips
+
+// The shapes and the baseline lie within the extent, and it has no room to spare.
+spec fn Extent.is_extent_of(self, shapes: [Shape], baseline: Int) -> Bool {
+  lie_within(shapes, baseline, @top, @bottom)
+    and (@top == 0
+      or any shape in shapes { @top == min(shape.top_left, shape.top_right) - baseline })
+    and (@bottom == 0 or any shape in shapes {
+      @bottom == max(shape.top_left, shape.top_right) + shape.thickness - baseline
+    })
+}
+
+spec fn are_extents_of(rows: [Row], marks: [List<Shape>], extents: [Extent]) -> Bool {
+  marks.size == rows.size and extents.size == rows.size and every row in 0..rows.size {
+    extents[row].is_extent_of(solids_of(rows, marks, row), rows[row].baseline)
+  }
+}
+
+spec fn have_baselines(extents: [Extent]) -> Bool {
+  every extent in extents { extent.top <= 0 <= extent.bottom }
+}
+
+spec fn Extent.is_total_of(self, extents: [Extent], baselines: [Int]) -> Bool {
+  if extents.size == 0 { return @top == 0 and @bottom == 0 }
+  are_between(extents, baselines, @top, @bottom)
+    and (any row in 0..extents.size { @top == baselines[row] + extents[row].top })
+    and any row in 0..extents.size { @bottom == baselines[row] + extents[row].bottom }
+}
+
+spec fn are_between(extents: [Extent], baselines: [Int], top: Int, bottom: Int) -> Bool {
+  baselines.size == extents.size and every row in 0..extents.size {
+    top <= baselines[row] + extents[row].top and baselines[row] + extents[row].bottom <= bottom
+  }
+}
+
+// No row's bottom is more than `height` below any row's top.
+spec fn fit(extents: [Extent], baselines: [Int], height: Int) -> Bool {
+  baselines.size == extents.size and every a in 0..extents.size {
+    every b in 0..extents.size {
+      (baselines[a] + extents[a].bottom) - (baselines[b] + extents[b].top) <= height
+    }
+  }
+}
+
+// The same, once `spare` has been shared out.
+spec fn fit_with(
+  extents: [Extent],
+  packed: [Int],
+  weights: [Int],
+  total: Int,
+  spare: Int,
+  height: Int,
+) -> Bool {
+  packed.size == extents.size and every a in 0..extents.size {
+    every b in 0..extents.size {
+      bottom = packed[a] + share(weights, total, spare, a) + extents[a].bottom
+      top = packed[b] + share(weights, total, spare, b) + extents[b].top
+      bottom - top <= height
+    }
+  }
+}
+
+// How far a row moves down.
+spec fn share(weights: [Int], total: Int, spare: Int, row: Int) -> Int {
+  opaque
+  if total > 0 and 0 <= row < weights.size { spare * weights[row] / total } else { 0 }
+}
+
+spec fn are_running_totals(weights: [Int]) -> Bool {
+  (weights.size == 0 or weights[0] == 0) and every row in 0..weights.size {
+    every earlier in 0..=row { 0 <= weights[earlier] <= weights[row] }
+  }
+}
+
+proof fn extents_bound_rows(rows: [Row], layout: Layout, extents: [Extent]) {
+  require are_extents_of(rows, layout.marks, extents),
+    are_between(extents, layout.baselines, 0, layout.height)
+  claim is_on_page(rows, layout)
+}
+
+proof fn page_bounds_extents(rows: [Row], layout: Layout, extents: [Extent]) {
+  require are_extents_of(rows, layout.marks, extents), is_on_page(rows, layout)
+  claim are_between(extents, layout.baselines, 0, layout.height)
+}
+
+proof fn first_is_highest(rows: [Row], baselines: [Int], row: Int) {
+  require are_in_order(rows, baselines), 0 <= row < baselines.size
+  claim baselines[0] <= baselines[row]
+}
+
+proof fn later_rows_move_further(weights: [Int], total: Int, spare: Int) {
+  require are_running_totals(weights), total > 0, spare >= 0
+  claim every row in 0..weights.size {
+    every earlier in 0..row {
+      share(weights, total, spare, earlier) <= share(weights, total, spare, row)
+    }
+  }
+}
+
+proof fn one_more_adds_at_most_one(
+  extents: [Extent],
+  packed: [Int],
+  weights: [Int],
+  total: Int,
+  spare: Int,
+  height: Int,
+) {
+  require total > 0,
+    spare >= 0,
+    weights.size == extents.size,
+    every weight in weights { 0 <= weight <= total }
+  require fit_with(extents, packed, weights, total, spare, height)
+  claim fit_with(extents, packed, weights, total, spare + 1, height + 1)
+
+  prove every row in 0..weights.size {
+    0 <= share(weights, total, spare + 1, row) - share(weights, total, spare, row) <= 1
+  }
+}
