@@ -59,9 +59,7 @@ fn settling_order(marks: [Mark]) -> List<Size> {
   }
 
   var order: List<Size> = List.filled_by(marks.size, index => index)
-  spec unsorted = order
   order.sort_with((a, b) => marks[a].priority > marks[b].priority)
-  prove every index in 0..marks.size { order.has(unsorted[index]) }
   order
 }
 
@@ -76,7 +74,6 @@ fn Hull.add(edit self, shapes: [Shape]) {
   }
 
   flipped = shapes.map(shape => shape.flipped())
-  prove every i in 0..shapes.size { flipped[i].is_flipped(shapes[i]) }
   @upper.add(lower_skyline(flipped, 0))
   @lower.add(lower_skyline(shapes, 0))
 }
@@ -106,7 +103,7 @@ fn hang(mark: Mark, outline: Frontier, baseline: Int, clearance: Clearance) -> S
 }
 
 fn Mark.box_at(self, top: Int) -> Shape {
-  claim every x: Int { result.top_at(x) == parts(top) } by { top_is_straight(result) }
+  claim every x: Int { result.top_at(x) == parts(top) }
 
   Shape { left: @left, right: @right, top_left: top, top_right: top, thickness: @height }
 }

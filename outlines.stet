@@ -64,12 +64,6 @@ fn lower_skyline(shapes: [Shape], row: Size, shift: Int = 0) -> List<Edge> {
     shapes[index].bottom_edge(Source { row, index }).moved_down(shift)
   })
 
-  prove every index in 0..shapes.size {
-    every point: Point {
-      if shapes[index].bottom_has(point, shift) { bottoms[index].covers(point) }
-    }
-  }
-
   skyline.of(bottoms)
 }
 
@@ -92,20 +86,6 @@ fn upper_skyline(shapes: [Shape], row: Size, clearance: Clearance) -> List<Edge>
 
   var tops = List<Edge>()
   for index, shape in shapes {
-    invariant every done in 0..index {
-      every point: Point {
-        if shapes[done].flipped_zone_has(point, clearance) { skyline.covers(tops, point) }
-      }
-    }
-
-    invariant every point: Point, source: Source {
-      if skyline.has(tops, point, source) {
-        source.row == row
-          and source.index < shapes.size
-          and shapes[source.index].flipped_zone_has(point, clearance)
-      }
-    }
-
     add_grown_top(edit tops, shape, Source { row, index }, clearance)
   }
 

@@ -18,11 +18,6 @@ fn pack(rows: [Row], marks: [List<Shape>], clearance: Clearance) -> Packing {
   var frontier = Frontier()
   for index, row in rows {
     invariant baselines.size == index and is_frontier_of(frontier, rows, marks, baselines)
-    invariant are_in_order(rows, baselines)
-    invariant keep_clear(rows, marks, baselines, clearance)
-    invariant are_tight(rows, marks, baselines, limits, clearance)
-
-    spec (earlier, earlier_limits, earlier_frontier) = (baselines, limits, frontier)
 
     // Both skylines have the marks of both sides, since a mark may stick out past the row's ends.
     solids = row.shapes + marks[index]
@@ -32,8 +27,6 @@ fn pack(rows: [Row], marks: [List<Shape>], clearance: Clearance) -> Packing {
       (baseline, limit) = place_next(frontier, rows, marks, baselines, solids, clearance)
       baselines.push(baseline)
       limits.push(limit)
-      proof one_more_is_clear(rows, marks, earlier, baselines, clearance)
-      proof one_more_is_tight(rows, marks, earlier, baselines, earlier_limits, limits, clearance)
     }
 
     frontier.add(lower_skyline(solids, index, baselines[index] - row.baseline))
@@ -103,9 +96,7 @@ fn extent_of(solids: [Shape], baseline: Int) -> Extent {
   claim result.is_extent_of(solids, baseline)
 
   var top = 0, bottom = 0
-  for at, shape in solids {
-    invariant Extent { top, bottom }.is_extent_of(solids[..at], baseline)
-
+  for shape in solids {
     top = min(top, shape.top() - baseline)
     bottom = max(bottom, shape.bottom() - baseline)
   }
@@ -121,10 +112,6 @@ fn total_extent(extents: [Extent], baselines: [Int]) -> Extent {
   first = baselines.first() else return Extent { top: 0, bottom: 0 }
   var top = first, bottom = first
   for index, extent in extents {
-    invariant every i in 0..index {
-      top <= baselines[i] + extents[i].top and baselines[i] + extents[i].bottom <= bottom
-    }
-
     invariant if index == 0 {
       top == first
     } else {

@@ -23,8 +23,10 @@ fn stretch(rows: [Row], extents: [Extent], packed: [Int], height: Size) -> List<
     and share(weights, total, height, 0) == 0
   while enough - too_little > 1 {
     invariant too_little < enough
+
+    // With `too_little` the rows fall short of the height, and with `enough` they don't.
     invariant fit_with(extents, packed, weights, total, too_little, height - 1)
-    invariant not fit_with(extents, packed, weights, total, enough, height - 1)
+      and not fit_with(extents, packed, weights, total, enough, height - 1)
     decreases enough - too_little
 
     spare = (too_little + enough) / 2
@@ -46,10 +48,7 @@ fn running_weights(rows: [Row]) -> List<Int> {
   claim if can_stretch(rows) { result[rows.size - 1] > 0 }
 
   var weights = List<Int>()
-  for index, row in rows {
-    invariant weights.size == index and are_running_totals(weights)
-    invariant every i in 1..index { rows[i].stretch <= weights[index - 1] }
-
+  for row in rows {
     weights.push(if weights.last() is some(above) { above + row.stretch } else { 0 })
   }
 

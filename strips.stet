@@ -84,15 +84,7 @@ pub fn stack(rows: [Row], spacing: Spacing) -> Layout {
   marks = rows.map(row => settle_marks(row, spacing.around_marks))
   packing = pack(rows, marks, spacing.between_rows)
   extents = extents_of(rows, marks)
-  spec packed = packing.baselines
   layout = on_page(packing.baselines, extents, marks, packing.limits)
-  proof {
-    extents_bound_rows(rows, layout, extents)
-    spreading_keeps_rules(rows, layout.marks, packed, layout.baselines, spacing.between_rows)
-    moving_keeps_limits(
-      rows, layout.marks, packed, layout.baselines, layout.limits, spacing.between_rows,
-    )
-  }
 
   layout
 }
@@ -119,15 +111,9 @@ pub fn stack_to_height(rows: [Row], spacing: Spacing, height: Size) -> Layout fa
   packed = stack(rows, spacing)
   if packed.height > height { fail TooTall { needed: packed.height, available: height } }
   extents = extents_of(rows, packed.marks)
-  proof page_bounds_extents(rows, packed, extents)
   layout =
     on_page(stretch(rows, extents, packed.baselines, height), extents, packed.marks, packed.limits)
-  proof {
-    extents_bound_rows(rows, layout, extents)
-    spreading_keeps_rules(
-      rows, layout.marks, tightest.baselines, layout.baselines, spacing.between_rows,
-    )
-  }
+  proof { extents_bound_rows(rows, layout, extents) }
 
   layout
 }

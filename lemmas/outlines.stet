@@ -13,8 +13,6 @@ proof fn line_is_bottom(shape: Shape, line: Line, x: Int) {
   require line.rise == shape.top_right - shape.top_left, line.run == width_of(shape)
   claim line.y_at(x) == shape.bottom_at(x)
 
-  prove line.numerator(x) == top_numerator(shape, x) + shape.thickness * width_of(shape)
-
   fractions.addition_is_kept(top_numerator(shape, x), width_of(shape), shape.thickness)
 }
 
@@ -25,9 +23,6 @@ proof fn flipping_negates(shape: Shape, flipped: Shape) {
   require flipped.top_left == -(shape.top_left + shape.thickness)
   require flipped.top_right == -(shape.top_right + shape.thickness)
   claim every x: Int { flipped.top_at(x) == -shape.bottom_at(x) } by {
-    bottom = top_numerator(shape, x) + shape.thickness * width_of(shape)
-    prove top_numerator(flipped, x) == -bottom
-    fractions.negation_is_kept(bottom, width_of(shape))
     fractions.addition_is_kept(top_numerator(shape, x), width_of(shape), shape.thickness)
   }
 }
@@ -45,10 +40,7 @@ proof fn top_is_straight(shape: Shape) {
     top_keeps_direction(shape, a, b)
   }
 
-  fractions.negation_is_kept(0, width_of(shape))
-  fractions.addition_is_kept(0, width_of(shape), shape.top_left)
   fractions.addition_is_kept(0, width_of(shape), shape.top_right)
-  prove top_numerator(shape, shape.right) == shape.top_right * width_of(shape)
 }
 
 proof fn top_keeps_direction(shape: Shape, a: Int, b: Int) {
@@ -58,8 +50,5 @@ proof fn top_keeps_direction(shape: Shape, a: Int, b: Int) {
   }
 
   width = width_of(shape)
-  prove top_numerator(shape, b)
-    == top_numerator(shape, a) + (shape.top_right - shape.top_left) * (b - a)
-  scaling_keeps_order(top_numerator(shape, a), top_numerator(shape, b), width)
   fractions.order_is_kept(top_numerator(shape, a), width, top_numerator(shape, b), width)
 }

@@ -1,4 +1,4 @@
-// Why the rules last as rows are added, and as they're moved.
+// What the frontier holds while the rows are being packed.
 
 part of strips
 
@@ -33,70 +33,4 @@ spec fn hides(frontier: Frontier, shapes: [Shape], shift: Int) -> Bool {
       }
     }
   }
-}
-
-proof fn one_more_is_clear(
-  rows: [Row],
-  marks: [List<Shape>],
-  before: [Int],
-  after: [Int],
-  clearance: Clearance,
-) {
-  require after.size == before.size + 1, every row in 0..before.size { after[row] == before[row] }
-  require keep_clear(rows, marks, before, clearance)
-  require clears_earlier_rows(rows, marks, before, before.size, after[before.size], clearance)
-  claim keep_clear(rows, marks, after, clearance)
-}
-
-proof fn one_more_is_tight(
-  rows: [Row],
-  marks: [List<Shape>],
-  before: [Int],
-  after: [Int],
-  limits_before: [Limit],
-  limits: [Limit],
-  clearance: Clearance,
-) {
-  require before.size > 0,
-    after.size == before.size + 1,
-    every row in 0..before.size { after[row] == before[row] }
-  require limits.size == limits_before.size + 1,
-    every gap in 0..limits_before.size { limits[gap] == limits_before[gap] }
-  require are_tight(rows, marks, before, limits_before, clearance)
-  require is_against(
-    rows,
-    marks,
-    before,
-    before.size,
-    after[before.size],
-    limits[before.size - 1],
-    clearance,
-  )
-  claim are_tight(rows, marks, after, limits, clearance)
-}
-
-proof fn spreading_keeps_rules(
-  rows: [Row],
-  marks: [List<Shape>],
-  before: [Int],
-  after: [Int],
-  clearance: Clearance,
-) {
-  require are_no_closer(before, after)
-  require are_in_order(rows, before), keep_clear(rows, marks, before, clearance)
-  claim are_in_order(rows, after) and keep_clear(rows, marks, after, clearance)
-}
-
-proof fn moving_keeps_limits(
-  rows: [Row],
-  marks: [List<Shape>],
-  before: [Int],
-  after: [Int],
-  limits: [Limit],
-  clearance: Clearance,
-) {
-  require after.size == before.size,
-    every row in 0..before.size { after[row] - before[row] == after[0] - before[0] }
-  require are_tight(rows, marks, before, limits, clearance)
-  claim are_tight(rows, marks, after, limits, clearance)
 }

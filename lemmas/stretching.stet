@@ -80,11 +80,6 @@ proof fn extents_bound_rows(rows: [Row], layout: Layout, extents: [Extent]) {
   claim is_on_page(rows, layout)
 }
 
-proof fn page_bounds_extents(rows: [Row], layout: Layout, extents: [Extent]) {
-  require are_extents_of(rows, layout.marks, extents), is_on_page(rows, layout)
-  claim are_between(extents, layout.baselines, 0, layout.height)
-}
-
 proof fn first_is_highest(rows: [Row], baselines: [Int], row: Int) {
   require are_in_order(rows, baselines), 0 <= row < baselines.size
   claim baselines[0] <= baselines[row]

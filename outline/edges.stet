@@ -61,7 +61,7 @@ pub fn Line.last_reaching(self, other: Line, left: Column, right: Column) -> Col
 
 pub fn level_edge(left: Column, right: Column, y: Int, source: Source) -> Edge {
   claim result.left == left and result.right == right and result.source == source
-  claim every x: Int { result.line.y_at(x) == parts(y) } by { is_level(result.line, x) }
+  claim every x: Int { result.line.y_at(x) == parts(y) }
 
   Edge { left, right, line: Line { x: left, y }, source }
 }

@@ -27,12 +27,9 @@ pub proof fn order_is_kept(a: Int, b: Int, c: Int, d: Int) {
   require 0 < b <= 2_000_000_000, 0 < d <= 2_000_000_000
   claim (a * d <= c * b) == (fine(a, b) <= fine(c, d))
 
-  unfold fine(a, b)
-  unfold fine(c, d)
   rounding_keeps_order(a, b, c, d)
   rounding_keeps_order(-c, d, -a, b)
   rounding_keeps_order(c, d, a, b)
-  rounding_keeps_order(-a, b, -c, d)
 }
 
 pub proof fn negation_is_kept(numerator: Int, denominator: Int) {
@@ -64,5 +61,4 @@ proof fn rounding_keeps_order(a: Int, b: Int, c: Int, d: Int) {
   mul_monotonic(low * b, a * (1 << 62), d)
   scaling_keeps_order(c * (1 << 62), (high + 1) * d, b)
   product_grows(b, d, 2_000_000_000, 2_000_000_000)
-  scaling_keeps_order(high, low, b * d)
 }

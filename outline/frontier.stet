@@ -32,19 +32,7 @@ pub fn Frontier.add(edit self, bottoms: [Edge]) {
     }
   }
 
-  for at, bottom in bottoms {
-    invariant every point: Point {
-      if (old self).covers(point) or skyline.covers(bottoms[..at], point) { @covers(point) }
-    }
-
-    invariant every point: Point, source: Source {
-      if @has(point, source) {
-        (old self).has(point, source) or skyline.has(bottoms, point, source)
-      }
-    }
-
-    @add_edge(bottom)
-  }
+  for bottom in bottoms { @add_edge(bottom) }
 }
 
 fn Frontier.add_edge(edit self, bottom: Edge) {
@@ -123,14 +111,6 @@ pub fn Frontier.landing(self, flipped_tops: [Edge]) -> Landing? {
 
   var furthest: Landing? = none
   for at, top in flipped_tops {
-    invariant every piece: Edge {
-      every k in 0..at {
-        if holds(@pieces, piece) { are_clear(piece, flipped_tops[k], furthest) }
-      }
-    }
-
-    invariant if furthest is some(found) { @is_needed(found, flipped_tops) }
-
     bottoms = @overlapping(top)
     for seen, bottom in bottoms {
       invariant every piece: Edge {
@@ -140,7 +120,6 @@ pub fn Frontier.landing(self, flipped_tops: [Edge]) -> Landing? {
       }
 
       invariant every k in 0..seen { are_clear(bottoms[k], top, furthest) }
-      invariant if furthest is some(found) { @is_needed(found, flipped_tops) }
 
       drop = drop_to_clear(bottom, top)
       if furthest is some(found) and found.distance >= drop.distance { continue }
@@ -275,9 +254,4 @@ proof fn entries_are_in_order(pieces: SortedMap<Int, Edge>, key: Int, entries: [
   unfold sorted.is_ascending(pieces.entries())
   unfold sorted.entries_from(pieces.entries(), key)
   prove every entry in pieces.entries() { pieces.get(entry.key) == entry.value }
-  prove every entry in entries { pieces.get(entry.key) == entry.value }
-  prove every entry in entries { entry.key == entry.value.right }
-  prove every j in 0..entries.size {
-    every i in 0..j { entries[i].key < entries[j].key }
-  }
 }

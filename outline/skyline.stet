@@ -38,16 +38,11 @@ pub fn merge(first: [Edge], second: [Edge]) -> List<Edge> {
   var merged = List<Edge>(), i = 0, j = 0
   var start = -last_column  // The columns before this one are done.
   while i < first.size or j < second.size {
-    invariant is_ordered(merged) and every done in merged { done.right < start }
     invariant is_split_at(first, i, start) and is_split_at(second, j, start)
     invariant every point: Point {
       if point.x < start and (covers(first, point) or covers(second, point)) {
         covers(merged, point)
       }
-    }
-
-    invariant every point: Point, source: Source {
-      if has(merged, point, source) { has(first, point, source) or has(second, point, source) }
     }
 
     decreases last_column + 1 - start

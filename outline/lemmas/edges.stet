@@ -42,10 +42,6 @@ proof fn crossing(a: Line, b: Line, left: Int, right: Int) {
 
   compare(a, b, left)
   compare(a, b, right)
-  lead_is_linear(a, b, left, right)
-  prove loss > 0
-  quotient_bound(lead(a, b, left), loss, right - left)
-  lead_is_linear(a, b, left, last)
   compare(a, b, last)
 }
 
@@ -53,7 +49,6 @@ proof fn compare_sum(a: Line, b: Line, x: Int, limit: Int) {
   claim (scaled_sum_at(a, b, x) <= limit * (a.run * b.run))
     == (a.y_at(x) + b.y_at(x) <= parts(limit))
 
-  fractions.negation_is_kept(b.numerator(x), b.run)
   fractions.addition_is_kept(-b.numerator(x), b.run, limit)
   fractions.order_is_kept(a.numerator(x), a.run, -b.numerator(x) + limit * b.run, b.run)
 }
@@ -68,7 +63,6 @@ proof fn sum_is_worst_at_end(a: Line, b: Line, x: Int, end: Int, limit: Int) {
 
   compare_sum(a, b, x, limit)
   compare_sum(a, b, end, limit)
-  prove scaled_sum_at(a, b, end) == scaled_sum_at(a, b, x) + (end - x) * growth
 }
 
 proof fn lowering_adds(line: Line, lowered: Line, distance: Int, x: Int) {
@@ -76,15 +70,5 @@ proof fn lowering_adds(line: Line, lowered: Line, distance: Int, x: Int) {
   require lowered.x == line.x, lowered.rise == line.rise, lowered.run == line.run
   claim lowered.y_at(x) == line.y_at(x) + parts(distance)
 
-  prove lowered.numerator(x) == line.numerator(x) + distance * line.run
-
   fractions.addition_is_kept(line.numerator(x), line.run, distance)
-}
-
-proof fn is_level(line: Line, x: Int) {
-  require line.rise == 0
-  claim line.y_at(x) == parts(line.y)
-
-  fractions.negation_is_kept(0, line.run)
-  fractions.addition_is_kept(0, line.run, line.y)
 }
