@@ -84,9 +84,7 @@ pub fn stack(rows: [Row], spacing: Spacing) -> Layout {
   marks = rows.map(row => settle_marks(row, spacing.around_marks))
   packing = pack(rows, marks, spacing.between_rows)
   extents = extents_of(rows, marks)
-  layout = on_page(packing.baselines, extents, marks, packing.limits)
-
-  layout
+  on_page(packing.baselines, extents, marks, packing.limits)
 }
 
 // Stacks the rows, and then widens the gaps in proportion to their `stretch` until the rows fill

@@ -4,7 +4,7 @@
 
 import ./edges { Column, Edge, Point, Source, last_column }
 
-// Builds the skyline of edges that are in any order, in O(n log n) time.
+// Builds the skyline of edges that are in any order, in about n log n steps.
 pub fn of(edges: [Edge]) -> List<Edge> {
   // No edge is lower than the skyline, and every point of the skyline is on an edge.
   claim is_ordered(result)
