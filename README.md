@@ -53,7 +53,8 @@ All numbers are whole, and slopes are compared exactly, so choose a unit as fine
 A million slopes or boxes take under a second, whether they're in 2 rows or 500,000. Deep piles of marks are slower, since each mark is compared with all of the outline that it spans: a pile of 1,000 over 10,000 slopes takes half a second. bench/main.stet times these.
 
 ## What's proved
-These hold for every call that returns. The claims are on the two functions in strips.stet, and rules.stet defines their terms.
+These hold for every call that returns. The claims are on the public functions, and rules.stet defines their terms.
+- `Shape.box` and `Shape.slope` make a shape with exactly the corners and thickness that you gave.
 - Every shape and mark keeps its clearance from those of all other rows, at every whole x, with or without stretching.
 - Rows stay in order, and keep their minimum distances.
 - Each mark keeps its x and its size, and is settled on its own side, clear of its row's shapes and outside every mark of higher priority that's in its way.
@@ -62,7 +63,6 @@ These hold for every call that returns. The claims are on the two functions in s
 - `stack_to_height` fails exactly when the packed rows are too tall. Otherwise it brings no two rows closer, leaves the marks and limits as they were, and never overruns the height. If any gap has weight, the layout's height is exactly the one asked for.
 
 ## What's only tested
-- `Shape.box` and `Shape.slope` make the shapes that they describe.
 - The clearance also holds between whole values of x.
 - A mark is no further out than it has to be, and the layout's height has nothing to spare at the top or bottom.
 - Each gap's share of the spare height is less than 1 from its exact share by weight.

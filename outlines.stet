@@ -8,6 +8,8 @@ pub data Clearance { vertical: Length, horizontal: Length }
 
 // The same clearance in both directions, so that no two points come closer than `distance`.
 pub fn Clearance.new(distance: Length) -> Clearance {
+  claim result.vertical == distance and result.horizontal == distance
+
   Clearance { vertical: distance, horizontal: distance }
 }
 

@@ -15,6 +15,17 @@ pub spec fn Shape.top_at(self, x: Int) -> Int {
 
 pub spec fn Shape.bottom_at(self, x: Int) -> Int { @top_at(x) + parts(@thickness) }
 
+// The shape fills the columns from x1 to x2, from `top` down to `bottom`, and nothing else.
+pub spec fn Shape.is_box(self, x1: Int, x2: Int, top: Int, bottom: Int) -> Bool {
+  @runs_between(x1, top, x2, top) and @thickness == bottom - top
+}
+
+// The two ends of the shape's top are (x1, y1) and (x2, y2), in either order.
+pub spec fn Shape.runs_between(self, x1: Int, y1: Int, x2: Int, y2: Int) -> Bool {
+  (@left == x1 and @top_left == y1 and @right == x2 and @top_right == y2)
+    or (@left == x2 and @top_left == y2 and @right == x1 and @top_right == y1)
+}
+
 // Whether two x are near enough for the vertical clearance to apply.
 pub spec fn Clearance.joins(self, a: Int, b: Int) -> Bool { -@horizontal <= a - b <= @horizontal }
 

@@ -23,6 +23,8 @@ Shape is Equal
 
 // The box with opposite corners (x1, y1) and (x2, y2). It may have no width or no height.
 pub fn Shape.box(x1: Coordinate, y1: Coordinate, x2: Coordinate, y2: Coordinate) -> Shape {
+  claim result.is_box(x1, x2, min(y1, y2), max(y1, y2))
+
   top = min(y1, y2)
   Shape {
     left: min(x1, x2),
@@ -42,6 +44,12 @@ pub fn Shape.slope(
   y2: Coordinate,
   thickness: Length = 0,
 ) -> Shape {
+  claim if x1 != x2 {
+    result.runs_between(x1, y1, x2, y2) and result.thickness == thickness
+  }
+
+  claim if x1 == x2 { result.is_box(x1, x2, min(y1, y2), max(y1, y2) + thickness) }
+
   if x1 == x2 {
     return Shape { ..Shape.box(x1, y1, x2, y2), thickness: (y2 - y1).abs() + thickness }
   }
