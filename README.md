@@ -59,12 +59,12 @@ These hold for every call that returns. The claims are on the public functions, 
 - Rows stay in order, and keep their minimum distances.
 - Each mark keeps its x and its size, and is settled on its own side, clear of its row's shapes and outside every mark of higher priority that's in its way.
 - After `stack`, no row but the first could move up by 1: it would break the very contact or minimum distance that's named for its gap.
-- Everything lies between y = 0 and the layout's height.
-- `stack_to_height` fails exactly when the packed rows are too tall. Otherwise it brings no two rows closer, leaves the marks and limits as they were, and never overruns the height. If any gap has weight, the layout's height is exactly the one asked for.
+- Everything lies between y = 0 and the layout's height, and some baseline, shape or mark is at each of the two.
+- `stack_to_height` fails exactly when the packed rows are too tall, and `TooTall` then has their height and the one that you asked for. Otherwise it brings no two rows closer, leaves the marks and limits as they were, and never overruns the height. If any gap has weight, the layout's height is exactly the one asked for.
 
 ## What's only tested
 - The clearance also holds between whole values of x.
-- A mark is no further out than it has to be, and the layout's height has nothing to spare at the top or bottom.
+- A mark is no further out than it has to be.
 - Each gap's share of the spare height is less than 1 from its exact share by weight.
 - No valid input panics. The indexes and sums that aren't proved safe are checked at run time.
 

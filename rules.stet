@@ -218,6 +218,28 @@ pub spec fn is_on_page(rows: [Row], layout: Layout) -> Bool {
   }
 }
 
+// Something is at y = 0 and something is at the layout's height, so the page has no padding.
+pub spec fn fills_page(rows: [Row], layout: Layout) -> Bool {
+  if rows.size == 0 { return layout.height == 0 }
+  has_every_row(rows, layout.marks, layout.baselines)
+    and (any row in 0..rows.size {
+      reach(solids_of(rows, layout.marks, row), rows[row].baseline, -layout.baselines[row])
+    })
+    and any row in 0..rows.size {
+      y = layout.height - layout.baselines[row]
+      reach(solids_of(rows, layout.marks, row), rows[row].baseline, y)
+    }
+}
+
+// Measured from the baseline, either it or one of the shapes' corners is at `y`.
+pub spec fn reach(shapes: [Shape], baseline: Int, y: Int) -> Bool {
+  y == 0 or any shape in shapes { shape.has_corner_at(baseline + y) }
+}
+
+pub spec fn Shape.has_corner_at(self, y: Int) -> Bool {
+  y == @top_left or y == @top_right or y == @top_left + @thickness or y == @top_right + @thickness
+}
+
 // Measured from the baseline, it and all the shapes' corners are between `top` and `bottom`.
 pub spec fn lie_within(shapes: [Shape], baseline: Int, top: Int, bottom: Int) -> Bool {
   top <= 0 <= bottom and every shape in shapes {

@@ -79,7 +79,7 @@ pub fn stack(rows: [Row], spacing: Spacing) -> Layout {
   claim are_in_order(rows, result.baselines)
   claim keep_clear(rows, result.marks, result.baselines, spacing.between_rows)
   claim are_tight(rows, result.marks, result.baselines, result.limits, spacing.between_rows)
-  claim is_on_page(rows, result)
+  claim is_on_page(rows, result) and fills_page(rows, result)
 
   marks = rows.map(row => settle_marks(row, spacing.around_marks))
   packing = pack(rows, marks, spacing.between_rows)
@@ -93,6 +93,7 @@ pub fn stack(rows: [Row], spacing: Spacing) -> Layout {
 pub fn stack_to_height(rows: [Row], spacing: Spacing, height: Size) -> Layout fails TooTall {
   spec tightest = stack(rows, spacing)
   claim fails == (tightest.height > height)
+  claim if fails TooTall { needed, available } { needed == tightest.height and available == height }
   claim if succeeds {
     result.marks == tightest.marks and result.limits == tightest.limits
   }
@@ -103,7 +104,8 @@ pub fn stack_to_height(rows: [Row], spacing: Spacing, height: Size) -> Layout fa
     keep_clear(rows, result.marks, result.baselines, spacing.between_rows)
   }
 
-  claim if succeeds { is_on_page(rows, result) and result.height <= height }
+  claim if succeeds { is_on_page(rows, result) and fills_page(rows, result) }
+  claim if succeeds { result.height <= height }
   claim if succeeds and can_stretch(rows) { result.height == height }
 
   packed = stack(rows, spacing)

@@ -5,11 +5,8 @@ part of strips
 // The shapes and the baseline lie within the extent, and it has no room to spare.
 spec fn Extent.is_extent_of(self, shapes: [Shape], baseline: Int) -> Bool {
   lie_within(shapes, baseline, @top, @bottom)
-    and (@top == 0
-      or any shape in shapes { @top == min(shape.top_left, shape.top_right) - baseline })
-    and (@bottom == 0 or any shape in shapes {
-      @bottom == max(shape.top_left, shape.top_right) + shape.thickness - baseline
-    })
+    and reach(shapes, baseline, @top)
+    and reach(shapes, baseline, @bottom)
 }
 
 spec fn are_extents_of(rows: [Row], marks: [List<Shape>], extents: [Extent]) -> Bool {
@@ -75,9 +72,9 @@ spec fn are_running_totals(weights: [Int]) -> Bool {
 }
 
 proof fn extents_bound_rows(rows: [Row], layout: Layout, extents: [Extent]) {
-  require are_extents_of(rows, layout.marks, extents),
-    are_between(extents, layout.baselines, 0, layout.height)
-  claim is_on_page(rows, layout)
+  require are_extents_of(rows, layout.marks, extents), layout.baselines.size == rows.size
+  require Extent { top: 0, bottom: layout.height }.is_total_of(extents, layout.baselines)
+  claim is_on_page(rows, layout) and fills_page(rows, layout)
 }
 
 proof fn first_is_highest(rows: [Row], baselines: [Int], row: Int) {
