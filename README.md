@@ -61,11 +61,11 @@ These hold for every call that returns. The claims are on the public functions, 
 - After `stack`, no row but the first could move up by 1: it would break the very contact or minimum distance that's named for its gap.
 - Everything lies between y = 0 and the layout's height, and some baseline, shape or mark is at each of the two.
 - `stack_to_height` fails exactly when the packed rows are too tall, and `TooTall` then has their height and the one that you asked for. Otherwise it brings no two rows closer, leaves the marks and limits as they were, and never overruns the height. If any gap has weight, the layout's height is exactly the one asked for.
+- Each gap widens by less than 1 from its exact share, by weight, of what all the gaps gain. A gap of weight 0 doesn't widen at all. If no gap has weight, or there's no height to spare, the layout is the one that `stack` returns.
 
 ## What's only tested
 - The clearance also holds between whole values of x.
 - A mark is no further out than it has to be.
-- Each gap's share of the spare height is less than 1 from its exact share by weight.
 - No valid input panics. The indexes and sums that aren't proved safe are checked at run time.
 
 The tests compare thousands of random scenes with a plain version that tries every pair of shapes, including scenes that use the whole range of coordinates.

@@ -201,6 +201,41 @@ pub spec fn are_no_closer(before: [Int], after: [Int]) -> Bool {
   }
 }
 
+// How much wider the gap above a row has become.
+pub spec fn widening(before: [Int], after: [Int], row: Int) -> Int {
+  require 0 < row < before.size, row < after.size
+
+  (after[row] - after[row - 1]) - (before[row] - before[row - 1])
+}
+
+// Each gap has widened by less than 1 from its exact share, by weight, of what they all gained.
+pub spec fn are_shared_by_weight(rows: [Row], before: [Int], after: [Int]) -> Bool {
+  before.size == rows.size and after.size == rows.size and every row in 1..rows.size {
+    last = rows.size - 1
+    spare = (after[last] - after[0]) - (before[last] - before[0])
+    is_fair_share(widening(before, after, row), spare, rows[row].stretch, weight_above(rows, last))
+  }
+}
+
+// `amount` is less than 1 from `spare * weight / total`.
+pub spec fn is_fair_share(amount: Int, spare: Int, weight: Int, total: Int) -> Bool {
+  -total < amount * total - spare * weight < total
+}
+
+// The total weight of the gaps above a row.
+pub spec fn weight_above(rows: [Row], row: Int) -> Int {
+  require 0 <= row < rows.size
+
+  rows[1..row + 1].sum(each => Int(each.stretch))
+}
+
+// A gap with no weight is exactly as wide as it was.
+pub spec fn keep_rigid_gaps(rows: [Row], before: [Int], after: [Int]) -> Bool {
+  before.size == rows.size and after.size == rows.size and every row in 1..rows.size {
+    if rows[row].stretch == 0 { widening(before, after, row) == 0 }
+  }
+}
+
 pub spec fn can_stretch(rows: [Row]) -> Bool {
   any row in 1..rows.size { rows[row].stretch > 0 }
 }

@@ -8,7 +8,12 @@ fn stretch(rows: [Row], extents: [Extent], packed: [Int], height: Size) -> List<
   proved require extents.size == rows.size, packed.size == rows.size, have_baselines(extents)
   proved require are_in_order(rows, packed), fit(extents, packed, height)
   claim are_no_closer(packed, result) and fit(extents, result, height)
-  claim if can_stretch(rows) { not fit(extents, result, height - 1) }
+  claim if can_stretch(rows) {
+    not fit(extents, result, height - 1) and are_shared_by_weight(rows, packed, result)
+  }
+
+  claim keep_rigid_gaps(rows, packed, result)
+  claim if not can_stretch(rows) or not fit(extents, packed, height - 1) { result == packed }
 
   weights = running_weights(rows)
   total = weights.last() else 0
@@ -39,16 +44,22 @@ fn stretch(rows: [Row], extents: [Extent], packed: [Int], height: Size) -> List<
 
   proof one_more_adds_at_most_one(extents, packed, weights, total, too_little, height - 1)
   proof later_rows_move_further(weights, total, enough)
-  spread(packed, weights, total, enough)
+  stretched = spread(packed, weights, total, enough)
+  proof spreading_is_fair(rows, packed, stretched, weights, enough)
+  stretched
 }
 
 // For each row, the total weight of the gaps above it.
 fn running_weights(rows: [Row]) -> List<Int> {
   claim result.size == rows.size and are_running_totals(result)
-  claim if can_stretch(rows) { result[rows.size - 1] > 0 }
+  claim every row in 0..rows.size { result[row] == weight_above(rows, row) }
+  claim can_stretch(rows) == (rows.size > 0 and result[rows.size - 1] > 0)
 
   var weights = List<Int>()
-  for row in rows {
+  for index, row in rows {
+    invariant weights.size == index
+      and every done in 0..index { weights[done] == weight_above(rows, done) }
+
     weights.push(if weights.last() is some(above) { above + row.stretch } else { 0 })
   }
 

@@ -106,7 +106,12 @@ pub fn stack_to_height(rows: [Row], spacing: Spacing, height: Size) -> Layout fa
 
   claim if succeeds { is_on_page(rows, result) and fills_page(rows, result) }
   claim if succeeds { result.height <= height }
-  claim if succeeds and can_stretch(rows) { result.height == height }
+  claim if succeeds and can_stretch(rows) {
+    result.height == height and are_shared_by_weight(rows, tightest.baselines, result.baselines)
+  }
+
+  claim if succeeds { keep_rigid_gaps(rows, tightest.baselines, result.baselines) }
+  claim if succeeds and (tightest.height == height or not can_stretch(rows)) { result == tightest }
 
   packed = stack(rows, spacing)
   if packed.height > height { fail TooTall { needed: packed.height, available: height } }

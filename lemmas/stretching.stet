@@ -110,3 +110,46 @@ proof fn one_more_adds_at_most_one(
     0 <= share(weights, total, spare + 1, row) - share(weights, total, spare, row) <= 1
   }
 }
+
+proof fn spreading_is_fair(
+  rows: [Row],
+  packed: [Int],
+  stretched: [Int],
+  weights: [Int],
+  spare: Int,
+) {
+  spec total = weights[rows.size - 1]
+
+  require rows.size > 0,
+    packed.size == rows.size,
+    stretched.size == rows.size,
+    weights.size == rows.size
+  require total > 0, spare >= 0, are_running_totals(weights)
+  require every row in 0..rows.size { weights[row] == weight_above(rows, row) }
+  require every row in 0..rows.size {
+    stretched[row] == packed[row] + share(weights, total, spare, row)
+  }
+
+  claim are_shared_by_weight(rows, packed, stretched) and keep_rigid_gaps(rows, packed, stretched)
+
+  prove share(weights, total, spare, rows.size - 1) == spare
+    and share(weights, total, spare, 0) == 0
+  prove every row in 1..rows.size { weights[row] == weights[row - 1] + rows[row].stretch }
+  prove every row in 1..rows.size {
+    is_fair_share(widening(packed, stretched, row), spare, rows[row].stretch, total)
+  } by {
+    rounding_is_fair(weights, total, spare, row)
+  }
+}
+
+// Two running totals are each rounded down by less than 1, so their difference is off by less
+// than 1.
+proof fn rounding_is_fair(weights: [Int], total: Int, spare: Int, row: Int) {
+  require total > 0, spare >= 0, 0 < row < weights.size, 0 <= weights[row - 1] <= weights[row]
+  claim is_fair_share(
+    share(weights, total, spare, row) - share(weights, total, spare, row - 1),
+    spare,
+    weights[row] - weights[row - 1],
+    total,
+  )
+}
