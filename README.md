@@ -58,6 +58,7 @@ These hold for every call that returns. The claims are on the public functions, 
 - Every shape and mark keeps its clearance from those of all other rows, at every whole x, with or without stretching.
 - Rows stay in order, and keep their minimum distances.
 - Each mark keeps its x and its size, and is settled on its own side, clear of its row's shapes and outside every mark of higher priority that's in its way.
+- No mark is further out than it has to be. If it moved inward by 1, it would be too close to one of its row's shapes or to a mark that was settled before it. If none of those is in its way, it rests against the baseline.
 - After `stack`, no row but the first could move up by 1: it would break the very contact or minimum distance that's named for its gap.
 - Everything lies between y = 0 and the layout's height, and some baseline, shape or mark is at each of the two.
 - `stack_to_height` fails exactly when the packed rows are too tall, and `TooTall` then has their height and the one that you asked for. Otherwise it brings no two rows closer, leaves the marks and limits as they were, and never overruns the height. If any gap has weight, the layout's height is exactly the one asked for.
@@ -65,7 +66,6 @@ These hold for every call that returns. The claims are on the public functions, 
 
 ## What's only tested
 - The clearance also holds between whole values of x.
-- A mark is no further out than it has to be.
 - No valid input panics. The indexes and sums that aren't proved safe are checked at run time.
 
 The tests compare thousands of random scenes with a plain version that tries every pair of shapes, including scenes that use the whole range of coordinates.

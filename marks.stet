@@ -17,6 +17,7 @@ pub data Mark {
 // Returns the box of each mark, on the row's own y axis.
 fn settle_marks(row: Row, clearance: Clearance) -> List<Shape> {
   claim are_settled(row, result, clearance)
+  claim are_snug(row, result, clearance)
 
   var boxes = row.marks.map(mark => mark.box_at(row.baseline))
   if boxes.is_empty() { return boxes }
@@ -24,6 +25,7 @@ fn settle_marks(row: Row, clearance: Clearance) -> List<Shape> {
   var hull = Hull { upper: Frontier(), lower: Frontier() }
   hull.add(row.shapes)
   order = settling_order(row.marks)
+  spec var settled = List<Shape>()  // The boxes so far, in the order that they were settled.
   for turn, index in order {
     invariant boxes.size == row.marks.size and every shape in row.shapes { hull.encloses(shape) }
     invariant every done in 0..turn { hull.encloses(boxes[order[done]]) }
@@ -39,11 +41,26 @@ fn settle_marks(row: Row, clearance: Clearance) -> List<Shape> {
       }
     }
 
+    invariant settled.size == turn and every done in 0..turn { settled[done] == boxes[order[done]] }
+    invariant hull.is_made_of(row.shapes + settled)
+    invariant every done in 0..turn {
+      is_snug(
+        settled[done],
+        row.marks[order[done]].side,
+        row.shapes + settled[..done],
+        row.baseline,
+        clearance,
+      )
+    }
+
     box = hull.settle(row.marks[index], row.baseline, clearance)
+    prove is_snug(box, row.marks[index].side, row.shapes + settled, row.baseline, clearance)
     hull.add([box])
     boxes[index] = box
+    spec settled = settled + [box]
   }
 
+  proof snug_in_turn(row, boxes, order, settled, clearance)
   boxes
 }
 
@@ -73,6 +90,12 @@ fn Hull.add(edit self, shapes: [Shape]) {
     if (old self).encloses(shape) { @encloses(shape) }
   }
 
+  claim every point: Point, side: Side {
+    if @has(point, side) {
+      (old self).has(point, side) or any shape in shapes { shape.side_has(point, side) }
+    }
+  }
+
   flipped = shapes.map(shape => shape.flipped())
   @upper.add(lower_skyline(flipped, 0))
   @lower.add(lower_skyline(shapes, 0))
@@ -82,6 +105,11 @@ fn Hull.settle(self, mark: Mark, baseline: Int, clearance: Clearance) -> Shape {
   claim mark.is_placed_as(result)
   claim every shape: Shape {
     if @encloses(shape) { is_outside(result, mark.side, shape, clearance) }
+  }
+
+  claim @holds(result, mark.side, clearance)
+      or (is_at_baseline(result, mark.side, baseline) and @is_aside_from(result, clearance)) by {
+    passing_is_aside(self, mark, result, clearance)
   }
 
   match mark.side {
@@ -99,6 +127,10 @@ fn hang(mark: Mark, outline: Frontier, baseline: Int, clearance: Clearance) -> S
     }
   }
 
+  claim (any point: Point, source: Source {
+    outline.has(point, source) and is_held_by(result, :below, point, clearance)
+  }) or (result.top_left == baseline and passes(mark, outline, clearance))
+
   mark.box_at(land([mark.box_at(0)], 0, outline, clearance)?.distance else baseline)
 }
 
@@ -106,14 +138,4 @@ fn Mark.box_at(self, top: Int) -> Shape {
   claim every x: Int { result.top_at(x) == parts(top) }
 
   Shape { left: @left, right: @right, top_left: top, top_right: top, thickness: @height }
-}
-
-// No part of the shape sticks out of either outline.
-spec fn Hull.encloses(self, shape: Shape) -> Bool {
-  every x: Int {
-    if shape.spans(x) {
-      @upper.covers(Point { x, y: -shape.top_at(x) })
-        and @lower.covers(Point { x, y: shape.bottom_at(x) })
-    }
-  }
 }

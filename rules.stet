@@ -70,6 +70,44 @@ pub spec fn are_settled(row: Row, boxes: [Shape], clearance: Clearance) -> Bool 
   }
 }
 
+// No mark is further out than it has to be. Each rests on one of the row's shapes or on a mark that
+// goes before it, or else none of those is in its way and it rests against the baseline.
+pub spec fn are_snug(row: Row, boxes: [Shape], clearance: Clearance) -> Bool {
+  boxes.size == row.marks.size and every index in 0..boxes.size {
+    box = boxes[index]
+    side = row.marks[index].side
+    (any shape in row.shapes { rests_on(box, side, shape, clearance) })
+      or (any other in 0..boxes.size {
+        goes_before(row.marks, other, index) and rests_on(box, side, boxes[other], clearance)
+      })
+      or (is_at_baseline(box, side, row.baseline)
+        and (every shape in row.shapes { are_aside(box, shape, clearance) })
+        and every other in 0..boxes.size {
+          if goes_before(row.marks, other, index) { are_aside(box, boxes[other], clearance) }
+        })
+  }
+}
+
+// If the box moved inward by 1, it would be too close to `inner`.
+pub spec fn rests_on(box: Shape, side: Side, inner: Shape, clearance: Clearance) -> Bool {
+  match side {
+    :above => not keeps_clear(box, inner, -1, clearance)
+    :below => not keeps_clear(inner, box, -1, clearance)
+  }
+}
+
+pub spec fn is_at_baseline(box: Shape, side: Side, baseline: Int) -> Bool {
+  match side {
+    :above => box.top_left + box.thickness == baseline
+    :below => box.top_left == baseline
+  }
+}
+
+// The two are more than the horizontal clearance apart, so they're out of each other's way.
+pub spec fn are_aside(a: Shape, b: Shape, clearance: Clearance) -> Bool {
+  a.right + clearance.horizontal < b.left or b.right + clearance.horizontal < a.left
+}
+
 pub spec fn Mark.is_placed_as(self, box: Shape) -> Bool {
   box.left == @left
     and box.right == @right

@@ -1,0 +1,132 @@
+// What the hull holds while a row's marks are being settled.
+
+part of strips
+
+// No part of the shape sticks out of either outline.
+spec fn Hull.encloses(self, shape: Shape) -> Bool {
+  every x: Int {
+    if shape.spans(x) {
+      @upper.covers(Point { x, y: -shape.top_at(x) })
+        and @lower.covers(Point { x, y: shape.bottom_at(x) })
+    }
+  }
+}
+
+// Whether a point is on the outline of one side. The upper one is upside down.
+spec fn Hull.has(self, point: Point, side: Side) -> Bool {
+  any source: Source {
+    match side {
+      :above => @upper.has(point, source)
+      :below => @lower.has(point, source)
+    }
+  }
+}
+
+// Whether a point is on the shape's top, upside down, or on its bottom.
+spec fn Shape.side_has(self, point: Point, side: Side) -> Bool {
+  @spans(point.x) and match side {
+    :above => point.y == -@top_at(point.x)
+    :below => point.y == @bottom_at(point.x)
+  }
+}
+
+// Every point of either outline is on one of the shapes.
+spec fn Hull.is_made_of(self, shapes: [Shape]) -> Bool {
+  every point: Point, side: Side {
+    if @has(point, side) {
+      any shape in shapes { shape.side_has(point, side) }
+    }
+  }
+}
+
+// If the box moved inward by 1, it would be too close to this point of its side's outline.
+spec fn is_held_by(box: Shape, side: Side, point: Point, clearance: Clearance) -> Bool {
+  any x: Int {
+    box.spans(x) and clearance.joins(point.x, x) and match side {
+      :above => point.y + parts(clearance.vertical) > -box.bottom_at(x) - parts(1)
+      :below => point.y + parts(clearance.vertical) > box.top_at(x) - parts(1)
+    }
+  }
+}
+
+spec fn Hull.holds(self, box: Shape, side: Side, clearance: Clearance) -> Bool {
+  any point: Point {
+    @has(point, side) and is_held_by(box, side, point, clearance)
+  }
+}
+
+// No shape within the hull is in the box's way.
+spec fn Hull.is_aside_from(self, box: Shape, clearance: Clearance) -> Bool {
+  every shape: Shape {
+    if @encloses(shape) { are_aside(box, shape, clearance) }
+  }
+}
+
+// No point of the outline is in the mark's way.
+spec fn passes(mark: Mark, outline: Frontier, clearance: Clearance) -> Bool {
+  every point: Point, x: Int {
+    if outline.covers(point) and mark.left <= x <= mark.right { not clearance.joins(point.x, x) }
+  }
+}
+
+// A mark that passes either outline passes every shape within them.
+proof fn passing_is_aside(hull: Hull, mark: Mark, box: Shape, clearance: Clearance) {
+  require mark.is_placed_as(box)
+  claim every shape: Shape {
+    if hull.encloses(shape)
+        and (passes(mark, hull.upper, clearance) or passes(mark, hull.lower, clearance)) {
+      are_aside(box, shape, clearance)
+    }
+  } by {
+    spec shape_x = max(shape.left, min(mark.left, shape.right))
+    spec mark_x = max(mark.left, min(shape_x, mark.right))
+    prove shape.spans(shape_x)
+    prove hull.upper.covers(Point { x: shape_x, y: -shape.top_at(shape_x) })
+    prove hull.lower.covers(Point { x: shape_x, y: shape.bottom_at(shape_x) })
+    prove not clearance.joins(shape_x, mark_x)
+  }
+}
+
+// `are_snug` for one mark, given all that was there before it.
+spec fn is_snug(
+  box: Shape,
+  side: Side,
+  inner: [Shape],
+  baseline: Int,
+  clearance: Clearance,
+) -> Bool {
+  (any shape in inner { rests_on(box, side, shape, clearance) })
+    or (is_at_baseline(box, side, baseline)
+      and every shape in inner { are_aside(box, shape, clearance) })
+}
+
+proof fn snug_in_turn(
+  row: Row,
+  boxes: [Shape],
+  order: [Size],
+  settled: [Shape],
+  clearance: Clearance,
+) {
+  require boxes.size == row.marks.size, order.size == boxes.size, settled.size == boxes.size
+  require every index in order { index < boxes.size }
+  require every index in 0..boxes.size {
+    any turn in 0..order.size { order[turn] == index }
+  }
+
+  require every turn in 0..order.size {
+    every before in 0..turn { goes_before(row.marks, order[before], order[turn]) }
+  }
+
+  require every turn in 0..order.size { settled[turn] == boxes[order[turn]] }
+  require every turn in 0..order.size {
+    is_snug(
+      settled[turn],
+      row.marks[order[turn]].side,
+      row.shapes + settled[..turn],
+      row.baseline,
+      clearance,
+    )
+  }
+
+  claim are_snug(row, boxes, clearance)
+}
