@@ -59,7 +59,7 @@ These hold for every call that returns. The claims are on the public functions, 
 - Rows stay in order, and keep their minimum distances.
 - Each mark keeps its x and its size, and is settled on its own side, clear of its row's shapes and outside every mark of higher priority that's in its way.
 - No mark is further out than it has to be. If it moved inward by 1, it would be too close to one of its row's shapes or to a mark that was settled before it. If none of those is in its way, it rests against the baseline.
-- After `stack`, no row but the first could move up by 1: it would break the very contact or minimum distance that's named for its gap.
+- After `stack`, no row but the first could move up by 1: it would break the very contact or minimum distance that's named for its gap. If both limit the gap, it's the contact that's named.
 - Everything lies between y = 0 and the layout's height, and some baseline, shape or mark is at each of the two.
 - `stack_to_height` fails exactly when the packed rows are too tall, and `TooTall` then has their height and the one that you asked for. Otherwise it brings no two rows closer, leaves the marks and limits as they were, and never overruns the height. If any gap has weight, the layout's height is exactly the one asked for.
 - Each gap widens by less than 1 from its exact share, by weight, of what all the gaps gain. A gap of weight 0 doesn't widen at all. If no gap has weight, or there's no height to spare, the layout is the one that `stack` returns.

@@ -205,7 +205,11 @@ pub spec fn is_against(
     return false
   }
 
-  :contact(contact) = limit else return baseline == baselines[row - 1] + rows[row].min_distance
+  // The minimum distance is only named if no contact limits the gap too.
+  :contact(contact) = limit
+    else return baseline == baselines[row - 1] + rows[row].min_distance
+      and clears_earlier_rows(rows, marks, baselines, row, baseline - 1, clearance)
+
   earlier = contact.upper_row
   earlier < row
     and shape_named(rows[earlier], marks[earlier], contact.upper) is some(upper)
