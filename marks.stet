@@ -101,7 +101,7 @@ fn Hull.add(edit self, shapes: [Shape]) {
   @lower.add(lower_skyline(shapes, 0))
 }
 
-fn Hull.settle(self, mark: Mark, baseline: Int, clearance: Clearance) -> Shape {
+fn Hull.settle(self, mark: Mark, baseline: Coordinate, clearance: Clearance) -> Shape {
   claim mark.is_placed_as(result)
   claim every shape: Shape {
     if @encloses(shape) { is_outside(result, mark.side, shape, clearance) }
@@ -119,7 +119,7 @@ fn Hull.settle(self, mark: Mark, baseline: Int, clearance: Clearance) -> Shape {
 }
 
 // Puts a mark just below an outline, or against the baseline if nothing is in its way.
-fn hang(mark: Mark, outline: Frontier, baseline: Int, clearance: Clearance) -> Shape {
+fn hang(mark: Mark, outline: Frontier, baseline: Coordinate, clearance: Clearance) -> Shape {
   claim mark.is_placed_as(result)
   claim every point: Point, x: Int {
     if outline.covers(point) and result.spans(x) and clearance.joins(point.x, x) {
@@ -131,10 +131,13 @@ fn hang(mark: Mark, outline: Frontier, baseline: Int, clearance: Clearance) -> S
     outline.has(point, source) and is_held_by(result, :below, point, clearance)
   }) or (result.top_left == baseline and passes(mark, outline, clearance))
 
-  mark.box_at(land([mark.box_at(0)], 0, outline, clearance)?.distance else baseline)
+  top = land([mark.box_at(0)], 0, outline, clearance)?.distance else baseline
+  if not (-max_reach <= top <= max_reach - mark.height) { too_large() }
+  mark.box_at(top)
 }
 
 fn Mark.box_at(self, top: Int) -> Shape {
+  proved require -max_reach <= top <= max_reach - @height
   claim every x: Int { result.top_at(x) == parts(top) }
 
   Shape { left: @left, right: @right, top_left: top, top_right: top, thickness: @height }

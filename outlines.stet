@@ -48,6 +48,7 @@ fn land(shapes: [Shape], row: Size, frontier: Frontier, clearance: Clearance) ->
 
 // The skyline of the shapes' bottoms, once they've been moved down by `shift`.
 fn lower_skyline(shapes: [Shape], row: Size, shift: Int = 0) -> List<Edge> {
+  proved require -2 * max_reach <= shift <= 2 * max_reach
   claim every shape in shapes {
     every point: Point {
       if shape.bottom_has(point, shift) { skyline.covers(result, point) }

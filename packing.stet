@@ -8,7 +8,7 @@ data Packing { baselines: List<Int>, limits: List<Limit> }
 fn pack(rows: [Row], marks: [List<Shape>], clearance: Clearance) -> Packing {
   require marks.size == rows.size
   claim has_every_row(rows, marks, result.baselines)
-  claim are_in_order(rows, result.baselines)
+  claim are_in_order(rows, result.baselines) and are_within(result.baselines, max_reach)
   claim keep_clear(rows, marks, result.baselines, clearance)
   claim are_tight(rows, marks, result.baselines, result.limits, clearance)
 
@@ -18,6 +18,7 @@ fn pack(rows: [Row], marks: [List<Shape>], clearance: Clearance) -> Packing {
   var frontier = Frontier()
   for index, row in rows {
     invariant baselines.size == index and is_frontier_of(frontier, rows, marks, baselines)
+    invariant are_within(baselines, max_reach)
 
     // Both skylines have the marks of both sides, since a mark may stick out past the row's ends.
     solids = row.shapes + marks[index]
@@ -25,6 +26,7 @@ fn pack(rows: [Row], marks: [List<Shape>], clearance: Clearance) -> Packing {
       baselines.push(0)
     } else {
       (baseline, limit) = place_next(frontier, rows, marks, baselines, solids, clearance)
+      if baseline > max_reach { too_large() }
       baselines.push(baseline)
       limits.push(limit)
     }
@@ -47,7 +49,7 @@ fn place_next(
   spec next = baselines.size
   proved require 0 < next < rows.size, marks.size == rows.size
   proved require identical(solids, solids_of(rows, marks, next))
-  proved require is_frontier_of(frontier, rows, marks, baselines)
+  proved require is_frontier_of(frontier, rows, marks, baselines), are_within(baselines, max_reach)
   claim result.0 >= baselines[next - 1] + rows[next].min_distance
   claim clears_earlier_rows(rows, marks, baselines, next, result.0, clearance)
   claim is_against(rows, marks, baselines, next, result.0, result.1, clearance)
@@ -64,6 +66,8 @@ fn place_next(
 }
 
 fn contact_of(landing: Landing, rows: [Row]) -> Contact {
+  proved require landing.upper.row < rows.size, landing.lower.row < rows.size
+
   Contact {
     upper_row: landing.upper.row,
     upper: part_at(landing.upper, rows),
@@ -74,12 +78,14 @@ fn contact_of(landing: Landing, rows: [Row]) -> Contact {
 
 // A row's parts are its shapes, followed by its marks.
 fn part_at(source: Source, rows: [Row]) -> Part {
+  proved require source.row < rows.size
+
   shape_count = rows[source.row].shapes.size
   if source.index < shape_count { :shape(source.index) } else { :mark(source.index - shape_count) }
 }
 
 // The y of the highest and lowest points of something.
-data Extent { top: Int, bottom: Int }
+data Extent { top: Int, bottom: Int } where -2 * max_reach <= top <= bottom <= 5 * max_reach
 
 fn Extent.height(self) -> Int { @bottom - @top }
 
@@ -92,7 +98,7 @@ fn extents_of(rows: [Row], marks: [List<Shape>]) -> List<Extent> {
 }
 
 // The baseline counts as part of the row.
-fn extent_of(solids: [Shape], baseline: Int) -> Extent {
+fn extent_of(solids: [Shape], baseline: Coordinate) -> Extent {
   claim result.is_extent_of(solids, baseline)
 
   var top = 0, bottom = 0
@@ -107,7 +113,8 @@ fn extent_of(solids: [Shape], baseline: Int) -> Extent {
 // The extent of all the rows together.
 fn total_extent(extents: [Extent], baselines: [Int]) -> Extent {
   proved require baselines.size == extents.size, have_baselines(extents)
-  claim result.is_total_of(extents, baselines)
+  proved require are_within(baselines, 3 * max_reach)
+  claim span_exactly(extents, baselines, result.top, result.bottom)
 
   first = baselines.first() else return Extent { top: 0, bottom: 0 }
   var top = first, bottom = first

@@ -6,6 +6,15 @@ part of strips
 pub type Coordinate = Int where -1_000_000_000 <= it <= 1_000_000_000
 pub type Length = Int where 0 <= it <= 2_000_000_000
 
+// No mark is settled further than this from its row's y = 0, and no baseline is further from the
+// first one. An Int holds almost 8 times as much, so a sum of a few such numbers can't overflow.
+const max_reach = 1 << 60
+
+// The package's only panic.
+fn too_large() -> never {
+  panic("the rows are too large: they reach past 2^60, or their weights add up to 2^63")
+}
+
 // A solid with upright sides. Its top runs straight from (left, top_left) to (right, top_right),
 // and its bottom is `thickness` below that.
 pub type Shape {
@@ -17,7 +26,9 @@ pub type Shape {
 }
   where left <= right,
     -2_000_000_000 <= top_right - top_left <= 2_000_000_000,
-    left < right or top_left == top_right
+    left < right or top_left == top_right,
+    -max_reach <= top_left <= max_reach - thickness,
+    -max_reach <= top_right <= max_reach - thickness
 
 Shape is Equal
 

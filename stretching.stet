@@ -7,7 +7,9 @@ part of strips
 fn stretch(rows: [Row], extents: [Extent], packed: [Int], height: Size) -> List<Int> {
   proved require extents.size == rows.size, packed.size == rows.size, have_baselines(extents)
   proved require are_in_order(rows, packed), fit(extents, packed, height)
+  proved require are_within(packed, height)
   claim are_no_closer(packed, result) and fit(extents, result, height)
+  claim are_within(result, 2 * height)
   claim if can_stretch(rows) {
     not fit(extents, result, height - 1) and are_shared_by_weight(rows, packed, result)
   }
@@ -60,7 +62,8 @@ fn running_weights(rows: [Row]) -> List<Int> {
     invariant weights.size == index
       and every done in 0..index { weights[done] == weight_above(rows, done) }
 
-    weights.push(if weights.last() is some(above) { above + row.stretch } else { 0 })
+    weight = if index == 0 { some(0) } else { weights[index - 1].checked_add(row.stretch) }
+    weights.push(weight else too_large())
   }
 
   weights
@@ -70,7 +73,9 @@ fn running_weights(rows: [Row]) -> List<Int> {
 // share, keeps the errors from adding up.
 fn spread(packed: [Int], weights: [Int], total: Int, spare: Size) -> List<Int> {
   require weights.size == packed.size, total > 0
+  proved require are_within(packed, max_reach), every weight in weights { 0 <= weight <= total }
   claim result.size == packed.size
+  claim every row in 0..packed.size { packed[row] <= result[row] <= packed[row] + spare }
   claim every row in 0..packed.size {
     result[row] == packed[row] + share(weights, total, spare, row)
   }

@@ -5,6 +5,8 @@
 
 pub module
 
+must only panic explicitly
+
 import ./outline/edges { Edge, Line, Point, Source, level_edge }
 import ./outline/fractions { fine, parts }
 import ./outline/frontier { Frontier, Landing }
@@ -75,6 +77,7 @@ TooTall is Shown {
 
 // Settles each row's marks, and then stacks the rows from top to bottom, each as high as it can go.
 pub fn stack(rows: [Row], spacing: Spacing) -> Layout {
+  claim terminates
   claim has_every_row(rows, result.marks, result.baselines)
   claim every i in 0..rows.size { are_settled(rows[i], result.marks[i], spacing.around_marks) }
   claim every i in 0..rows.size { are_snug(rows[i], result.marks[i], spacing.around_marks) }
@@ -94,6 +97,7 @@ pub fn stack(rows: [Row], spacing: Spacing) -> Layout {
 // are those of the rows before they were moved apart.
 pub fn stack_to_height(rows: [Row], spacing: Spacing, height: Size) -> Layout fails TooTall {
   spec tightest = stack(rows, spacing)
+  claim terminates
   claim fails == (tightest.height > height)
   claim if fails TooTall { needed, available } { needed == tightest.height and available == height }
   claim if succeeds {
@@ -133,6 +137,7 @@ fn on_page(
   take limits: List<Limit>,
 ) -> Layout {
   proved require baselines.size == extents.size, have_baselines(extents)
+  proved require are_within(baselines, 3 * max_reach)
 
   whole = total_extent(extents, baselines)
   Layout { baselines: baselines.map(y => y - whole.top), marks, limits, height: whole.height() }

@@ -1,3 +1,6 @@
+import runtime
+import sim
+import tasks
 import ./outline/samples { Sample, lowest, parts_per_unit }
 
 type Margin = Int where 0 <= it <= 4
@@ -22,4 +25,40 @@ test "the upper skyline has the highest top that's near" (samples: List<Sample>,
     highest = nearby.filter_map(column => lowest(exact, column)).max()
     expect lowest(grown, x) == highest.map(y => y + 3 * parts_per_unit)
   }
+}
+
+// Only a settled mark's box can be this far out. These tests make one directly, to save settling
+// hundreds of millions of marks.
+fn far_line(y: Int) -> Shape {
+  Shape { left: 0, right: 9, top_left: y, top_right: y, thickness: 0 }
+}
+
+const touching = Spacing { between_rows: Clearance(0) }
+
+fn is_too_large(rows: [Row]) -> Bool {
+  sim.allow_panics(1)
+  _ = tasks.isolated(() => stack(rows, touching)) catch _ {
+    return runtime.last_stop() is some(stop) and stop.message.contains("the rows are too large")
+  }
+
+  false
+}
+
+test "a baseline may be 2^60 from the first, and no further" {
+  hanging = Row { shapes: [far_line(max_reach)] }
+  expect stack([hanging, Row { shapes: [far_line(0)] }], touching).baselines == [0, max_reach]
+  expect is_too_large([hanging, Row { shapes: [far_line(-1)] }])
+}
+
+test "a mark may reach 2^60 on either side, and no further" {
+  for (side, outward) in [(Side.above, -1), (Side.below, 1)] {
+    marks: List<Mark> = [Mark { left: 0, right: 9, height: 5, side }]
+    expect stack([Row { shapes: [far_line(outward * (max_reach - 5))], marks }], touching).height
+      == max_reach
+    expect is_too_large([Row { shapes: [far_line(outward * (max_reach - 4))], marks }])
+  }
+}
+
+test "rows that would be taller than an Int are stopped on purpose" {
+  expect is_too_large(List.filled(5, Row { shapes: [far_line(-max_reach), far_line(max_reach)] }))
 }

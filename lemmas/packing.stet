@@ -34,3 +34,7 @@ spec fn hides(frontier: Frontier, shapes: [Shape], shift: Int) -> Bool {
     }
   }
 }
+
+spec fn are_within(baselines: [Int], limit: Int) -> Bool {
+  every baseline in baselines { 0 <= baseline <= limit }
+}

@@ -16,17 +16,26 @@ pub type Column = Int where -last_column <= it <= last_column
 pub type Rise = Int where -2_000_000_000 <= it <= 2_000_000_000
 pub type Run = Int where 1 <= it <= 2_000_000_000
 
+// A y, with room for a shape that's far from its baseline in a row that's far down the stack.
+pub const last_depth = 3 << 60
+pub type Depth = Int where -last_depth <= it <= last_depth
+
+// The sum of two edges' y, each of which is within one rise of a Depth.
+pub type Distance = Int where -(7 << 60) <= it <= 7 << 60
+
 // The line through (x, y) whose y grows by `rise` in every `run` columns.
-pub data Line { x: Column, y: Int, rise: Rise = 0, run: Run = 1 }
+pub data Line { x: Column, y: Depth, rise: Rise = 0, run: Run = 1 }
 
 // Which shape of which row an edge belongs to.
 pub data Source { row: Size, index: Size }
 
-// The part of a line from column `left` to column `right`, including both.
-pub data Edge { left: Column, right: Column, line: Line, source: Source } where left <= right
+// The part of a line from column `left` to column `right`, including both. A sloping edge stays
+// within its line's first run, so its y is never far from the line's own.
+pub data Edge { left: Column, right: Column, line: Line, source: Source }
+  where left <= right, line.rise == 0 or (line.x <= left and right <= line.x + line.run)
 
 // How far something has to move down, and a column in which no less would do.
-pub data Drop { distance: Int, column: Column }
+pub data Drop { distance: Distance, column: Column }
 
 // The line's y in a column, times its run, which makes it a whole number.
 fn Line.scaled_y(self, column: Column) -> i128 { i128(@y) * @run + i128(@rise) * (column - @x) }
@@ -59,7 +68,8 @@ pub fn Line.last_reaching(self, other: Line, left: Column, right: Column) -> Col
   left + Int(@lead_over(other, left) / loss_per_column)
 }
 
-pub fn level_edge(left: Column, right: Column, y: Int, source: Source) -> Edge {
+pub fn level_edge(left: Column, right: Column, y: Depth, source: Source) -> Edge {
+  proved require left <= right
   claim result.left == left and result.right == right and result.source == source
   claim every x: Int { result.line.y_at(x) == parts(y) }
 
@@ -67,9 +77,14 @@ pub fn level_edge(left: Column, right: Column, y: Int, source: Source) -> Edge {
 }
 
 // The columns of this edge from `left` to `right`.
-pub fn Edge.between(self, left: Column, right: Column) -> Edge { Edge { ..self, left, right } }
+pub fn Edge.between(self, left: Column, right: Column) -> Edge {
+  proved require left <= right, @line.is_near(left), @line.is_near(right)
+
+  Edge { ..self, left, right }
+}
 
 pub fn Edge.moved_down(self, distance: Int) -> Edge {
+  proved require -last_depth <= @line.y + distance <= last_depth
   claim result.left == @left and result.right == @right and result.source == @source
   claim result.line.rise == @line.rise
   claim every x: Int { result.line.y_at(x) == @line.y_at(x) + parts(distance) } by {
@@ -80,6 +95,8 @@ pub fn Edge.moved_down(self, distance: Int) -> Edge {
 }
 
 pub fn Edge.moved_right(self, distance: Int) -> Edge {
+  proved require -last_column <= min(@left, @line.x) + distance,
+    max(@right, @line.x) + distance <= last_column
   claim result.left == @left + distance and result.right == @right + distance
   claim result.source == @source
   claim every x: Int { result.line.y_at(x) == @line.y_at(x - distance) }
@@ -118,12 +135,14 @@ pub fn drop_to_clear(bottom: Edge, flipped_top: Edge) -> Drop {
 }
 
 // The sum of two lines' y in a column, rounded up.
-fn sum_rounded_up(a: Line, b: Line, column: Column) -> Int {
+fn sum_rounded_up(a: Line, b: Line, column: Column) -> Distance {
+  proved require a.is_near(column), b.is_near(column)
   claim parts(result - 1) < a.y_at(column) + b.y_at(column) <= parts(result) by {
     compare_sum(a, b, column, result)
     compare_sum(a, b, column, result - 1)
   }
 
+  proof sum_is_in_range(a, b, column)
   scaled_sum = a.scaled_y(column) * b.run + b.scaled_y(column) * a.run
   Int(-(-scaled_sum).floor_div(a.run * b.run))
 }
@@ -137,6 +156,9 @@ pub spec fn Line.y_at(self, x: Int) -> Int {
 }
 
 pub spec fn Line.numerator(self, x: Int) -> Int { @y * @run + @rise * (x - @x) }
+
+// Whether the line's y in a column is within one rise of its own, as it is all along an edge.
+pub spec fn Line.is_near(self, x: Int) -> Bool { @rise == 0 or @x <= x <= @x + @run }
 
 pub spec fn Edge.spans(self, x: Int) -> Bool { @left <= x <= @right }
 

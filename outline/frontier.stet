@@ -3,7 +3,7 @@
 // touches.
 
 import sorted { Entry, SortedMap }
-import ./edges { Column, Edge, Point, Source, drop_to_clear }
+import ./edges { Column, Distance, Edge, Point, Source, drop_to_clear }
 import ./fractions { parts }
 import ./skyline
 
@@ -12,7 +12,7 @@ pub type Frontier { pieces: SortedMap<Int, Edge> }
   claim is_skyline(@pieces)
 
 // How far something has to move down to clear a frontier, and the two edges that then meet.
-pub data Landing { distance: Int, column: Column, upper: Source, lower: Source }
+pub data Landing { distance: Distance, column: Column, upper: Source, lower: Source }
 
 pub fn Frontier.new() -> Frontier {
   claim every point: Point, source: Source { not result.has(point, source) }

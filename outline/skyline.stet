@@ -64,7 +64,11 @@ pub fn merge(first: [Edge], second: [Edge]) -> List<Edge> {
   merged
 }
 
-fn rest_of(edge: Edge, start: Column) -> Edge { edge.between(max(edge.left, start), edge.right) }
+fn rest_of(edge: Edge, start: Column) -> Edge {
+  proved require start <= edge.right
+
+  edge.between(max(edge.left, start), edge.right)
+}
 
 // The leftmost piece of the skyline of two edges. It never goes past the end of either.
 fn first_piece(a: Edge, b: Edge) -> Edge {

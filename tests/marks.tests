@@ -80,3 +80,9 @@ test "a mark below its row keeps clear of the rows above" {
   layout = stack([hanging, Row { shapes: band(), marks: [mark(200, 220, :below)] }], spacing)
   expect layout.baselines == [0, 55]
 }
+
+test "a settled mark can be passed back in as a shape, even outside the range of coordinates" {
+  marks = List.filled(3, Mark { left: 0, right: 20, height: 2_000_000_000, side: :below })
+  boxes = stack([Row { shapes: [], marks }], spacing).marks[0]
+  expect tops(Row { shapes: boxes, marks: [mark(0, 20, :below)] }) == [6_000_000_003]
+}

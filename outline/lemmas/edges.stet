@@ -72,3 +72,16 @@ proof fn lowering_adds(line: Line, lowered: Line, distance: Int, x: Int) {
 
   fractions.addition_is_kept(line.numerator(x), line.run, distance)
 }
+
+proof fn y_is_in_range(line: Line, x: Int) {
+  require line.is_near(x)
+  claim -(7 << 59) * line.run <= line.numerator(x) <= (7 << 59) * line.run
+}
+
+proof fn sum_is_in_range(a: Line, b: Line, x: Int) {
+  require a.is_near(x), b.is_near(x)
+  claim -(7 << 60) * (a.run * b.run) <= scaled_sum_at(a, b, x) <= (7 << 60) * (a.run * b.run)
+
+  y_is_in_range(a, x)
+  y_is_in_range(b, x)
+}
