@@ -64,10 +64,9 @@ These hold for every call that returns. The claims are on the public functions, 
 - `stack_to_height` fails exactly when the packed rows are too tall, and `TooTall` then has their height and the one that you asked for. Otherwise it brings no two rows closer, leaves the marks and limits as they were, and never overruns the height. If any gap has weight, the layout's height is exactly the one asked for.
 - Each gap widens by less than 1 from its exact share, by weight, of what all the gaps gain. A gap of weight 0 doesn't widen at all. If no gap has weight, or there's no height to spare, the layout is the one that `stack` returns.
 
-Every call ends, and no index, sum or division in the package can fail. It has one panic of its own, for rows that are too large: a mark or a baseline more than 2^60 out, or weights that add up to 2^63.
+Every call ends, and no index, sum or division in the package can fail. It has one panic of its own, for rows that are too large: a mark or a baseline more than 2^60 out, or weights that add up to 2^63. That never happens with up to 100 million rows and marks in all, and any number of shapes from `Shape.box` and `Shape.slope`.
 
 ## What's only tested
 - The clearance also holds between whole values of x.
-- Rows of any ordinary size stay far from the limit of 2^60.
 
 The tests compare thousands of random scenes with a plain version that tries every pair of shapes, including scenes that use the whole range of coordinates.

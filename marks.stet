@@ -18,6 +18,8 @@ pub data Mark {
 fn settle_marks(row: Row, clearance: Clearance) -> List<Shape> {
   claim are_settled(row, result, clearance)
   claim are_snug(row, result, clearance)
+  claim if row.is_ordinary() and row.marks.size <= 100_000_000 { too_large never called }
+  claim if row.is_ordinary() { are_all_within(result, reach_after(row.marks.size)) }
 
   var boxes = row.marks.map(mark => mark.box_at(row.baseline))
   if boxes.is_empty() { return boxes }
@@ -53,6 +55,9 @@ fn settle_marks(row: Row, clearance: Clearance) -> List<Shape> {
       )
     }
 
+    invariant if row.is_ordinary() { are_all_within(row.shapes + settled, reach_after(turn)) }
+
+    proof hull_is_within(hull, row.shapes + settled, reach_after(turn))
     box = hull.settle(row.marks[index], row.baseline, clearance)
     prove is_snug(box, row.marks[index].side, row.shapes + settled, row.baseline, clearance)
     hull.add([box])
@@ -112,6 +117,11 @@ fn Hull.settle(self, mark: Mark, baseline: Coordinate, clearance: Clearance) -> 
     passing_is_aside(self, mark, result, clearance)
   }
 
+  claim if @is_within(max_reach - mark_step) { too_large never called }
+  claim every limit: Int {
+    if limit >= 3_000_000_000 and @is_within(limit) { result.is_within(limit + mark_step) }
+  }
+
   match mark.side {
     :above => hang(mark, @upper, -baseline, clearance).flipped()
     :below => hang(mark, @lower, baseline, clearance)
@@ -130,6 +140,13 @@ fn hang(mark: Mark, outline: Frontier, baseline: Coordinate, clearance: Clearanc
   claim (any point: Point, source: Source {
     outline.has(point, source) and is_held_by(result, :below, point, clearance)
   }) or (result.top_left == baseline and passes(mark, outline, clearance))
+
+  claim if stays_within(outline, max_reach - mark_step) { too_large never called }
+  claim every limit: Int {
+    if limit >= 3_000_000_000 and stays_within(outline, limit) {
+      result.is_within(limit + mark_step)
+    }
+  }
 
   top = land([mark.box_at(0)], 0, outline, clearance)?.distance else baseline
   if not (-max_reach <= top <= max_reach - mark.height) { too_large() }

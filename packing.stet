@@ -12,6 +12,8 @@ fn pack(rows: [Row], marks: [List<Shape>], clearance: Clearance) -> Packing {
   claim keep_clear(rows, marks, result.baselines, clearance)
   claim are_tight(rows, marks, result.baselines, result.limits, clearance)
 
+  claim if are_modest(rows, marks) { too_large never called }
+
   var baselines = List<Int>(), limits = List<Limit>()
 
   // This has every earlier row, and not just the last, since a peak may reach past its neighbor.
@@ -19,6 +21,7 @@ fn pack(rows: [Row], marks: [List<Shape>], clearance: Clearance) -> Packing {
   for index, row in rows {
     invariant baselines.size == index and is_frontier_of(frontier, rows, marks, baselines)
     invariant are_within(baselines, max_reach)
+    invariant if are_modest(rows, marks) { have_room(rows, baselines) }
 
     // Both skylines have the marks of both sides, since a mark may stick out past the row's ends.
     solids = row.shapes + marks[index]
@@ -26,6 +29,7 @@ fn pack(rows: [Row], marks: [List<Shape>], clearance: Clearance) -> Packing {
       baselines.push(0)
     } else {
       (baseline, limit) = place_next(frontier, rows, marks, baselines, solids, clearance)
+      proof next_has_room(rows, marks, baselines, baseline, limit, clearance)
       if baseline > max_reach { too_large() }
       baselines.push(baseline)
       limits.push(limit)

@@ -324,3 +324,20 @@ pub spec fn lie_within(shapes: [Shape], baseline: Int, top: Int, bottom: Int) ->
       and top <= shape.top_right - baseline <= bottom - shape.thickness
   }
 }
+
+// The shapes are in the range that `Shape.box` and `Shape.slope` can make, and there are at most
+// 100 million rows and marks in all.
+pub spec fn are_ordinary(rows: [Row]) -> Bool {
+  count_of(rows) <= 100_000_000 and every row in rows { row.is_ordinary() }
+}
+
+pub spec fn count_of(rows: [Row]) -> Int { rows.sum(row => 1 + row.marks.size) }
+
+pub spec fn Row.is_ordinary(self) -> Bool {
+  every shape in @shapes { shape.is_within(3_000_000_000) }
+}
+
+// No corner is further than `limit` from y = 0.
+pub spec fn Shape.is_within(self, limit: Int) -> Bool {
+  -limit <= @top_left <= limit - @thickness and -limit <= @top_right <= limit - @thickness
+}

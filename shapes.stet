@@ -35,6 +35,7 @@ Shape is Equal
 // The box with opposite corners (x1, y1) and (x2, y2). It may have no width or no height.
 pub fn Shape.box(x1: Coordinate, y1: Coordinate, x2: Coordinate, y2: Coordinate) -> Shape {
   claim result.is_box(x1, x2, min(y1, y2), max(y1, y2))
+  claim result.is_within(3_000_000_000)
 
   top = min(y1, y2)
   Shape {
@@ -60,6 +61,7 @@ pub fn Shape.slope(
   }
 
   claim if x1 == x2 { result.is_box(x1, x2, min(y1, y2), max(y1, y2) + thickness) }
+  claim result.is_within(3_000_000_000)
 
   if x1 == x2 {
     return Shape { ..Shape.box(x1, y1, x2, y2), thickness: (y2 - y1).abs() + thickness }

@@ -55,12 +55,14 @@ fn stretch(rows: [Row], extents: [Extent], packed: [Int], height: Size) -> List<
 fn running_weights(rows: [Row]) -> List<Int> {
   claim result.size == rows.size and are_running_totals(result)
   claim every row in 0..rows.size { result[row] == weight_above(rows, row) }
+  claim if rows.size <= 100_000_000 { too_large never called }
   claim can_stretch(rows) == (rows.size > 0 and result[rows.size - 1] > 0)
 
   var weights = List<Int>()
   for index, row in rows {
     invariant weights.size == index
       and every done in 0..index { weights[done] == weight_above(rows, done) }
+    invariant every done in 0..index { weights[done] <= done * (1 << 32) }
 
     weight = if index == 0 { some(0) } else { weights[index - 1].checked_add(row.stretch) }
     weights.push(weight else too_large())

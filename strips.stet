@@ -21,6 +21,7 @@ part rules
 part lemmas/outlines
 part lemmas/marks
 part lemmas/packing
+part lemmas/sizes
 part lemmas/stretching
 
 // All rows share one x axis, but each has its own y axis. A row only ever moves up or down.
@@ -78,6 +79,7 @@ TooTall is Shown {
 // Settles each row's marks, and then stacks the rows from top to bottom, each as high as it can go.
 pub fn stack(rows: [Row], spacing: Spacing) -> Layout {
   claim terminates
+  claim before too_large() { not are_ordinary(rows) }
   claim has_every_row(rows, result.marks, result.baselines)
   claim every i in 0..rows.size { are_settled(rows[i], result.marks[i], spacing.around_marks) }
   claim every i in 0..rows.size { are_snug(rows[i], result.marks[i], spacing.around_marks) }
@@ -87,6 +89,7 @@ pub fn stack(rows: [Row], spacing: Spacing) -> Layout {
   claim is_on_page(rows, result) and fills_page(rows, result)
 
   marks = rows.map(row => settle_marks(row, spacing.around_marks))
+  proof counts_add_up(rows)
   packing = pack(rows, marks, spacing.between_rows)
   extents = extents_of(rows, marks)
   on_page(packing.baselines, extents, marks, packing.limits)
@@ -98,6 +101,7 @@ pub fn stack(rows: [Row], spacing: Spacing) -> Layout {
 pub fn stack_to_height(rows: [Row], spacing: Spacing, height: Size) -> Layout fails TooTall {
   spec tightest = stack(rows, spacing)
   claim terminates
+  claim before too_large() { not are_ordinary(rows) }
   claim fails == (tightest.height > height)
   claim if fails TooTall { needed, available } { needed == tightest.height and available == height }
   claim if succeeds {
