@@ -55,7 +55,7 @@ A million slopes or boxes take under a second, whether they're in 2 rows or 500,
 ## What's proved
 These hold for every call that returns. The claims are on the public functions, and rules.stet defines their terms.
 - `Shape.box` and `Shape.slope` make a shape with exactly the corners and thickness that you gave.
-- Every shape and mark keeps its clearance from those of all other rows, at every whole x, with or without stretching.
+- Every shape and mark keeps its clearance from those of all other rows, with or without stretching. Like a mark's clearance, it holds between whole values of x too (lemmas/between_columns.stet).
 - Rows stay in order, and keep their minimum distances.
 - Each mark keeps its x and its size, and is settled on its own side, clear of its row's shapes and outside every mark of higher priority that's in its way.
 - No mark is further out than it has to be. If it moved inward by 1, it would be too close to one of its row's shapes or to a mark that was settled before it. If none of those is in its way, it rests against the baseline.
@@ -66,7 +66,5 @@ These hold for every call that returns. The claims are on the public functions, 
 
 Every call ends, and no index, sum or division in the package can fail. It has one panic of its own, for rows that are too large: a mark or a baseline more than 2^60 out, or weights that add up to 2^63. That never happens with up to 100 million rows and marks in all, and any number of shapes from `Shape.box` and `Shape.slope`.
 
-## What's only tested
-- The clearance also holds between whole values of x.
-
+## What's tested
 The tests compare thousands of random scenes with a plain version that tries every pair of shapes, including scenes that use the whole range of coordinates.

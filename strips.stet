@@ -19,6 +19,7 @@ part packing
 part stretching
 part rules
 part lemmas/outlines
+part lemmas/between_columns
 part lemmas/marks
 part lemmas/packing
 part lemmas/sizes

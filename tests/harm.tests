@@ -1,5 +1,5 @@
-// Looks for what a reader of the page would see as wrong, by measuring it in floats. The proofs and
-// the plain version only look at whole values of x, so this looks between them too.
+// Looks for what a reader of the page would see as wrong, by measuring it in floats. The plain
+// version only looks at whole values of x, so this looks between them too.
 
 import strips { Clearance, Layout, Row, Shape, Spacing, stack_to_height }
 import ./scenes { random_scene }
