@@ -62,6 +62,9 @@ pub fn Line.last_reaching(self, other: Line, left: Column, right: Column) -> Col
     stays_lower(self, other, left, x, result)
   }
 
+  // Stopping early would give the same skyline, but could take a step for every column.
+  claim result == right or @y_at(result + 1) < other.y_at(result + 1)
+
   if @reaches(other, right) { return right }
   loss_per_column = other.rise * @run - @rise * other.run
   proof crossing(self, other, left, right)

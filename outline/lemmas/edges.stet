@@ -31,7 +31,7 @@ proof fn stays_lower(a: Line, b: Line, left: Int, x: Int, right: Int) {
   lead_is_linear(a, b, x, right)
 }
 
-// Dividing a lead by the rate at which it's lost gives a column before the lines cross.
+// Dividing a lead by the rate at which it's lost gives the last column before the lines cross.
 proof fn crossing(a: Line, b: Line, left: Int, right: Int) {
   spec loss = b.rise * a.run - a.rise * b.run
   spec last = left + lead(a, b, left) / loss
@@ -39,10 +39,12 @@ proof fn crossing(a: Line, b: Line, left: Int, right: Int) {
   require left <= right, a.y_at(left) >= b.y_at(left), a.y_at(right) < b.y_at(right)
 
   claim loss > 0 and left <= last < right and a.y_at(last) >= b.y_at(last)
+  claim a.y_at(last + 1) < b.y_at(last + 1)
 
   compare(a, b, left)
   compare(a, b, right)
   compare(a, b, last)
+  compare(a, b, last + 1)
 }
 
 proof fn compare_sum(a: Line, b: Line, x: Int, limit: Int) {
