@@ -81,7 +81,7 @@ pub fn level_edge(left: Column, right: Column, y: Depth, source: Source) -> Edge
 
 // The columns of this edge from `left` to `right`.
 pub fn Edge.between(self, left: Column, right: Column) -> Edge {
-  proved require left <= right, @line.is_near(left), @line.is_near(right)
+  require @left <= left <= right <= @right
 
   Edge { ..self, left, right }
 }
@@ -161,7 +161,7 @@ pub spec fn Line.y_at(self, x: Int) -> Int {
 pub spec fn Line.numerator(self, x: Int) -> Int { @y * @run + @rise * (x - @x) }
 
 // Whether the line's y in a column is within one rise of its own, as it is all along an edge.
-pub spec fn Line.is_near(self, x: Int) -> Bool { @rise == 0 or @x <= x <= @x + @run }
+spec fn Line.is_near(self, x: Int) -> Bool { @rise == 0 or @x <= x <= @x + @run }
 
 pub spec fn Edge.spans(self, x: Int) -> Bool { @left <= x <= @right }
 

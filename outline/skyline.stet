@@ -101,7 +101,7 @@ fn append(edit pieces: List<Edge>, piece: Edge) {
   }
 
   if pieces.last() is some(last) and continues(last, piece) {
-    pieces[pieces.size - 1] = last.between(last.left, piece.right)
+    pieces[pieces.size - 1] = Edge { ..last, right: piece.right }
   } else {
     pieces.push(piece)
   }
