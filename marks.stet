@@ -44,7 +44,11 @@ fn settle_marks(row: Row, clearance: Clearance) -> List<Shape> {
     }
 
     invariant settled.size == turn and every done in 0..turn { settled[done] == boxes[order[done]] }
+
+    // The hull has nothing but real shapes in it, so whatever holds a mark out is one of them.
     invariant hull.is_made_of(row.shapes + settled)
+
+    // Each mark is snug against what was there on its turn.
     invariant every done in 0..turn {
       is_snug(
         settled[done],

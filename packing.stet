@@ -20,7 +20,6 @@ fn pack(rows: [Row], marks: [List<Shape>], clearance: Clearance) -> Packing {
   var frontier = Frontier()
   for index, row in rows {
     invariant baselines.size == index and is_frontier_of(frontier, rows, marks, baselines)
-    invariant are_within(baselines, max_reach)
     invariant if are_modest(rows, marks) { have_room(rows, baselines) }
 
     // Both skylines have the marks of both sides, since a mark may stick out past the row's ends.

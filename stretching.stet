@@ -25,12 +25,10 @@ fn stretch(rows: [Row], extents: [Extent], packed: [Int], height: Size) -> List<
   // needn't be in the first and last rows. So search for the amount. One more unit never makes the
   // rows more than one unit taller, so the search ends on `height` exactly.
   var too_little: Size = 0, enough = height
-  prove packed[0] <= packed[rows.size - 1] by { first_is_highest(rows, packed, rows.size - 1) }
+  prove packed[0] <= packed[rows.size - 1]
   prove share(weights, total, height, rows.size - 1) == height
     and share(weights, total, height, 0) == 0
   while enough - too_little > 1 {
-    invariant too_little < enough
-
     // With `too_little` the rows fall short of the height, and with `enough` they don't.
     invariant fit_with(extents, packed, weights, total, too_little, height - 1)
       and not fit_with(extents, packed, weights, total, enough, height - 1)
@@ -62,7 +60,6 @@ fn running_weights(rows: [Row]) -> List<Int> {
   for index, row in rows {
     invariant weights.size == index
       and every done in 0..index { weights[done] == weight_above(rows, done) }
-    invariant every done in 0..index { weights[done] <= done * (1 << 32) }
 
     weight = if index == 0 { some(0) } else { weights[index - 1].checked_add(row.stretch) }
     weights.push(weight else too_large())

@@ -90,7 +90,6 @@ pub fn stack(rows: [Row], spacing: Spacing) -> Layout {
   claim is_on_page(rows, result) and fills_page(rows, result)
 
   marks = rows.map(row => settle_marks(row, spacing.around_marks))
-  proof counts_add_up(rows)
   packing = pack(rows, marks, spacing.between_rows)
   extents = extents_of(rows, marks)
   on_page(packing.baselines, extents, marks, packing.limits)

@@ -33,6 +33,8 @@ pub proof fn clearance_holds_between_columns(
   shift = drop - clearance.vertical
   room_is_flat(upper, lower, shift, u, l, u_rest, l_rest, per)
   prove (per - max(u_rest, l_rest)) * room(upper, lower, shift, u, l, 1) >= 0
+
+  // A corner that's off its shape has no weight, so none of the three terms is negative.
   prove (u_rest - l_rest).abs() * room(upper, lower, shift, middle_u, middle_l, 1) >= 0
   prove min(u_rest, l_rest) * room(upper, lower, shift, u + 1, l + 1, 1) >= 0
 }
@@ -84,7 +86,6 @@ proof fn room_at_columns(
   }
 
   if are_facing(upper, lower, clearance, u, l, 1) {
-    prove upper.spans(u) and lower.spans(l) and clearance.joins(u, l)
     room_is_exact(upper, lower, drop - clearance.vertical, u, l)
   }
 }
@@ -98,9 +99,6 @@ proof fn room_is_exact(upper: Shape, lower: Shape, shift: Int, u: Int, l: Int) {
   fractions.addition_is_kept(top_numerator(upper, u), width_of(upper), upper.thickness)
   fractions.addition_is_kept(top_numerator(lower, l), width_of(lower), shift)
   fractions.order_is_kept(bottom, width_of(upper), top, width_of(lower))
-  prove room(upper, lower, shift, u, l, 1) == top * width_of(upper) - bottom * width_of(lower)
-  prove upper.bottom_at(u) == fine(bottom, width_of(upper))
-  prove lower.top_at(l) + parts(shift) == fine(top, width_of(lower))
 }
 
 // The room inside a triangle is a weighted sum of the room at its corners.

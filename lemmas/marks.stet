@@ -78,11 +78,10 @@ proof fn passing_is_aside(hull: Hull, mark: Mark, box: Shape, clearance: Clearan
       are_aside(box, shape, clearance)
     }
   } by {
+    // These are the two columns that are nearest each other.
     spec shape_x = max(shape.left, min(mark.left, shape.right))
     spec mark_x = max(mark.left, min(shape_x, mark.right))
     prove shape.spans(shape_x)
-    prove hull.upper.covers(Point { x: shape_x, y: -shape.top_at(shape_x) })
-    prove hull.lower.covers(Point { x: shape_x, y: shape.bottom_at(shape_x) })
     prove not clearance.joins(shape_x, mark_x)
   }
 }

@@ -46,11 +46,6 @@ proof fn hull_is_within(hull: Hull, shapes: [Shape], limit: Int) {
   } by {
     corners_bound_shape(shape, limit)
   }
-
-  prove every point: Point, source: Source {
-    (if hull.upper.has(point, source) { hull.has(point, :above) })
-      and if hull.lower.has(point, source) { hull.has(point, :below) }
-  }
 }
 
 // Ordinary rows, with marks that are no further out than such rows' can be.

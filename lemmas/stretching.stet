@@ -79,11 +79,6 @@ proof fn extents_bound_rows(rows: [Row], layout: Layout, extents: [Extent]) {
   claim is_on_page(rows, layout) and fills_page(rows, layout)
 }
 
-proof fn first_is_highest(rows: [Row], baselines: [Int], row: Int) {
-  require are_in_order(rows, baselines), 0 <= row < baselines.size
-  claim baselines[0] <= baselines[row]
-}
-
 proof fn later_rows_move_further(weights: [Int], total: Int, spare: Int) {
   require are_running_totals(weights), total > 0, spare >= 0
   claim every row in 0..weights.size {
@@ -136,7 +131,6 @@ proof fn spreading_is_fair(
 
   prove share(weights, total, spare, rows.size - 1) == spare
     and share(weights, total, spare, 0) == 0
-  prove every row in 1..rows.size { weights[row] == weights[row - 1] + rows[row].stretch }
   prove every row in 1..rows.size {
     is_fair_share(widening(packed, stretched, row), spare, rows[row].stretch, total)
   } by {

@@ -84,6 +84,6 @@ proof fn sum_is_in_range(a: Line, b: Line, x: Int) {
   require a.is_near(x), b.is_near(x)
   claim -(7 << 60) * (a.run * b.run) <= scaled_sum_at(a, b, x) <= (7 << 60) * (a.run * b.run)
 
-  y_is_in_range(a, x)
-  y_is_in_range(b, x)
+  y_is_in_range(a, x)  // Each line takes up half of the range.
+  y_is_in_range(b, x)  // This is the other half.
 }
