@@ -3,13 +3,17 @@
 - **Is a clearance only vertical?** SPEC.md doesn't say. A purely vertical one would let a peak slide into a valley with nothing to spare at its sides, so a clearance has a horizontal part too, which the caller may set to 0.
 - **What holds the first row?** Nothing lies above it, so "no row could move upward" is read as being about the others. The first row is the anchor, and the finished stack is moved as a whole until its highest point is at y = 0.
 - **How is spare height shared?** It's added to the tightest gaps in proportion to their weights. It isn't used to even out the baselines, which a minimum distance does.
+- **How large may a stack be?** SPEC.md sets no limit, but an Int has one. Past 2^60, both functions panic, as they do for a coordinate that's out of range, so `stack_to_height` doesn't fail with `TooTall` there.
 
 ## Rules that must always hold
 1. Shapes and marks of different rows keep their clearance, even when the rows aren't neighbors.
 2. Rows stay in order, and each baseline is at least its minimum distance below the one before.
 3. A mark is settled outside its row, and outside every mark of higher priority that's in its way, and no further out than that takes.
 4. With no stretching, no row could move up without breaking a clearance or its minimum distance, and the limit named for its gap is one that it would break.
-5. Stretching never brings two rows closer, shares the spare height by weight, and never overruns the height that was asked for.
+5. Stretching never brings two rows closer, shares the spare height by weight, and never overruns the height that was asked for. A gap of weight 0 never widens.
+6. A layout's height has no padding, and `stack_to_height` only refuses rows that really don't fit.
+7. A shape has exactly the corners that the caller gave.
+8. Nothing overflows. Rows that are too large are stopped by one plain panic, which no input of an ordinary size reaches.
 
 ## Other rules
 - A row can't pass through another, even to reach empty space behind it. Wherever two rows are in each other's way, all of the later one is below all of the earlier one.
@@ -19,3 +23,4 @@
 - A baseline isn't solid, so a mark or another row may cross it. It does count toward the layout's height.
 - Two baselines may be at the same y, if the rows never meet and the minimum distance is 0.
 - If a contact and the minimum distance both limit a gap, the contact is named. If several contacts do, one of them is.
+- The gaps may gain more than the height that was to spare, since the highest and lowest points needn't be in the first and last rows. So asking for 1 more can move a row by much more than 1.

@@ -50,7 +50,7 @@ All numbers are whole, and slopes are compared exactly, so choose a unit as fine
 | `limits[i]` | What stops row `i + 1` from packing any closer: `:min_distance`, or `:contact(Contact { upper_row, upper, lower, x })`. That names a shape or mark of each row, and the x on the upper one. The upper row needn't be the neighbor. |
 | `height` | The height of everything, including the baselines. |
 
-A million slopes or boxes take under a second, whether they're in 2 rows or 500,000. Deep piles of marks are slower, since each mark is compared with all of the outline that it spans: a pile of 1,000 over 10,000 slopes takes half a second. bench/main.stet times these.
+A million slopes or boxes take about a second, whether they're in 2 rows or 500,000. On one 4-core machine, runs took from 0.4 to 1.5 s, and up to 2.7 s while it was overloaded. Deep piles of marks are slower, since each mark is compared with all of the outline that it spans: a pile of 1,000 over 10,000 slopes takes about as long. bench/main.stet times these on your machine.
 
 ## What's proved
 These hold for every call that returns. The claims are on the public functions, and rules.stet defines their terms.
@@ -66,5 +66,18 @@ These hold for every call that returns. The claims are on the public functions, 
 
 Every call ends, and no index, sum or division in the package can fail. It has one panic of its own, for rows that are too large: a mark or a baseline more than 2^60 out, or weights that add up to 2^63. That never happens with up to 100 million rows and marks in all, and any number of shapes from `Shape.box` and `Shape.slope`.
 
-## What's tested
-The tests compare thousands of random scenes with a plain version that tries every pair of shapes, including scenes that use the whole range of coordinates.
+### Where the proofs stop
+- They assume that Stet's own libraries, such as its sort and its SortedMap, do as they claim. `stet add` counts two calls of `panic`: the one above, and SortedMap's at 2^48 entries.
+- They say nothing of time, or of running out of memory or stack.
+- Positions are whole numbers, so a row or a mark that rests on a slope may have less than 1 to spare.
+- Where several contacts limit a gap, any of them may be named. Nor is it proved which gaps get the odd units when shares don't divide evenly.
+
+## What's checked at run time
+- The numbers that you pass in are in their ranges, and a mark's `left` isn't past its `right`.
+- Marks, baselines and weights stay within the limits above. Only more than 100 million rows and marks can break those, or far-out mark boxes that you pass back in as shapes.
+
+## What's only tested
+- Large inputs don't take quadratic time, apart from deep piles of marks. test/large.sh only catches a gross slowdown.
+- The example above prints what it says, in a project of its own. The demo and the text of `TooTall` are only tested too.
+
+As a check on the claims themselves, the tests compare thousands of random scenes with a plain version that tries every pair of shapes, including scenes that use the whole range of coordinates.
