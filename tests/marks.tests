@@ -66,6 +66,15 @@ test "where marks of opposite sides would meet, the lower priority gives way" {
   expect tops(Row { shapes, marks: [mark(15, 60, :above, 1), mark(0, 20, :below)] }) == [-11, 0]
 }
 
+test "a mark of the other side doesn't draw a mark across its row" {
+  // The last mark is past the end of the row, where only the second one shares its x.
+  under = [mark(0, 100, :below), mark(0, 150, :below), mark(120, 140, :above)]
+  expect tops(Row { shapes: band(), marks: under }) == [5, 16, -10]
+
+  over = [mark(0, 100, :above), mark(0, 150, :above), mark(120, 140, :below)]
+  expect tops(Row { shapes: band(), marks: over }) == [-15, -26, 0]
+}
+
 test "a mark can be the contact that limits a gap" {
   upper = Row { shapes: band(), marks: [mark(60, 70, :above), mark(0, 20, :below)] }
   lower = Row { shapes: band(), marks: [mark(10, 30, :above)] }
