@@ -18,6 +18,8 @@ pub data Mark {
 fn settle_marks(row: Row, clearance: Clearance) -> List<Shape> {
   claim are_settled(row, result, clearance)
   claim are_snug(row, result, clearance)
+  claim respect_baseline(row, result, clearance)
+  claim are_on_own_sides(row, result)
   claim if row.is_ordinary() and row.marks.size <= 100_000_000 { too_large never called }
   claim if row.is_ordinary() { are_all_within(result, reach_after(row.marks.size)) }
 

@@ -71,7 +71,7 @@ pub spec fn are_settled(row: Row, boxes: [Shape], clearance: Clearance) -> Bool 
 }
 
 // No mark is further out than it has to be. Each rests on one of the row's shapes or on a mark that
-// goes before it, or else none of those is in its way and it rests against the baseline.
+// goes before it, or else it has no support and rests against the baseline.
 pub spec fn are_snug(row: Row, boxes: [Shape], clearance: Clearance) -> Bool {
   boxes.size == row.marks.size and every index in 0..boxes.size {
     box = boxes[index]
@@ -80,11 +80,62 @@ pub spec fn are_snug(row: Row, boxes: [Shape], clearance: Clearance) -> Bool {
       or (any other in 0..boxes.size {
         goes_before(row.marks, other, index) and rests_on(box, side, boxes[other], clearance)
       })
-      or (is_at_baseline(box, side, row.baseline)
-        and (every shape in row.shapes { are_aside(box, shape, clearance) })
-        and every other in 0..boxes.size {
-          if goes_before(row.marks, other, index) { are_aside(box, boxes[other], clearance) }
-        })
+      or (inner_y(box, side) == row.baseline and not has_support(row, index, clearance))
+  }
+}
+
+// A mark with no support is on its own side of the baseline, wherever the other side's marks are.
+pub spec fn respect_baseline(row: Row, boxes: [Shape], clearance: Clearance) -> Bool {
+  boxes.size == row.marks.size and every index in 0..boxes.size {
+    has_support(row, index, clearance)
+      or is_beyond(boxes[index], row.marks[index].side, row.baseline)
+  }
+}
+
+// One of the row's shapes is in the mark's way, or a mark of the same side that goes before it.
+pub spec fn has_support(row: Row, index: Int, clearance: Clearance) -> Bool {
+  require 0 <= index < row.marks.size
+
+  mark = row.marks[index]
+  (any shape in row.shapes { mark.is_near(shape.left, shape.right, clearance) })
+    or any other in 0..row.marks.size {
+      goes_before(row.marks, other, index)
+        and row.marks[other].side == mark.side
+        and mark.is_near(row.marks[other].left, row.marks[other].right, clearance)
+    }
+}
+
+// The columns from `left` to `right` come within the horizontal clearance of the mark.
+pub spec fn Mark.is_near(self, left: Int, right: Int, clearance: Clearance) -> Bool {
+  left <= @right + clearance.horizontal and @left - clearance.horizontal <= right
+}
+
+// No mark ends up on the wrong side of its whole row.
+pub spec fn are_on_own_sides(row: Row, boxes: [Shape]) -> Bool {
+  boxes.size == row.marks.size
+    and every index in 0..boxes.size { is_on_side(boxes[index], row.marks[index].side, row) }
+}
+
+// All of the box is on that side of the baseline, or of a corner on that side of one of the shapes.
+pub spec fn is_on_side(box: Shape, side: Side, row: Row) -> Bool {
+  is_beyond(box, side, row.baseline) or any shape in row.shapes {
+    depth = if side is :above { 0 } else { shape.thickness }
+    is_beyond(box, side, shape.top_left + depth) or is_beyond(box, side, shape.top_right + depth)
+  }
+}
+
+pub spec fn is_beyond(box: Shape, side: Side, y: Int) -> Bool {
+  match side {
+    :above => inner_y(box, side) <= y
+    :below => inner_y(box, side) >= y
+  }
+}
+
+// The y of the side of a mark's box that faces its row.
+pub spec fn inner_y(box: Shape, side: Side) -> Int {
+  match side {
+    :above => box.top_left + box.thickness
+    :below => box.top_left
   }
 }
 

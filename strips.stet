@@ -84,6 +84,11 @@ pub fn stack(rows: [Row], spacing: Spacing) -> Layout {
   claim has_every_row(rows, result.marks, result.baselines)
   claim every i in 0..rows.size { are_settled(rows[i], result.marks[i], spacing.around_marks) }
   claim every i in 0..rows.size { are_snug(rows[i], result.marks[i], spacing.around_marks) }
+  claim every i in 0..rows.size {
+    respect_baseline(rows[i], result.marks[i], spacing.around_marks)
+  }
+
+  claim every i in 0..rows.size { are_on_own_sides(rows[i], result.marks[i]) }
   claim are_in_order(rows, result.baselines)
   claim keep_clear(rows, result.marks, result.baselines, spacing.between_rows)
   claim are_tight(rows, result.marks, result.baselines, result.limits, spacing.between_rows)

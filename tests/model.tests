@@ -1,6 +1,6 @@
 // Compares the package with a plain version, which has no skylines and tries every pair of shapes.
 
-import strips { Clearance, Layout, Mark, Part, Row, Shape, stack }
+import strips { Clearance, Layout, Mark, Part, Row, Shape, Side, stack }
 import ./scenes { Scene, random_scene }
 
 // A shape's top runs from (left, y) to (right, y + rise).
@@ -48,20 +48,33 @@ fn drop(upper: Solid, lower: Solid, clearance: Clearance) -> Int? {
   corners.filter_map(x => drop_at(upper, x, lower, clearance)).max()
 }
 
+// How far outward from y = 0 a mark's box has to move to clear some obstacles.
+fn push_from(obstacles: [Solid], box: Solid, side: Side, clearance: Clearance) -> Int? {
+  obstacles
+    .filter_map(each => if side is :below {
+      drop(each, box, clearance)
+    } else {
+      drop(box, each, clearance)
+    })
+    .max()
+}
+
+// A mark rests on its row or its own side's marks. The other side's can only push it further out.
 fn plain_marks(row: Row, clearance: Clearance) -> List<Solid> {
-  var obstacles = row.shapes.map(solid_of), settled = Map<Int, Solid>()
+  shapes = row.shapes.map(solid_of)
+  var settled = Map<Int, Solid>()
   for index in List.filled_by(row.marks.size, i => i).sorted_by(i => (-row.marks[i].priority, i)) {
     mark = row.marks[index]
-    at_zero = Solid { left: mark.left, right: mark.right, y: 0, rise: 0, thickness: mark.height }
-    y = if mark.side is :below {
-      obstacles.filter_map(each => drop(each, at_zero, clearance)).max() else row.baseline
-    } else {
-      lifts = obstacles.filter_map(each => drop(at_zero, each, clearance))
-      if lifts.max() is some(lift) { -lift } else { row.baseline - mark.height }
+    var same_side = List<Solid>(), other_side = List<Solid>()
+    for earlier, box in settled {
+      if row.marks[earlier].side == mark.side { same_side.push(box) } else { other_side.push(box) }
     }
 
-    settled[index] = Solid { ..at_zero, y }
-    obstacles.push(Solid { ..at_zero, y })
+    at_zero = Solid { left: mark.left, right: mark.right, y: 0, rise: 0, thickness: mark.height }
+    to_baseline = if mark.side is :below { row.baseline } else { mark.height - row.baseline }
+    resting = push_from(shapes + same_side, at_zero, mark.side, clearance) else to_baseline
+    push = max(resting, push_from(other_side, at_zero, mark.side, clearance) else resting)
+    settled[index] = Solid { ..at_zero, y: if mark.side is :below { push } else { -push } }
   }
 
   List.filled_by(row.marks.size, index => settled[index])
