@@ -8,7 +8,7 @@
 ## Rules that must always hold
 1. Shapes and marks of different rows keep their clearance, even when the rows aren't neighbors.
 2. Rows stay in order, and each baseline is at least its minimum distance below the one before.
-3. A mark is settled outside its row, and outside every mark of higher priority that's in its way, and no further out than that takes.
+3. A mark is settled outside its row on the side that was asked for, and outside every mark of higher priority that's in its way, and no further out than that takes.
 4. With no stretching, no row could move up without breaking a clearance or its minimum distance, and the limit named for its gap is one that it would break.
 5. Stretching never brings two rows closer, shares the spare height by weight, and never overruns the height that was asked for. A gap of weight 0 never widens.
 6. A layout's height has no padding, and `stack_to_height` only refuses rows that really don't fit.
@@ -19,7 +19,7 @@
 - A row can't pass through another, even to reach empty space behind it. Wherever two rows are in each other's way, all of the later one is below all of the earlier one.
 - In the same way, a mark never slips between its row and a mark that was settled before it, or into a gap between two of the row's shapes that lie one above the other.
 - Shapes that are exactly the horizontal clearance apart are in each other's way. So even with a clearance of 0, two boxes that share an x don't slide past each other.
-- Priority holds across the two sides too. Where a mark above and a mark below would meet, as they can past the end of a row, the lower priority gives way.
+- Priority holds across the two sides too. Where a mark above and a mark below would meet or be the wrong way up, as they can past the end of a row, the lower priority gives way.
 - A baseline isn't solid, so a mark or another row may cross it. It does count toward the layout's height.
 - Two baselines may be at the same y, if the rows never meet and the minimum distance is 0.
 - If a contact and the minimum distance both limit a gap, the contact is named. If several contacts do, one of them is.

@@ -33,7 +33,7 @@ To draw row `i`, move its shapes and `layout.marks[i]` down by `layout.baselines
 |-|-|
 | `Shape.box(x1, y1, x2, y2)` | A box, by two opposite corners. It may have no width or no height. |
 | `Shape.slope(x1, y1, x2, y2, thickness: 0)` | A straight line. Any thickness lies below it. |
-| `Mark { left, right, height, side: :above, priority: 0 }` | A box, such as a label, that moves only up or down. Marks are settled from the highest priority down, and in the order given where they tie. Each rests against whatever is in its way, or against the baseline if nothing is. |
+| `Mark { left, right, height, side: :above, priority: 0 }` | A box, such as a label, that moves only up or down. Marks are settled from the highest priority down, and in the order given where they tie. Each rests against the shapes and its own side's marks that are in its way, or against the baseline if none is. A mark of the other side can only push it further out. |
 | `Row { shapes, marks: [], baseline: 0, min_distance: 0, stretch: 1 }` | `baseline` is a y in the row's own drawing. `min_distance` is the least distance from the baseline before, and `stretch` is that gap's weight when spare height is shared. The first row has no gap, so it uses neither. |
 | `Clearance { vertical, horizontal }` | Points whose x differ by `horizontal` or less are kept `vertical` apart in y. `Clearance(n)` sets both, so nothing comes within `n` in any direction. |
 | `Spacing { between_rows, around_marks }` | The clearance between rows, and the one that a mark keeps within its own row, which is 0 unless you set it. |
@@ -57,8 +57,9 @@ These hold for every call that returns. The claims are on the public functions, 
 - `Shape.box` and `Shape.slope` make a shape with exactly the corners and thickness that you gave.
 - Every shape and mark keeps its clearance from those of all other rows, with or without stretching. Like a mark's clearance, it holds between whole values of x too (lemmas/between_columns.stet).
 - Rows stay in order, and keep their minimum distances.
-- Each mark keeps its x and its size, and is settled on its own side, clear of its row's shapes and outside every mark of higher priority that's in its way.
-- No mark is further out than it has to be. If it moved inward by 1, it would be too close to one of its row's shapes or to a mark that was settled before it. If none of those is in its way, it rests against the baseline.
+- Each mark keeps its x and its size, and is settled clear of its row's shapes and outside every mark of higher priority that's in its way.
+- Each mark is on its own side of the baseline, unless a shape or an earlier mark of that side is in its way. No mark is ever on the wrong side of its whole row.
+- No mark is further out than it has to be. Either it would be too close to one of its row's shapes or to an earlier mark if it moved inward by 1, or it rests against the baseline, with no shape and no earlier mark of its own side in its way.
 - After `stack`, no row but the first could move up by 1: it would break the very contact or minimum distance that's named for its gap. If both limit the gap, it's the contact that's named.
 - Everything lies between y = 0 and the layout's height, and some baseline, shape or mark is at each of the two.
 - `stack_to_height` fails exactly when the packed rows are too tall, and `TooTall` then has their height and the one that you asked for. Otherwise it brings no two rows closer, leaves the marks and limits as they were, and never overruns the height. If any gap has weight, the layout's height is exactly the one asked for.

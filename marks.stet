@@ -29,6 +29,7 @@ fn settle_marks(row: Row, clearance: Clearance) -> List<Shape> {
   var hull = Hull { upper: Frontier(), lower: Frontier() }
   hull.add(row.shapes)
   order = settling_order(row.marks)
+  supported = find_supported(row, order, clearance)
   spec var settled = List<Shape>()  // The boxes so far, in the order that they were settled.
   for turn, index in order {
     invariant boxes.size == row.marks.size and every shape in row.shapes { hull.encloses(shape) }
@@ -57,6 +58,7 @@ fn settle_marks(row: Row, clearance: Clearance) -> List<Shape> {
         row.marks[order[done]].side,
         row.shapes + settled[..done],
         row.baseline,
+        supported[order[done]],
         clearance,
       )
     }
@@ -64,31 +66,66 @@ fn settle_marks(row: Row, clearance: Clearance) -> List<Shape> {
     invariant if row.is_ordinary() { are_all_within(row.shapes + settled, reach_after(turn)) }
 
     proof hull_is_within(hull, row.shapes + settled, reach_after(turn))
-    box = hull.settle(row.marks[index], row.baseline, clearance)
-    prove is_snug(box, row.marks[index].side, row.shapes + settled, row.baseline, clearance)
+    box = hull.settle(row.marks[index], row.baseline, supported[index], clearance)
+    proof held_is_resting(hull, row.shapes + settled, box, row.marks[index].side, clearance)
+    prove is_snug(
+      box,
+      row.marks[index].side,
+      row.shapes + settled,
+      row.baseline,
+      supported[index],
+      clearance,
+    )
     hull.add([box])
     boxes[index] = box
     spec settled = settled + [box]
   }
 
-  proof snug_in_turn(row, boxes, order, settled, clearance)
+  proof snug_in_turn(row, boxes, order, settled, supported, clearance)
+  proof sides_are_kept(row, boxes, order, order.size, clearance)
   boxes
 }
 
 // The positions of the marks, in the order that they're settled.
 fn settling_order(marks: [Mark]) -> List<Size> {
-  claim result.size == marks.size and every index in result { index < marks.size }
-  claim every index in 0..marks.size {
-    any turn in 0..result.size { result[turn] == index }
-  }
-
-  claim every turn in 0..result.size {
-    every before in 0..turn { goes_before(marks, result[before], result[turn]) }
-  }
+  claim is_settling_order(marks, result)
 
   var order: List<Size> = List.filled_by(marks.size, index => index)
   order.sort_with((a, b) => marks[a].priority > marks[b].priority)
   order
+}
+
+// For each mark, whether one of the row's shapes or an earlier mark of its own side is in its way.
+fn find_supported(row: Row, order: [Size], clearance: Clearance) -> List<Bool> {
+  proved require is_settling_order(row.marks, order)
+  claim are_supports_of(row, result, clearance)
+
+  var above = Footprint()
+  for at, shape in row.shapes {
+    invariant every x: Int {
+      above.spans(x) == any each in row.shapes[..at] { each.spans(x) }
+    }
+
+    above.add(shape.left, shape.right)
+  }
+
+  var below = copy above, supported = List.filled(row.marks.size, false)
+  for turn, index in order {
+    invariant is_footprint_of(above, row, order, turn, :above)
+    invariant is_footprint_of(below, row, order, turn, :below)
+    invariant supported.size == row.marks.size and every done in 0..turn {
+      supported[order[done]] == has_support(row, order[done], clearance)
+    }
+
+    mark = row.marks[index]
+    edit footprint = if mark.side is :above { above } else { below }
+    proof support_is_in_footprint(footprint, row, order, turn, clearance)
+    supported[index] =
+      footprint.meets(mark.left - clearance.horizontal, mark.right + clearance.horizontal)
+    footprint.add(mark.left, mark.right)
+  }
+
+  supported
 }
 
 // Both outlines of a row and the marks that it has so far. The upper one is upside down.
@@ -112,30 +149,44 @@ fn Hull.add(edit self, shapes: [Shape]) {
   @lower.add(lower_skyline(shapes, 0))
 }
 
-fn Hull.settle(self, mark: Mark, baseline: Coordinate, clearance: Clearance) -> Shape {
+fn Hull.settle(
+  self,
+  mark: Mark,
+  baseline: Coordinate,
+  is_supported: Bool,
+  clearance: Clearance,
+) -> Shape {
   claim mark.is_placed_as(result)
   claim every shape: Shape {
     if @encloses(shape) { is_outside(result, mark.side, shape, clearance) }
   }
 
   claim @holds(result, mark.side, clearance)
-      or (is_at_baseline(result, mark.side, baseline) and @is_aside_from(result, clearance)) by {
+      or (inner_y(result, mark.side) == baseline
+        and (not is_supported or @is_aside_from(result, clearance))) by {
     passing_is_aside(self, mark, result, clearance)
   }
 
+  claim is_supported or is_beyond(result, mark.side, baseline)
   claim if @is_within(max_reach - mark_step) { too_large never called }
   claim every limit: Int {
     if limit >= 3_000_000_000 and @is_within(limit) { result.is_within(limit + mark_step) }
   }
 
   match mark.side {
-    :above => hang(mark, @upper, -baseline, clearance).flipped()
-    :below => hang(mark, @lower, baseline, clearance)
+    :above => hang(mark, @upper, -baseline, is_supported, clearance).flipped()
+    :below => hang(mark, @lower, baseline, is_supported, clearance)
   }
 }
 
 // Puts a mark just below an outline, or against the baseline if nothing is in its way.
-fn hang(mark: Mark, outline: Frontier, baseline: Coordinate, clearance: Clearance) -> Shape {
+fn hang(
+  mark: Mark,
+  outline: Frontier,
+  baseline: Coordinate,
+  is_supported: Bool,
+  clearance: Clearance,
+) -> Shape {
   claim mark.is_placed_as(result)
   claim every point: Point, x: Int {
     if outline.covers(point) and result.spans(x) and clearance.joins(point.x, x) {
@@ -145,8 +196,9 @@ fn hang(mark: Mark, outline: Frontier, baseline: Coordinate, clearance: Clearanc
 
   claim (any point: Point, source: Source {
     outline.has(point, source) and is_held_by(result, :below, point, clearance)
-  }) or (result.top_left == baseline and passes(mark, outline, clearance))
+  }) or (result.top_left == baseline and (not is_supported or passes(mark, outline, clearance)))
 
+  claim is_supported or result.top_left >= baseline
   claim if stays_within(outline, max_reach - mark_step) { too_large never called }
   claim every limit: Int {
     if limit >= 3_000_000_000 and stays_within(outline, limit) {
@@ -154,7 +206,11 @@ fn hang(mark: Mark, outline: Frontier, baseline: Coordinate, clearance: Clearanc
     }
   }
 
-  top = land([mark.box_at(0)], 0, outline, clearance)?.distance else baseline
+  var top = land([mark.box_at(0)], 0, outline, clearance)?.distance else baseline
+
+  // With no support, all that it can have landed on is a mark of the other side. That may push it
+  // outward, but mustn't draw it across the row.
+  if not is_supported { top = max(top, baseline) }
   if not (-max_reach <= top <= max_reach - mark.height) { too_large() }
   mark.box_at(top)
 }

@@ -116,12 +116,16 @@ pub spec fn are_on_own_sides(row: Row, boxes: [Shape]) -> Bool {
     and every index in 0..boxes.size { is_on_side(boxes[index], row.marks[index].side, row) }
 }
 
-// All of the box is on that side of the baseline, or of a corner on that side of one of the shapes.
+// All of the box is on that side of the baseline, or of one of the row's shapes.
 pub spec fn is_on_side(box: Shape, side: Side, row: Row) -> Bool {
-  is_beyond(box, side, row.baseline) or any shape in row.shapes {
-    depth = if side is :above { 0 } else { shape.thickness }
-    is_beyond(box, side, shape.top_left + depth) or is_beyond(box, side, shape.top_right + depth)
-  }
+  is_beyond(box, side, row.baseline)
+    or any shape in row.shapes { is_beyond_corner(box, side, shape) }
+}
+
+// All of the box is above an end of the shape's top, or below an end of its bottom.
+pub spec fn is_beyond_corner(box: Shape, side: Side, shape: Shape) -> Bool {
+  depth = if side is :above { 0 } else { shape.thickness }
+  is_beyond(box, side, shape.top_left + depth) or is_beyond(box, side, shape.top_right + depth)
 }
 
 pub spec fn is_beyond(box: Shape, side: Side, y: Int) -> Bool {
@@ -145,18 +149,6 @@ pub spec fn rests_on(box: Shape, side: Side, inner: Shape, clearance: Clearance)
     :above => not keeps_clear(box, inner, -1, clearance)
     :below => not keeps_clear(inner, box, -1, clearance)
   }
-}
-
-pub spec fn is_at_baseline(box: Shape, side: Side, baseline: Int) -> Bool {
-  match side {
-    :above => box.top_left + box.thickness == baseline
-    :below => box.top_left == baseline
-  }
-}
-
-// The two are more than the horizontal clearance apart, so they're out of each other's way.
-pub spec fn are_aside(a: Shape, b: Shape, clearance: Clearance) -> Bool {
-  a.right + clearance.horizontal < b.left or b.right + clearance.horizontal < a.left
 }
 
 pub spec fn Mark.is_placed_as(self, box: Shape) -> Bool {

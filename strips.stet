@@ -8,6 +8,7 @@ pub module
 must only panic explicitly
 
 import ./outline/edges { Edge, Line, Point, Source, level_edge }
+import ./outline/footprint { Footprint }
 import ./outline/fractions { fine, parts }
 import ./outline/frontier { Frontier, Landing }
 import ./outline/skyline
@@ -22,6 +23,7 @@ part lemmas/outlines
 part lemmas/between_columns
 part lemmas/marks
 part lemmas/packing
+part lemmas/sides
 part lemmas/sizes
 part lemmas/stretching
 

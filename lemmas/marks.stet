@@ -55,6 +55,24 @@ spec fn Hull.holds(self, box: Shape, side: Side, clearance: Clearance) -> Bool {
   }
 }
 
+proof fn held_is_resting(
+  hull: Hull,
+  shapes: [Shape],
+  box: Shape,
+  side: Side,
+  clearance: Clearance,
+) {
+  require hull.is_made_of(shapes)
+  claim if hull.holds(box, side, clearance) {
+    any shape in shapes { rests_on(box, side, shape, clearance) }
+  }
+}
+
+// The two are more than the horizontal clearance apart, so they're out of each other's way.
+spec fn are_aside(a: Shape, b: Shape, clearance: Clearance) -> Bool {
+  a.right + clearance.horizontal < b.left or b.right + clearance.horizontal < a.left
+}
+
 // No shape within the hull is in the box's way.
 spec fn Hull.is_aside_from(self, box: Shape, clearance: Clearance) -> Bool {
   every shape: Shape {
@@ -86,17 +104,31 @@ proof fn passing_is_aside(hull: Hull, mark: Mark, box: Shape, clearance: Clearan
   }
 }
 
-// `are_snug` for one mark, given all that was there before it.
+// `order` has the position of each mark once, in the order that they're settled.
+spec fn is_settling_order(marks: [Mark], order: [Size]) -> Bool {
+  order.size == marks.size
+    and (every index in order { index < marks.size })
+    and (every index in 0..marks.size {
+      any turn in 0..order.size { order[turn] == index }
+    })
+    and every turn in 0..order.size {
+      every before in 0..turn { goes_before(marks, order[before], order[turn]) }
+    }
+}
+
+// `are_snug` and `respect_baseline` for one mark, given all that was there before it.
 spec fn is_snug(
   box: Shape,
   side: Side,
   inner: [Shape],
   baseline: Int,
+  is_supported: Bool,
   clearance: Clearance,
 ) -> Bool {
-  (any shape in inner { rests_on(box, side, shape, clearance) })
-    or (is_at_baseline(box, side, baseline)
-      and every shape in inner { are_aside(box, shape, clearance) })
+  (is_supported or is_beyond(box, side, baseline))
+    and ((any shape in inner { rests_on(box, side, shape, clearance) })
+      or (inner_y(box, side) == baseline
+        and (not is_supported or every shape in inner { are_aside(box, shape, clearance) })))
 }
 
 proof fn snug_in_turn(
@@ -104,18 +136,11 @@ proof fn snug_in_turn(
   boxes: [Shape],
   order: [Size],
   settled: [Shape],
+  supported: [Bool],
   clearance: Clearance,
 ) {
-  require boxes.size == row.marks.size, order.size == boxes.size, settled.size == boxes.size
-  require every index in order { index < boxes.size }
-  require every index in 0..boxes.size {
-    any turn in 0..order.size { order[turn] == index }
-  }
-
-  require every turn in 0..order.size {
-    every before in 0..turn { goes_before(row.marks, order[before], order[turn]) }
-  }
-
+  require are_settled(row, boxes, clearance), are_supports_of(row, supported, clearance)
+  require is_settling_order(row.marks, order), settled.size == boxes.size
   require every turn in 0..order.size { settled[turn] == boxes[order[turn]] }
   require every turn in 0..order.size {
     is_snug(
@@ -123,9 +148,10 @@ proof fn snug_in_turn(
       row.marks[order[turn]].side,
       row.shapes + settled[..turn],
       row.baseline,
+      supported[order[turn]],
       clearance,
     )
   }
 
-  claim are_snug(row, boxes, clearance)
+  claim are_snug(row, boxes, clearance) and respect_baseline(row, boxes, clearance)
 }

@@ -16,6 +16,7 @@ pub data Landing { distance: Distance, column: Column, upper: Source, lower: Sou
 
 pub fn Frontier.new() -> Frontier {
   claim every point: Point, source: Source { not result.has(point, source) }
+  claim every x: Int { not result.spans(x) }
 
   Frontier { pieces: SortedMap.new() }
 }
@@ -164,6 +165,11 @@ fn Frontier.overlapping(self, edge: Edge) -> List<Edge> {
 
 // The claims are written in terms of these definitions, which are never compiled.
 
+// Whether the frontier has a piece in a column.
+pub spec fn Frontier.spans(self, x: Int) -> Bool {
+  any piece: Edge { holds(@pieces, piece) and piece.spans(x) }
+}
+
 // Whether a point is on the frontier, or straight above it.
 pub spec fn Frontier.covers(self, point: Point) -> Bool {
   any piece: Edge { holds(@pieces, piece) and piece.covers(point) }
@@ -212,6 +218,20 @@ spec fn is_skyline(pieces: SortedMap<Int, Edge>) -> Bool {
     and every a: Edge, b: Edge {
       if holds(pieces, a) and holds(pieces, b) and a.overlaps(b) { a == b }
     }
+}
+
+pub proof fn Frontier.columns_have_points(self) {
+  claim every x: Int {
+    if @spans(x) {
+      any point: Point, source: Source { point.x == x and @has(point, source) and @covers(point) }
+    }
+  } by {
+    prove every piece: Edge {
+      if holds(@pieces, piece) and piece.spans(x) {
+        @has(piece.point_at(x), piece.source) and @covers(piece.point_at(x))
+      }
+    }
+  }
 }
 
 proof fn stays_apart(touched: [Edge], bottom: Edge, merged: [Edge], piece: Edge, other: Edge) {
