@@ -28,10 +28,10 @@ fn labeled_ridge(edit rng: Rng, label_size: Int) -> List<Row> {
   [Row { shapes, marks: List.filled_by(100_000, _ => label(edit rng, label_size)) }]
 }
 
-// The slow case: every mark is compared with the far side of the row, which no mark ever covers.
+// All the marks are on one side, so none of them ever hides the slopes of the other.
 fn one_deep_pile(edit rng: Rng) -> List<Row> {
-  marks = List.filled(1000, Mark { left: 0, right: width, height: 10 })
-  [Row { shapes: ridge(edit rng, 10_000), marks }]
+  marks = List.filled(100_000, Mark { left: 0, right: width, height: 10 })
+  [Row { shapes: ridge(edit rng, 100_000), marks }]
 }
 
 fn tangle(edit rng: Rng) -> List<Shape> {
@@ -69,5 +69,5 @@ fn main() {
   time("500,000 rows of 2 boxes", List.filled_by(500_000, _ => Row { shapes: task(edit rng) }))
   time("100,000 narrow marks on 100,000 slopes", labeled_ridge(edit rng, 100))
   time("100,000 wide marks on 100,000 slopes", labeled_ridge(edit rng, width / 2))
-  time("1,000 marks in one pile on 10,000 slopes", one_deep_pile(edit rng))
+  time("100,000 marks in one pile on 100,000 slopes", one_deep_pile(edit rng))
 }
