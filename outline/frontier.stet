@@ -46,7 +46,10 @@ fn Frontier.add_edge(edit self, bottom: Edge) {
   }
 
   touched = @overlapping(bottom)
-  merged = skyline.merge(touched, [bottom])
+
+  // The new edge goes first so that it wins ties. Otherwise the pieces that are level with it would
+  // stay, to be compared with every later edge too.
+  merged = skyline.merge([bottom], touched)
   remove_all(edit @pieces, touched)
 
   // The new pieces only have columns that the old ones or `bottom` had, and those are now free.

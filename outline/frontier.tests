@@ -36,3 +36,10 @@ test "what has been covered over is forgotten" {
   frontier.add([edge(0, 1, 99, 1, 100)])
   expect frontier.pieces.size == 1
 }
+
+test "an edge replaces the pieces that it's level with" {
+  var frontier = Frontier()
+  for n in 0..100 { frontier.add([edge(n, 0, n, 0, n)]) }
+  frontier.add([edge(0, 0, 99, 0, 100)])
+  expect frontier.pieces.size == 1
+}

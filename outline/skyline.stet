@@ -23,7 +23,7 @@ pub fn of(edges: [Edge]) -> List<Edge> {
   merge(of(edges[..half]), of(edges[half..]))
 }
 
-// The skyline of two skylines together.
+// The skyline of two skylines together. Where they run level with each other, it has the first.
 pub fn merge(first: [Edge], second: [Edge]) -> List<Edge> {
   proved require is_ordered(first), is_ordered(second)
   claim is_ordered(result)
