@@ -26,8 +26,7 @@ fn settle_marks(row: Row, clearance: Clearance) -> List<Shape> {
   var boxes = row.marks.map(mark => mark.box_at(row.baseline))
   if boxes.is_empty() { return boxes }
 
-  var hull = Hull { upper: Frontier(), lower: Frontier() }
-  hull.add(row.shapes)
+  var hull = Hull(row.shapes)
   order = settling_order(row.marks)
   supported = find_supported(row, order, clearance)
   spec var settled = List<Shape>()  // The boxes so far, in the order that they were settled.
@@ -76,7 +75,8 @@ fn settle_marks(row: Row, clearance: Clearance) -> List<Shape> {
       supported[index],
       clearance,
     )
-    hull.add([box])
+    proof outside_is_in_front(hull, row.shapes + settled, box, row.marks[index].side, clearance)
+    hull.add(box, row.marks[index].side)
     boxes[index] = box
     spec settled = settled + [box]
   }
@@ -131,22 +131,44 @@ fn find_supported(row: Row, order: [Size], clearance: Clearance) -> List<Bool> {
 // Both outlines of a row and the marks that it has so far. The upper one is upside down.
 data Hull { upper: Frontier, lower: Frontier }
 
-// A mark goes into both outlines, since it may stick out past the shapes that it rests on.
-fn Hull.add(edit self, shapes: [Shape]) {
-  claim every shape in shapes { @encloses(shape) }
+fn Hull.new(shapes: [Shape]) -> Hull {
+  claim result.is_made_of(shapes) and every shape in shapes { result.encloses(shape) }
+
+  var upper = Frontier(), lower = Frontier()
+  flipped = shapes.map(shape => shape.flipped())
+  upper.add(lower_skyline(flipped, 0))
+  lower.add(lower_skyline(shapes, 0))
+  Hull { upper, lower }
+}
+
+// A settled mark is the new outline of its own side. It's only part of the other side's where it
+// sticks out past all that was there. Trying it against the rest of that outline, which it can
+// never hide, would make a pile of marks quadratic.
+fn Hull.add(edit self, box: Shape, side: Side) {
+  proved require @is_behind(box, side)
+  claim @encloses(box)
   claim every shape: Shape {
     if (old self).encloses(shape) { @encloses(shape) }
   }
 
-  claim every point: Point, side: Side {
-    if @has(point, side) {
-      (old self).has(point, side) or any shape in shapes { shape.side_has(point, side) }
+  claim every point: Point, outline: Side {
+    if @has(point, outline) {
+      (old self).has(point, outline) or box.side_has(point, outline)
     }
   }
 
-  flipped = shapes.map(shape => shape.flipped())
-  @upper.add(lower_skyline(flipped, 0))
-  @lower.add(lower_skyline(shapes, 0))
+  source = Source { row: 0, index: 0 }
+  (top, bottom) = (box.flipped().bottom_edge(source), box.bottom_edge(source))
+  match side {
+    :above => {
+      @lower.add(@upper.overhangs(bottom))
+      @upper.add([top])
+    }
+    :below => {
+      @upper.add(@lower.overhangs(top))
+      @lower.add([bottom])
+    }
+  }
 }
 
 fn Hull.settle(

@@ -39,6 +39,36 @@ spec fn Hull.is_made_of(self, shapes: [Shape]) -> Bool {
   }
 }
 
+// Wherever the outline of the box's own side has something, the other one is already past the box.
+spec fn Hull.is_behind(self, box: Shape, side: Side) -> Bool {
+  every x: Int {
+    if box.spans(x) {
+      match side {
+        :above => not @upper.spans(x) or @lower.covers(Point { x, y: box.bottom_at(x) })
+        :below => not @lower.spans(x) or @upper.covers(Point { x, y: -box.top_at(x) })
+      }
+    }
+  }
+}
+
+proof fn outside_is_in_front(
+  hull: Hull,
+  shapes: [Shape],
+  box: Shape,
+  side: Side,
+  clearance: Clearance,
+) {
+  require hull.is_made_of(shapes)
+  require every shape in shapes {
+    hull.encloses(shape) and is_outside(box, side, shape, clearance)
+  }
+
+  claim hull.is_behind(box, side)
+
+  hull.upper.columns_have_points()
+  hull.lower.columns_have_points()
+}
+
 // If the box moved inward by 1, it would be too close to this point of its side's outline.
 spec fn is_held_by(box: Shape, side: Side, point: Point, clearance: Clearance) -> Bool {
   any x: Int {

@@ -141,6 +141,33 @@ pub fn Frontier.landing(self, flipped_tops: [Edge]) -> Landing? {
   furthest
 }
 
+// The parts of an edge that are in columns where the frontier has no piece.
+pub fn Frontier.overhangs(self, edge: Edge) -> List<Edge> {
+  claim every point: Point {
+    if edge.covers(point) and not @spans(point.x) { skyline.covers(result, point) }
+  }
+
+  claim every point: Point, source: Source {
+    if skyline.has(result, point, source) { edge.has(point, source) }
+  }
+
+  var found = List<Edge>()
+  var start: Int = edge.left  // The columns before this one are done.
+  for piece in @overlapping(edge) {
+    invariant edge.left <= start and every point: Point {
+      if point.x < start and edge.covers(point) and not @spans(point.x) {
+        skyline.covers(found, point)
+      }
+    }
+
+    if start < piece.left { found.push(edge.between(start, piece.left - 1)) }
+    start = piece.right + 1
+  }
+
+  if start <= edge.right { found.push(edge.between(start, edge.right)) }
+  found
+}
+
 // The pieces that share a column with an edge, from left to right.
 fn Frontier.overlapping(self, edge: Edge) -> List<Edge> {
   claim skyline.is_ordered(result)

@@ -43,3 +43,14 @@ test "an edge replaces the pieces that it's level with" {
   frontier.add([edge(0, 0, 99, 0, 100)])
   expect frontier.pieces.size == 1
 }
+
+test "an edge overhangs in just the empty columns" (placed: List<Sample>, arriving: Sample) {
+  (bottoms, wide) = (edges_of(placed), edges_of([arriving]))
+  var frontier = Frontier()
+  frontier.add(bottoms)
+  overhangs = frontier.overhangs(wide[0])
+  for column in -13..=13 {
+    expect lowest(overhangs, column)
+      == if lowest(bottoms, column) is none { lowest(wide, column) } else { none }
+  }
+}
