@@ -3,6 +3,7 @@
 - **Is a clearance only vertical?** SPEC.md doesn't say. A purely vertical one would let a peak slide into a valley with nothing to spare at its sides, so a clearance has a horizontal part too, which the caller may set to 0.
 - **What holds the first row?** Nothing lies above it, so "no row could move upward" is read as being about the others. The first row is the anchor, and the finished stack is moved as a whole until its highest point is at y = 0.
 - **How is spare height shared?** It's added to the tightest gaps in proportion to their weights. It isn't used to even out the baselines, which a minimum distance does.
+- **Does a very wide horizontal clearance have to be fast?** SPEC.md gives no sizes, and that case is quadratic (README.md has the times). Mending it takes a frontier that knows the lowest point of any range, in place of the sorted map.
 - **How large may a stack be?** SPEC.md sets no limit, but an Int has one. Past 2^60, both functions panic, as they do for a coordinate that's out of range, so `stack_to_height` doesn't fail with `TooTall` there.
 
 ## Rules that must always hold

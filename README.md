@@ -50,7 +50,7 @@ All numbers are whole, and slopes are compared exactly, so choose a unit as fine
 | `limits[i]` | What stops row `i + 1` from packing any closer: `:min_distance`, or `:contact(Contact { upper_row, upper, lower, x })`. That names a shape or mark of each row, and the x on the upper one. The upper row needn't be the neighbor. |
 | `height` | The height of everything, including the baselines. |
 
-A million slopes or boxes take about a second, whether they're in 2 rows or 500,000. On one 4-core machine, runs took from 0.4 to 1.5 s, and up to 2.7 s while it was overloaded. 100,000 marks on 100,000 slopes take less, even if they're all in one pile. bench/main.stet times these on your machine.
+A million slopes or boxes take about a second, whether they're in 2 rows or 500,000. On one 4-core machine, runs took from 0.4 to 1.5 s, and up to 2.7 s while it was overloaded. 100,000 marks on 100,000 slopes take less, even if they're all in one pile. The slow case is many rows or marks with a horizontal clearance far wider than they are, since each is compared with all of the outline within that distance. With a clearance as wide as the page, 10,000 rows of small boxes take about a second, and 40,000 take 20 s. bench/main.stet times these on your machine.
 
 ## What's proved
 These hold for every call that returns. The claims are on the public functions, and rules.stet defines their terms.
@@ -78,7 +78,7 @@ Every call ends, and no index, sum or division in the package can fail. It has o
 - Marks, baselines and weights stay within the limits above. Only more than 100 million rows and marks can break those, or far-out mark boxes that you pass back in as shapes.
 
 ## What's only tested
-- Large inputs don't take quadratic time. test/large.sh and test/piles.sh only catch a gross slowdown.
+- Large inputs don't take quadratic time, unless a horizontal clearance is very wide. test/large.sh and test/piles.sh only catch a gross slowdown.
 - The example above prints what it says, in a project of its own. The demo and the text of `TooTall` are only tested too.
 
 As a check on the claims themselves, the tests compare thousands of random scenes with a plain version that tries every pair of shapes, including scenes that use the whole range of coordinates.

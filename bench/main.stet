@@ -46,9 +46,9 @@ fn task(edit rng: Rng) -> List<Shape> {
   [Shape.box(-900, 0, -100, 10), Shape.box(left, 0, left + 50, 10)]
 }
 
-fn time(name: Str, rows: [Row]) {
+fn time(name: Str, rows: [Row], between_rows: Clearance = Clearance(20)) {
   start = Clock.monotonic()
-  layout = strips.stack(rows, Spacing { between_rows: Clearance(20), around_marks: Clearance(5) })
+  layout = strips.stack(rows, Spacing { between_rows, around_marks: Clearance(5) })
   Console.print("{name}: {(Clock.monotonic() - start).ms()} ms, height {layout.height}")
 }
 
@@ -70,4 +70,11 @@ fn main() {
   time("100,000 narrow marks on 100,000 slopes", labeled_ridge(edit rng, 100))
   time("100,000 wide marks on 100,000 slopes", labeled_ridge(edit rng, width / 2))
   time("100,000 marks in one pile on 100,000 slopes", one_deep_pile(edit rng))
+
+  // The slow case: each box is compared with all those within its clearance, but hides few of them.
+  tasks = List.filled_by(10_000, _ => Row { shapes: task(edit rng) })
+  time("10,000 rows of 2 boxes, with a clearance as wide as the page", tasks, Clearance {
+    vertical: 20,
+    horizontal: width,
+  })
 }

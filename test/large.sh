@@ -10,4 +10,4 @@ trap 'rm -rf "$work"' EXIT
 stet build bench/main.stet -o "$work/bench"
 timeout 60 "$work/bench" > "$work/times"
 cat "$work/times"
-test "$(grep -c ' ms, height ' "$work/times")" = 7
+test "$(grep -c ' ms, height ' "$work/times")" = 8
