@@ -2,6 +2,7 @@
 ## Open questions
 - **Is a clearance only vertical?** SPEC.md doesn't say. A purely vertical one would let a peak slide into a valley with nothing to spare at its sides, so a clearance has a horizontal part too, which the caller may set to 0.
 - **What holds the first row?** Nothing lies above it, so "no row could move upward" is read as being about the others. The first row is the anchor, and the finished stack is moved as a whole until its highest point is at y = 0.
+- **Should `stack_to_height` widen a gap to make rows fit?** It doesn't. Where a row's peak rises above an earlier row that hangs lower, the tightest baselines aren't the shortest page. A box that hangs by 30, followed by one that stands 20 high beside it, packs to 50 and is refused at 40, though it would fit in 30 with the baselines 20 apart. The alternative is to treat the top of the page as one more limit on a row, which would widen gaps whatever their weight, and with no contact to name.
 - **How is spare height shared?** It's added to the tightest gaps in proportion to their weights. It isn't used to even out the baselines, which a minimum distance does.
 - **Does a very wide horizontal clearance have to be fast?** SPEC.md gives no sizes, and that case is quadratic (README.md has the times). Mending it takes a frontier that knows the lowest point of any range, in place of the sorted map.
 - **How large may a stack be?** SPEC.md sets no limit, but an Int has one. Past 2^60, both functions panic, as they do for a coordinate that's out of range, so `stack_to_height` doesn't fail with `TooTall` there.
@@ -12,7 +13,7 @@
 3. A mark is settled outside its row on the side that was asked for, and outside every mark of higher priority that's in its way, and no further out than that takes.
 4. With no stretching, no row could move up without breaking a clearance or its minimum distance, and the limit named for its gap is one that it would break.
 5. Stretching never brings two rows closer, shares the spare height by weight, and never overruns the height that was asked for. A gap of weight 0 never widens.
-6. A layout's height has no padding, and `stack_to_height` only refuses rows that really don't fit.
+6. A layout's height has no padding, and `stack_to_height` only refuses rows that are too tall when they're packed.
 7. A shape has exactly the corners that the caller gave.
 8. Nothing overflows. Rows that are too large are stopped by one plain panic, which no input of an ordinary size reaches.
 

@@ -41,7 +41,7 @@ To draw row `i`, move its shapes and `layout.marks[i]` down by `layout.baselines
 All numbers are whole, and slopes are compared exactly, so choose a unit as fine as you need, such as a hundredth of a pixel. A `Coordinate` is within ±1,000,000,000, and a `Length` is from 0 to 2,000,000,000. A number outside its range is a panic, and so is a mark whose `left` is past its `right`. Check outside data first, as with `Coordinate.of(n)`.
 
 ## What you get back
-`stack(rows, spacing)` packs the rows, and puts the highest point at y = 0. `stack_to_height(rows, spacing, height)` then widens the gaps by weight until the rows fill the height. It fails with `TooTall { needed, available }` if they don't fit, and leaves them packed if no gap has any weight. Both return a `Layout`:
+`stack(rows, spacing)` packs the rows, and puts the highest point at y = 0. `stack_to_height(rows, spacing, height)` then widens the gaps by weight until the rows fill the height. It fails with `TooTall { needed, available }` if the packed rows are taller than that, and leaves them packed if no gap has any weight. Both return a `Layout`:
 
 | Field | What it is |
 |-|-|
@@ -70,6 +70,7 @@ Every call ends, and no index, sum or division in the package can fail. It has o
 ### Where the proofs stop
 - They assume that Stet's own libraries, such as its sort and its SortedMap, do as they claim. `stet add` counts two calls of `panic`: the one above, and SortedMap's at 2^48 entries.
 - They say nothing of time, or of running out of memory or stack.
+- It's the gaps that are proved to be as small as they can be, and not the height. If a row's peak rises above an earlier row that hangs lower, a wider gap can make the page shorter, and `stack_to_height` doesn't try that before it fails.
 - Positions are whole numbers, so a row or a mark that rests on a slope may have less than 1 to spare.
 - Where several contacts limit a gap, any of them may be named. Nor is it proved which gaps get the odd units when shares don't divide evenly.
 

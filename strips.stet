@@ -70,7 +70,8 @@ pub data Contact { upper_row: Size, upper: Part, lower: Part, x: Int }
 // A position in a row's list of shapes, or in its list of marks.
 pub type Part = shape(Size) | mark(Size)
 
-// The rows take `needed` when they're as close as they can be, which is more than was `available`.
+// The rows take `needed` when their baselines are as close as they can be, which is more than was
+// `available`.
 pub data TooTall { needed: Int, available: Int }
 
 TooTall is Shown {
