@@ -38,7 +38,7 @@ To draw row `i`, move its shapes and `layout.marks[i]` down by `layout.baselines
 | `Clearance { vertical, horizontal }` | Points whose x differ by `horizontal` or less are kept `vertical` apart in y. `Clearance(n)` sets both, so nothing comes within `n` in any direction. |
 | `Spacing { between_rows, around_marks }` | The clearance between rows, and the one that a mark keeps within its own row, which is 0 unless you set it. |
 
-All numbers are whole, and slopes are compared exactly, so choose a unit as fine as you need, such as a hundredth of a pixel. A `Coordinate` is within ±1,000,000,000, and a `Length` is from 0 to 2,000,000,000. A number outside its range is a panic, and so is a mark whose `left` is past its `right`. Check outside data first, as with `Coordinate.of(n)`.
+All numbers are whole, and slopes are compared exactly, so choose a unit as fine as you need, such as a hundredth of a pixel. A `Coordinate` is within ±1,000,000,000, and a `Length` is from 0 to 2,000,000,000. A `stretch` is a u32, and the height that you ask for is from 0 to 2^56. A number outside its range is a panic, and so is a mark whose `left` is past its `right`. Check outside data first, as with `Coordinate.of(n)`.
 
 ## What you get back
 `stack(rows, spacing)` packs the rows, and puts the highest point at y = 0. `stack_to_height(rows, spacing, height)` then widens the gaps by weight until the rows fill the height. It fails with `TooTall { needed, available }` if the packed rows are taller than that, and leaves them packed if no gap has any weight. Both return a `Layout`:
@@ -58,7 +58,7 @@ These hold for every call that returns. The claims are on the public functions, 
 - Every shape and mark keeps its clearance from those of all other rows, with or without stretching. Like a mark's clearance, it holds between whole values of x too (lemmas/between_columns.stet).
 - Rows stay in order, and keep their minimum distances.
 - Each mark keeps its x and its size, and is settled clear of its row's shapes and outside every mark of higher priority that's in its way.
-- Each mark is on its own side of the baseline, unless a shape or an earlier mark of that side is in its way. No mark is ever on the wrong side of its whole row.
+- Each mark is on its own side of the baseline, unless a shape or a mark of that side that was settled before it is in its way. No mark is ever on the wrong side of its whole row.
 - No mark is further out than it has to be. Either it would be too close to one of its row's shapes or to an earlier mark if it moved inward by 1, or it rests against the baseline, with no shape and no earlier mark of its own side in its way.
 - After `stack`, no row but the first could move up by 1: it would break the very contact or minimum distance that's named for its gap. If both limit the gap, it's the contact that's named.
 - Everything lies between y = 0 and the layout's height, and some baseline, shape or mark is at each of the two.
