@@ -201,7 +201,8 @@ fn Hull.settle(
   }
 }
 
-// Puts a mark just below an outline, or against the baseline if nothing is in its way.
+// Puts a mark just below an outline, or against the baseline if nothing is in its way. A mark with
+// no support is never put above the baseline.
 fn hang(
   mark: Mark,
   outline: Frontier,

@@ -26,6 +26,8 @@ fn stretch(rows: [Row], extents: [Extent], packed: [Int], height: Size) -> List<
   // rows more than one unit taller, so the search ends on `height` exactly.
   var too_little: Size = 0, enough = height
   prove packed[0] <= packed[rows.size - 1]
+
+  // Sharing out all of `height` is enough, since it moves the last row that far from the first.
   prove share(weights, total, height, rows.size - 1) == height
     and share(weights, total, height, 0) == 0
   while enough - too_little > 1 {
