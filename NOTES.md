@@ -1,12 +1,6 @@
 # Notes
 ## Open questions
-- **Is a clearance only vertical?** SPEC.md doesn't say. A purely vertical one would let a peak slide into a valley with nothing to spare at its sides, so a clearance has a horizontal part too, which the caller may set to 0.
-- **Are two things in each other's way if they're exactly the horizontal clearance apart?** They are. So even with a clearance of 0, boxes that share an x don't slide past each other, and labels from 0 to 10, 10 to 20 and 20 to 30 form a staircase. The alternative lets them sit side by side, but needs a rule for shapes with no width, which would then pass through each other.
-- **What holds the first row?** Nothing lies above it, so "no row could move upward" is read as being about the others. The first row is the anchor, and the finished stack is moved as a whole until its highest point is at y = 0.
 - **Should `stack_to_height` widen a gap to make rows fit?** It doesn't. Where a row's peak rises above an earlier row that hangs lower, the tightest baselines aren't the shortest page. A box that hangs by 30, followed by one that stands 20 high beside it, packs to 50 and is refused at 40, though it would fit in 30 with the baselines 20 apart. The alternative is to treat the top of the page as one more limit on a row, which would widen gaps whatever their weight, and with no contact to name.
-- **How is spare height shared?** It's added to the tightest gaps in proportion to their weights. It isn't used to even out the baselines, which a minimum distance does.
-- **Does a very wide horizontal clearance have to be fast?** SPEC.md gives no sizes, and that case is quadratic (README.md has the times). Mending it takes a frontier that knows the lowest point of any range, in place of the sorted map.
-- **How large may a stack be?** SPEC.md sets no limit, but an Int has one. Past 2^60, both functions panic, as they do for a coordinate that's out of range, so `stack_to_height` doesn't fail with `TooTall` there.
 
 ## Rules that must always hold
 1. Shapes and marks of different rows keep their clearance, even when the rows aren't neighbors.
@@ -19,6 +13,8 @@
 8. Nothing overflows. Rows that are too large are stopped by one plain panic, which no input of an ordinary size reaches.
 
 ## Other rules
+- Boxes that only touch don't sit side by side, even with a clearance of 0. So labels from 0 to 10, 10 to 20 and 20 to 30 form a staircase.
+- In `stack`, the first row is the anchor. The others pack up against it, and the finished stack is moved as a whole until its highest point is at y = 0.
 - A row can't pass through another, even to reach empty space behind it. Wherever two rows are in each other's way, all of the later one is below all of the earlier one.
 - In the same way, a mark never slips between its row and a mark that was settled before it, or into a gap between two of the row's shapes that lie one above the other.
 - Priority holds across the two sides too. Where a mark above and a mark below would meet or be the wrong way up, as they can past the end of a row, the lower priority gives way.
@@ -26,3 +22,5 @@
 - Two baselines may be at the same y, if the rows never meet and the minimum distance is 0.
 - If a contact and the minimum distance both limit a gap, the contact is named. If several contacts do, one of them is.
 - The gaps may gain more than the height that was to spare, since the highest and lowest points needn't be in the first and last rows. So asking for 1 more can move a row by much more than 1.
+- Spare height isn't used to even out the baselines. A minimum distance does that.
+- Rows that pack past the limit of 2^60 panic in `stack_to_height` too, and don't fail with `TooTall`.
