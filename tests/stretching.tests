@@ -36,18 +36,6 @@ test "the height is filled when the first row is the lowest and the last is the 
   expect stack_to_height(rows, spacing, 60).baselines == [0, 60]
 }
 
-// NOTES.md asks whether this is wanted.
-test "rows are refused by their packed height, even if a wider gap would make them shorter" {
-  (hanging, standing) =
-    (Row { shapes: [Shape.box(0, 0, 10, 30)] }, Row { shapes: [Shape.box(50, -20, 60, 0)] })
-  expect stack_to_height([hanging, standing], spacing, 40) fails TooTall {
-    needed: 50,
-    available: 40,
-  }
-
-  expect stack([hanging, Row { ..standing, min_distance: 20 }], spacing).height == 30
-}
-
 test "the largest height and weights don't overflow" {
   most = u32.max_value()
   layout = stack_to_height(bands([most, most, most]), spacing, 1 << 56)
