@@ -279,6 +279,39 @@ pub spec fn shape_named(row: Row, marks: [Shape], name: Part) -> Shape? {
   }
 }
 
+// The layout is another way to put the packed rows on a page, which breaks none of their rules.
+pub spec fn is_allowed(rows: [Row], packed: Layout, layout: Layout, clearance: Clearance) -> Bool {
+  layout.marks == packed.marks
+    and is_on_page(rows, layout)
+    and are_in_order(rows, layout.baselines)
+    and keep_clear(rows, layout.marks, layout.baselines, clearance)
+    and keep_rigid_gaps(rows, packed.baselines, layout.baselines)
+}
+
+// The layout is allowed, and no other that's allowed is shorter, or has any row higher.
+pub spec fn is_shortest(rows: [Row], packed: Layout, layout: Layout, clearance: Clearance) -> Bool {
+  is_allowed(rows, packed, layout, clearance) and every other: Layout {
+    if is_allowed(rows, packed, other, clearance) {
+      layout.height <= other.height and are_no_lower(layout.baselines, other.baselines)
+    }
+  }
+}
+
+// Each of the baselines is level with the other one of its row, or above it.
+pub spec fn are_no_lower(baselines: [Int], others: [Int]) -> Bool {
+  baselines.size <= others.size and every row in 0..baselines.size { baselines[row] <= others[row] }
+}
+
+// The gaps have widened by weight. Nothing has changed if none of them may, or if the height
+// hasn't.
+pub spec fn is_stretched_from(rows: [Row], before: Layout, after: Layout) -> Bool {
+  are_no_closer(before.baselines, after.baselines)
+    and (if can_stretch(rows) {
+      are_shared_by_weight(rows, before.baselines, after.baselines)
+    })
+    and if after.height == before.height or not can_stretch(rows) { after == before }
+}
+
 // No two rows are closer together than they were.
 pub spec fn are_no_closer(before: [Int], after: [Int]) -> Bool {
   after.size == before.size and every row in 0..before.size {

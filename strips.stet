@@ -108,28 +108,38 @@ pub fn stack(rows: [Row], spacing: Spacing) -> Layout {
 // are those of the rows before they were moved apart.
 pub fn stack_to_height(rows: [Row], spacing: Spacing, height: Size) -> Layout fails TooTall {
   spec tightest = stack(rows, spacing)
+  spec clearance = spacing.between_rows
   claim terminates
   claim before too_large() { not are_ordinary(rows) }
-  claim fails == (tightest.height > height)
-  claim if fails TooTall { needed, available } { needed == tightest.height and available == height }
+
+  // Rows are only refused if there's no way to fit them.
+  claim if tightest.height <= height { succeeds }
+  claim every other: Layout {
+    if is_allowed(rows, tightest, other, clearance) and other.height <= height { succeeds }
+  }
+
+  claim if fails TooTall { needed, available } {
+    available == height and height < needed and any shortest: Layout {
+      is_shortest(rows, tightest, shortest, clearance) and shortest.height == needed
+    }
+  }
+
   claim if succeeds {
     result.marks == tightest.marks and result.limits == tightest.limits
   }
 
-  claim if succeeds { are_no_closer(tightest.baselines, result.baselines) }
   claim if succeeds { are_in_order(rows, result.baselines) }
-  claim if succeeds {
-    keep_clear(rows, result.marks, result.baselines, spacing.between_rows)
-  }
-
+  claim if succeeds { keep_clear(rows, result.marks, result.baselines, clearance) }
+  claim if succeeds { keep_rigid_gaps(rows, tightest.baselines, result.baselines) }
   claim if succeeds { is_on_page(rows, result) and fills_page(rows, result) }
   claim if succeeds { result.height <= height }
-  claim if succeeds and can_stretch(rows) {
-    result.height == height and are_shared_by_weight(rows, tightest.baselines, result.baselines)
+  claim if succeeds and can_stretch(rows) { result.height == height }
+  claim if succeeds and tightest.height <= height { is_stretched_from(rows, tightest, result) }
+  claim if succeeds and tightest.height > height {
+    result.height == height and any shortest: Layout {
+      is_shortest(rows, tightest, shortest, clearance) and is_stretched_from(rows, shortest, result)
+    }
   }
-
-  claim if succeeds { keep_rigid_gaps(rows, tightest.baselines, result.baselines) }
-  claim if succeeds and (tightest.height == height or not can_stretch(rows)) { result == tightest }
 
   packed = stack(rows, spacing)
   if packed.height > height { fail TooTall { needed: packed.height, available: height } }

@@ -1,7 +1,7 @@
 // Compares the package with a plain version, which has no skylines and tries every pair of shapes.
 
-import strips { Clearance, Layout, Mark, Part, Row, Shape, Side, stack }
-import ./scenes { Scene, random_scene }
+import strips { Clearance, Layout, Mark, Part, Row, Shape, Side, TooTall, stack, stack_to_height }
+import ./scenes { Scene, ragged_scene, random_scene }
 
 // A shape's top runs from (left, y) to (right, y + rise).
 data Solid { left: Int, right: Int, y: Int, rise: Int, thickness: Int }
@@ -102,13 +102,52 @@ fn plain_stack(scene: Scene) -> (List<Int>, Int) {
     for each in parts { placed.push(Solid { ..each, y: each.y + baseline }) }
   }
 
-  var ys = copy baselines
-  for each in placed {
-    for y in [each.y, each.y + each.rise] { ys.extend([y, y + each.thickness]) }
-  }
-
+  ys = baselines + placed.flat_map(corner_ys)
   top = ys.min() else 0
   (baselines.map(baseline => baseline - top), (ys.max() else 0) - top)
+}
+
+// The shortest layout's baselines and height. Every row starts at y = 0, and whichever breaks a
+// rule moves down until none does.
+fn plain_shortest(scene: Scene) -> (List<Int>, Int) {
+  (packed, _) = plain_stack(scene)
+  parts = scene.rows.map(row => plain_parts(row, scene.spacing.around_marks))
+  corners = parts.map(solids => solids.flat_map(corner_ys) + [0])
+
+  // Each is (upper, lower, distance), and keeps one row at least that far below another.
+  var rules = List<(Int, Int, Int)>()
+  for row in 1..scene.rows.size {
+    rules.push((row - 1, row, scene.rows[row].min_distance))
+    if scene.rows[row].stretch == 0 {
+      gap = packed[row] - packed[row - 1]
+      rules.extend([(row - 1, row, gap), (row, row - 1, -gap)])
+    }
+
+    for earlier in 0..row {
+      drops = parts[earlier].flat_map(upper => {
+        parts[row].filter_map(lower => drop(upper, lower, scene.spacing.between_rows))
+      })
+
+      if drops.max() is some(distance) { rules.push((earlier, row, distance)) }
+    }
+  }
+
+  var baselines = corners.map(ys => -(ys.min() else 0))
+  loop {
+    before = copy baselines
+    for (upper, lower, distance) in rules {
+      baselines[lower] = max(baselines[lower], baselines[upper] + distance)
+    }
+
+    if baselines == before { break }
+  }
+
+  bottoms = List.filled_by(baselines.size, row => baselines[row] + (corners[row].max() else 0))
+  (baselines, bottoms.max() else 0)
+}
+
+fn corner_ys(solid: Solid) -> List<Int> {
+  [solid.y, solid.y + solid.rise].flat_map(y => [y, y + solid.thickness])
 }
 
 fn on_page(scene: Scene, layout: Layout, row: Int, part: Part) -> Solid {
@@ -162,4 +201,48 @@ test "larger scenes match the plain version" {
 
 test "any scene matches the plain version" (seed: Int, reach: u16) {
   check(random_scene(seed, 6, Int(reach) + 4))
+}
+
+// Tries heights from just under the shortest layout's to just under the packed one's. Returns
+// whether the shortest layout is any shorter.
+fn check_fitting(scene: Scene) -> Bool {
+  packed = stack(scene.rows, scene.spacing)
+  (shortest, needed) = plain_shortest(scene)
+  if needed > 0 {
+    expect stack_to_height(scene.rows, scene.spacing, needed - 1) fails TooTall {
+      needed,
+      available: needed - 1,
+    }
+  }
+
+  if needed == packed.height { return false }
+  expect stack_to_height(scene.rows, scene.spacing, needed)
+    == Layout { ..packed, baselines: shortest, height: needed }
+  for height in [(needed + packed.height) / 2, packed.height - 1] {
+    layout = stack_to_height(scene.rows, scene.spacing, height)
+    expect layout == Layout { ..packed, baselines: layout.baselines, height }
+
+    // The first row stays where it was, and each gap gains its share to within less than 1.
+    moves = List.filled_by(shortest.size, row => i128(layout.baselines[row] - shortest[row]))
+    total = scene.rows[1..].sum(row => Int(row.stretch))
+    expect moves[0] == 0 and moves.is_sorted()
+    for row in 1..moves.size {
+      exact = moves[moves.size - 1] * scene.rows[row].stretch
+      expect ((moves[row] - moves[row - 1]) * total - exact).abs() < total
+    }
+  }
+
+  true
+}
+
+test "ragged rows are fitted as in the plain version" {
+  for (count, reach, scenes) in [(6, 12, 2000), (6, 1_000_000_000, 500), (25, 300, 100)] {
+    seeds = List.filled_by(scenes, seed => seed)
+    expect seeds.count(seed => check_fitting(ragged_scene(seed, count, reach))) > scenes / 10
+  }
+}
+
+test "any scene is fitted as in the plain version" (seed: Int, reach: u16) {
+  _ = check_fitting(random_scene(seed, 6, Int(reach) + 4))
+  _ = check_fitting(ragged_scene(seed, 8, Int(reach) + 4))
 }

@@ -21,6 +21,22 @@ pub fn random_scene(seed: Int, count: Int, reach: Int) -> Scene {
   Scene { rows, spacing: Spacing { between_rows, around_marks: random_clearance(edit rng, reach) } }
 }
 
+// Rows with few parts, close baselines and a narrow clearance. They often pass each other, so that
+// a later row is the highest, and packing them isn't the shortest layout.
+pub fn ragged_scene(seed: Int, count: Int, reach: Int) -> Scene {
+  scene = random_scene(seed, count, reach)
+  rows = scene.rows.map(row => Row {
+    ..row,
+    shapes: row.shapes.first_items(row.shapes.size % 3),
+    marks: row.marks.first_items(row.marks.size % 2),
+    min_distance: row.min_distance / count,
+  })
+
+  wide = scene.spacing.between_rows
+  between_rows = Clearance { ..wide, horizontal: wide.horizontal / 2 }
+  Scene { rows, spacing: Spacing { ..scene.spacing, between_rows } }
+}
+
 fn random_shape(edit rng: Rng, reach: Int) -> Shape {
   (left, right) = random_span(edit rng, reach)
   y1 = rng.below(2 * reach + 1) - reach
