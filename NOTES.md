@@ -1,14 +1,14 @@
 # Notes
 ## Open questions
-- **Should `stack_to_height` widen a gap to make rows fit?** It doesn't. Where a row's peak rises above an earlier row that hangs lower, the tightest baselines aren't the shortest page. A box that hangs by 30, followed by one that stands 20 high beside it, packs to 50 and is refused at 40, though it would fit in 30 with the baselines 20 apart. The alternative is to treat the top of the page as one more limit on a row, which would widen gaps whatever their weight, and with no contact to name.
+None.
 
 ## Rules that must always hold
-1. Shapes and marks of different rows keep their clearance, even when the rows aren't neighbors.
-2. Rows stay in order, and each baseline is at least its minimum distance below the one before.
+1. In every layout, shapes and marks of different rows keep their clearance, even when the rows aren't neighbors.
+2. In every layout, rows stay in order, and each baseline is at least its minimum distance below the one before.
 3. A mark is settled outside its row on the side that was asked for, and outside every mark of higher priority that's in its way, and no further out than that takes.
-4. With no stretching, no row could move up without breaking a clearance or its minimum distance, and the limit named for its gap is one that it would break.
-5. Stretching never brings two rows closer, shares the spare height by weight, and never overruns the height that was asked for. A gap of weight 0 never widens.
-6. A layout's height has no padding, and `stack_to_height` only refuses rows that are too tall when they're packed.
+4. After `stack`, no row but the first could move up without breaking a clearance or its minimum distance, and the limit named for its gap is one that it would break.
+5. Stretching starts from the packed rows if they fit, and from the shortest layout if they don't. It never brings two rows closer than they are there, shares the spare height by weight, and never overruns the height that was asked for. A gap of weight 0 is always exactly as wide as in `stack`.
+6. A layout's height has no padding. Rows are refused only if no layout fits that keeps their order, minimum distances, clearance and gaps of weight 0. `needed` is the least height that would be accepted, and every greater height is accepted too.
 7. A shape has exactly the corners that the caller gave.
 8. Nothing overflows. Rows that are too large are stopped by one plain panic, which no input of an ordinary size reaches.
 
@@ -21,6 +21,6 @@
 - A baseline isn't solid, so a mark or another row may cross it. It does count toward the layout's height.
 - Two baselines may be at the same y, if the rows never meet and the minimum distance is 0.
 - If a contact and the minimum distance both limit a gap, the contact is named. If several contacts do, one of them is.
-- The gaps may gain more than the height that was to spare, since the highest and lowest points needn't be in the first and last rows. So asking for 1 more can move a row by much more than 1.
+- The gaps may gain more than the height that was to spare, since the highest and lowest points needn't be in the first and last rows. So asking for 1 more can move a row by much more than 1. Rows can also jump, up or down, on reaching the packed height, where stretching changes its starting point.
 - Spare height isn't used to even out the baselines. A minimum distance does that.
 - Rows that pack past the limit of 2^60 panic in `stack_to_height` too, and don't fail with `TooTall`.

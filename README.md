@@ -41,13 +41,17 @@ To draw row `i`, move its shapes and `layout.marks[i]` down by `layout.baselines
 All numbers are whole, and slopes are compared exactly, so choose a unit as fine as you need, such as a hundredth of a pixel. A `Coordinate` is within ±1,000,000,000, and a `Length` is from 0 to 2,000,000,000. A `stretch` is a u32, and the height that you ask for is from 0 to 2^56. A number outside its range is a panic, and so is a mark whose `left` is past its `right`. Check outside data first, as with `Coordinate.of(n)`.
 
 ## What you get back
-`stack(rows, spacing)` packs the rows, and puts the highest point at y = 0. `stack_to_height(rows, spacing, height)` then widens the gaps by weight until the rows fill the height. It fails with `TooTall { needed, available }` if the packed rows are taller than that, and leaves them packed if no gap has any weight. Both return a `Layout`:
+`stack(rows, spacing)` packs the rows, and puts the highest point at y = 0. `stack_to_height(rows, spacing, height)` then widens the gaps by weight until the rows fill the height, or leaves them packed if no gap has any weight.
+
+Where a row's peak rises above an earlier row, the tightest gaps needn't make the shortest page. So if the packed rows are too tall, `stack_to_height` starts from the *shortest layout* instead. There, each row is as high as it can be with nothing above y = 0, and keeps its order, its minimum distance and its clearance. A gap of weight 0 is exactly as wide as in `stack`, and any other may be wider or narrower. If even that's too tall, the call fails with `TooTall { needed, available }`, where `needed` is the least height that it would accept.
+
+Both functions return a `Layout`:
 
 | Field | What it is |
 |-|-|
 | `baselines[i]` | Where row `i`'s baseline is on the page. |
 | `marks[i][k]` | The box of row `i`'s mark `k`, in the row's own drawing. |
-| `limits[i]` | What stops row `i + 1` from packing any closer: `:min_distance`, or `:contact(Contact { upper_row, upper, lower, x })`. That names a shape or mark of each row, and the x on the upper one. The upper row needn't be the neighbor. |
+| `limits[i]` | What stops row `i + 1` from packing any closer: `:min_distance`, or `:contact(Contact { upper_row, upper, lower, x })`. That names a shape or mark of each row, and the x on the upper one. The upper row needn't be the neighbor. The limits are always those of `stack`, even where the rows have since been moved. |
 | `height` | The height of everything, including the baselines. |
 
 A million slopes or boxes take about a second, whether they're in 2 rows or 500,000. On one 4-core machine, runs took from 0.4 to 1.5 s, and up to 2.7 s while it was overloaded. 100,000 marks on 100,000 slopes take less, even if they're all in one pile. The slow case is many rows or marks with a horizontal clearance far wider than they are, since each is compared with all of the outline within that distance. With a clearance as wide as the page, 10,000 rows of small boxes take about a second, and 40,000 take 20 s. bench/main.stet times these on your machine.

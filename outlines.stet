@@ -28,6 +28,7 @@ fn land(shapes: [Shape], row: Size, frontier: Frontier, clearance: Clearance) ->
       shape.flipped_zone_has(
         Point { x: point.x, y: parts(clearance.vertical) - shape.top_at(x) },
         clearance,
+        0,
       )
     }
   }
@@ -48,7 +49,7 @@ fn land(shapes: [Shape], row: Size, frontier: Frontier, clearance: Clearance) ->
 
 // The skyline of the shapes' bottoms, once they've been moved down by `shift`.
 fn lower_skyline(shapes: [Shape], row: Size, shift: Int = 0) -> List<Edge> {
-  proved require -2 * max_reach <= shift <= 2 * max_reach
+  proved require -max_shift <= shift <= max_shift
   claim every shape in shapes {
     every point: Point {
       if shape.bottom_has(point, shift) { skyline.covers(result, point) }
@@ -70,12 +71,13 @@ fn lower_skyline(shapes: [Shape], row: Size, shift: Int = 0) -> List<Edge> {
   skyline.of(bottoms)
 }
 
-// The skyline of the shapes' tops, upside down, and grown by the clearance. Whatever stays above
-// this keeps its clearance from every shape.
-fn upper_skyline(shapes: [Shape], row: Size, clearance: Clearance) -> List<Edge> {
+// The skyline of the shapes' tops once they've been moved down by `shift`, upside down, and grown
+// by the clearance. Whatever stays above this keeps its clearance from every shape.
+fn upper_skyline(shapes: [Shape], row: Size, clearance: Clearance, shift: Int = 0) -> List<Edge> {
+  proved require -max_shift <= shift <= max_shift
   claim every shape in shapes {
     every point: Point {
-      if shape.flipped_zone_has(point, clearance) { skyline.covers(result, point) }
+      if shape.flipped_zone_has(point, clearance, shift) { skyline.covers(result, point) }
     }
   }
 
@@ -83,13 +85,13 @@ fn upper_skyline(shapes: [Shape], row: Size, clearance: Clearance) -> List<Edge>
     if skyline.has(result, point, source) {
       source.row == row
         and source.index < shapes.size
-        and shapes[source.index].flipped_zone_has(point, clearance)
+        and shapes[source.index].flipped_zone_has(point, clearance, shift)
     }
   }
 
   var tops = List<Edge>()
   for index, shape in shapes {
-    add_grown_top(edit tops, shape, Source { row, index }, clearance)
+    add_grown_top(edit tops, shape, Source { row, index }, clearance, shift)
   }
 
   skyline.of(tops)
@@ -97,9 +99,16 @@ fn upper_skyline(shapes: [Shape], row: Size, clearance: Clearance) -> List<Edge>
 
 // Adds the edges, upside down, that a shape's top sweeps out as it moves anywhere within the
 // clearance. Its peak becomes a level edge, and a sloping top moves aside to make room for that.
-fn add_grown_top(edit edges: List<Edge>, shape: Shape, source: Source, clearance: Clearance) {
+fn add_grown_top(
+  edit edges: List<Edge>,
+  shape: Shape,
+  source: Source,
+  clearance: Clearance,
+  shift: Int,
+) {
+  proved require -max_shift <= shift <= max_shift
   claim every point: Point {
-    if skyline.covers(old edges, point) or shape.flipped_zone_has(point, clearance) {
+    if skyline.covers(old edges, point) or shape.flipped_zone_has(point, clearance, shift) {
       skyline.covers(edges, point)
     }
   }
@@ -107,12 +116,12 @@ fn add_grown_top(edit edges: List<Edge>, shape: Shape, source: Source, clearance
   claim every point: Point, from: Source {
     if skyline.has(edges, point, from) {
       skyline.has(old edges, point, from)
-        or (from == source and shape.flipped_zone_has(point, clearance))
+        or (from == source and shape.flipped_zone_has(point, clearance, shift))
     }
   }
 
-  top = shape.flipped().bottom_edge(source).moved_down(clearance.vertical)
-  peak_y = clearance.vertical - shape.top()
+  top = shape.flipped().bottom_edge(source).moved_down(clearance.vertical - shift)
+  peak_y = clearance.vertical - shift - shape.top()
   margin = clearance.horizontal
   proof top_is_straight(shape)
   if shape.top_right < shape.top_left {
@@ -157,10 +166,12 @@ spec fn Shape.bottom_has(self, point: Point, shift: Int) -> Bool {
 }
 
 // Whether a point, turned the right way up, is the vertical clearance above some point of the
-// shape's top, and within the horizontal clearance of it.
-spec fn Shape.flipped_zone_has(self, point: Point, clearance: Clearance) -> Bool {
+// shape's top, and within the horizontal clearance of it, once that has been moved down by `shift`.
+spec fn Shape.flipped_zone_has(self, point: Point, clearance: Clearance, shift: Int) -> Bool {
   any x: Int {
-    @spans(x) and clearance.joins(x, point.x) and point.y == parts(clearance.vertical) - @top_at(x)
+    @spans(x)
+      and clearance.joins(x, point.x)
+      and point.y == parts(clearance.vertical - shift) - @top_at(x)
   }
 }
 

@@ -88,7 +88,7 @@ fn part_at(source: Source, rows: [Row]) -> Part {
 }
 
 // The y of the highest and lowest points of something.
-data Extent { top: Int, bottom: Int } where -2 * max_reach <= top <= bottom <= 5 * max_reach
+data Extent { top: Int, bottom: Int } where -max_peak <= top <= bottom <= 5 * max_reach
 
 fn Extent.height(self) -> Int { @bottom - @top }
 

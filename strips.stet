@@ -17,6 +17,7 @@ part shapes
 part outlines
 part marks
 part packing
+part shortening
 part stretching
 part rules
 part lemmas/outlines
@@ -54,7 +55,7 @@ pub data Layout {
   // `marks[i][k]` is the box of row i's mark k. It's on the row's own y axis, like the row's
   // shapes.
   marks: List<List<Shape>>,
-  // `limits[i]` is what keeps row i + 1 from coming any closer to row i.
+  // `limits[i]` is what keeps row i + 1 from coming any closer to row i when the rows are packed.
   limits: List<Limit>,
   // Everything, including the baselines, lies between y = 0 and this, and reaches both.
   height: Int,
@@ -70,8 +71,7 @@ pub data Contact { upper_row: Size, upper: Part, lower: Part, x: Int }
 // A position in a row's list of shapes, or in its list of marks.
 pub type Part = shape(Size) | mark(Size)
 
-// The rows take `needed` when their baselines are as close as they can be, which is more than was
-// `available`.
+// `needed` is the least height that the rows fit in, which is more than was `available`.
 pub data TooTall { needed: Int, available: Int }
 
 TooTall is Shown {
@@ -104,8 +104,9 @@ pub fn stack(rows: [Row], spacing: Spacing) -> Layout {
 }
 
 // Stacks the rows, and then widens the gaps in proportion to their `stretch` until the rows fill
-// `height`. If no gap may stretch, the layout stays as it was, and so may be shorter. The limits
-// are those of the rows before they were moved apart.
+// `height`. If no gap may stretch, the layout stays as it was, and so may be shorter. If the packed
+// rows are too tall, it starts from the shortest layout instead, in which each row is as high on
+// the page as it can be. The limits are always those of the packed rows.
 pub fn stack_to_height(rows: [Row], spacing: Spacing, height: Size) -> Layout fails TooTall {
   spec tightest = stack(rows, spacing)
   spec clearance = spacing.between_rows
@@ -142,10 +143,16 @@ pub fn stack_to_height(rows: [Row], spacing: Spacing, height: Size) -> Layout fa
   }
 
   packed = stack(rows, spacing)
-  if packed.height > height { fail TooTall { needed: packed.height, available: height } }
   extents = extents_of(rows, packed.marks)
-  layout =
-    on_page(stretch(rows, extents, packed.baselines, height), extents, packed.marks, packed.limits)
+  start = if packed.height <= height {
+    packed.baselines
+  } else {
+    shorten(rows, packed.marks, extents, packed.baselines, spacing.between_rows)
+  }
+
+  needed = total_extent(extents, start).height()
+  if needed > height { fail TooTall { needed, available: height } }
+  layout = on_page(stretch(rows, extents, start, height), extents, packed.marks, packed.limits)
   proof { extents_bound_rows(rows, layout, extents) }
 
   layout

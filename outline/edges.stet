@@ -17,7 +17,7 @@ pub type Rise = Int where -2_000_000_000 <= it <= 2_000_000_000
 pub type Run = Int where 1 <= it <= 2_000_000_000
 
 // A y, with room for a shape that's far from its baseline in a row that's far down the stack.
-pub const last_depth = 3 << 60
+pub const last_depth = 13 << 58
 pub type Depth = Int where -last_depth <= it <= last_depth
 
 // The sum of two edges' y, each of which is within one rise of a Depth.

@@ -21,20 +21,31 @@ pub fn random_scene(seed: Int, count: Int, reach: Int) -> Scene {
   Scene { rows, spacing: Spacing { between_rows, around_marks: random_clearance(edit rng, reach) } }
 }
 
-// Rows with few parts, close baselines and a narrow clearance. They often pass each other, so that
-// a later row is the highest, and packing them isn't the shortest layout.
+// Up to `count` rows of one or two narrow shapes, with close baselines. The first hangs and most of
+// the others stand, so a later row is often the highest, and packing isn't the shortest layout.
 pub fn ragged_scene(seed: Int, count: Int, reach: Int) -> Scene {
-  scene = random_scene(seed, count, reach)
-  rows = scene.rows.map(row => Row {
-    ..row,
-    shapes: row.shapes.first_items(row.shapes.size % 3),
-    marks: row.marks.first_items(row.marks.size % 2),
-    min_distance: row.min_distance / count,
-  })
+  var rng = random.new(seed), rows = List<Row>()
+  narrow = reach / count + 1
+  for index in 0..=rng.below(count) {
+    var row = Row { shapes: [], baseline: rng.below(narrow), stretch: u32(rng.below(3)) }
+    if rng.chance(0.3) { row.min_distance = rng.below(narrow) }
+    for _ in 0..=rng.below(2) {
+      left = rng.below(2 * reach - narrow) - reach
+      is_hanging = index == 0 or rng.chance(0.3)
+      (y1, y2) = (rng.below(narrow), rng.below(reach + 1) - if is_hanging { 0 } else { reach })
+      (first, last) = if rng.chance(0.5) { (y1, y2) } else { (y2, y1) }
+      row.shapes.push(Shape.slope(left, first, left + rng.below(narrow), last, rng.below(narrow)))
+    }
 
-  wide = scene.spacing.between_rows
-  between_rows = Clearance { ..wide, horizontal: wide.horizontal / 2 }
-  Scene { rows, spacing: Spacing { ..scene.spacing, between_rows } }
+    if rng.chance(0.3) { row.marks.push(random_mark(edit rng, narrow + 1)) }
+    rows.push(row)
+  }
+
+  between_rows = random_clearance(edit rng, 2 * narrow)
+  Scene {
+    rows,
+    spacing: Spacing { between_rows, around_marks: random_clearance(edit rng, narrow) },
+  }
 }
 
 fn random_shape(edit rng: Rng, reach: Int) -> Shape {
