@@ -62,3 +62,29 @@ test "a mark may reach 2^60 on either side, and no further" {
 test "rows that would be taller than an Int are stopped on purpose" {
   expect is_too_large(List.filled(5, Row { shapes: [far_line(-max_reach), far_line(max_reach)] }))
 }
+
+test "rows that reach 2^60 on both sides of the first are refused with their exact height" {
+  peak = Shape { ..far_line(-max_reach), left: 20, right: 29 }
+  rows = [
+    Row { shapes: [far_line(max_reach)] },
+    Row { shapes: [peak], baseline: 1_000_000_000, stretch: 0 },
+    Row { shapes: [far_line(-1_000_000_000)], baseline: -1_000_000_000 },
+    Row {
+      shapes: [Shape { ..far_line(max_reach), left: 40, right: 49 }],
+      baseline: -1_000_000_000,
+    },
+  ]
+
+  (needed, available) = (3 * max_reach + 2_000_000_000, 1 << 56)
+  expect stack_to_height(rows, touching, available) fails TooTall { needed, available }
+}
+
+test "rows that are nearly 2^57 tall when they're packed may fit in the largest height" {
+  tall = (1 << 56) - 1
+  rows = [
+    Row { shapes: [far_line(tall)] },
+    Row { shapes: [Shape { ..far_line(-tall), left: 20, right: 29 }], stretch: u32.max_value() },
+  ]
+
+  expect stack_to_height(rows, touching, 1 << 56).baselines == [0, 1 << 56]
+}

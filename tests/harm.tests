@@ -1,8 +1,8 @@
 // Looks for what a reader of the page would see as wrong, by measuring it in floats. The plain
 // version only looks at whole values of x, so this looks between them too.
 
-import strips { Clearance, Layout, Row, Shape, Spacing, stack_to_height }
-import ./scenes { random_scene }
+import strips { Clearance, Layout, Row, Shape, Spacing, TooTall, stack_to_height }
+import ./scenes { ragged_scene, random_scene }
 
 data Dot { x: F64, y: F64 }
 
@@ -25,21 +25,42 @@ fn dots_of(rows: [Row], layout: Layout, row: Int) -> List<Dot> {
 
 const rounding = 1e-9
 
+// The rows have to have been given a clearance of 2.
+fn check_page(rows: [Row], layout: Layout, height: Int) {
+  var earlier = List<Dot>()
+  for row in 0..rows.size {
+    dots = dots_of(rows, layout, row)
+    for dot in dots {
+      expect -rounding <= dot.y <= F64(height) + rounding
+      expect earlier.all(other => (dot.x - other.x).hypot(dot.y - other.y) >= 2.0 - rounding)
+    }
+
+    earlier.append(dots)
+  }
+}
+
 test "no two rows come closer than the clearance in any direction, or leave the page" {
   for seed in 0..300 {
     scene = random_scene(seed, 4, 10)
     spacing = Spacing { ..scene.spacing, between_rows: Clearance(2) }
     height = strips.stack(scene.rows, spacing).height + seed % 2 * 7
-    layout = stack_to_height(scene.rows, spacing, height)
-    var earlier = List<Dot>()
-    for row in 0..scene.rows.size {
-      dots = dots_of(scene.rows, layout, row)
-      for dot in dots {
-        expect -rounding <= dot.y <= F64(height) + rounding
-        expect earlier.all(other => (dot.x - other.x).hypot(dot.y - other.y) >= 2.0 - rounding)
-      }
+    check_page(scene.rows, stack_to_height(scene.rows, spacing, height), height)
+  }
+}
 
-      earlier.append(dots)
+fn needed_for(rows: [Row], spacing: Spacing, height: Size) -> Int? {
+  _ = stack_to_height(rows, spacing, height) catch TooTall(refusal) { return refusal.needed }
+  none
+}
+
+test "every height from the one that's needed is accepted, and gives a sound page" {
+  for seed in 0..300 {
+    scene = ragged_scene(seed, 6, 20)
+    spacing = Spacing { ..scene.spacing, between_rows: Clearance(2) }
+    needed = needed_for(scene.rows, spacing, 0) else 0
+    for height in 0..needed { expect needed_for(scene.rows, spacing, height) == needed }
+    for height in needed..=strips.stack(scene.rows, spacing).height + 1 {
+      check_page(scene.rows, stack_to_height(scene.rows, spacing, height), height)
     }
   }
 }
