@@ -282,6 +282,7 @@ pub spec fn shape_named(row: Row, marks: [Shape], name: Part) -> Shape? {
 // The layout is another way to put the packed rows on a page, which breaks none of their rules.
 pub spec fn is_allowed(rows: [Row], packed: Layout, layout: Layout, clearance: Clearance) -> Bool {
   layout.marks == packed.marks
+    and layout.height >= 0
     and is_on_page(rows, layout)
     and are_in_order(rows, layout.baselines)
     and keep_clear(rows, layout.marks, layout.baselines, clearance)

@@ -5,6 +5,32 @@
 
 part of strips
 
+fn shortest_layout(rows: [Row], extents: [Extent], packed: Layout, clearance: Clearance) -> Layout {
+  proved require are_extents_of(rows, packed.marks, extents),
+    is_allowed(rows, packed, packed, clearance)
+  proved require are_within(packed.baselines, max_baseline)
+  claim is_shortest(rows, packed, result, clearance) and fills_page(rows, result)
+  claim result.limits == packed.limits
+
+  proof allowed_layout_has_allowed_baselines(rows, extents, packed, packed, clearance)
+  baselines = shorten(rows, packed.marks, extents, packed.baselines, clearance)
+  layout = on_page(baselines, extents, packed.marks, packed.limits)
+  proof extents_bound_rows(rows, layout, extents)
+  prove are_no_closer(baselines, layout.baselines) and are_no_lower(layout.baselines, baselines)
+  proof moving_apart_keeps_clear(rows, packed.marks, baselines, layout.baselines, clearance)
+  prove is_allowed(rows, packed, layout, clearance)
+  prove every other: Layout {
+    if is_allowed(rows, packed, other, clearance) {
+      layout.height <= other.height and are_no_lower(layout.baselines, other.baselines)
+    }
+  } by {
+    allowed_layout_has_allowed_baselines(rows, extents, packed, other, clearance)
+    prove are_no_lower(baselines, other.baselines)
+  }
+
+  layout
+}
+
 // Returns the shortest layout's baselines, given those that the packed rows have on the page.
 fn shorten(
   rows: [Row],
@@ -13,16 +39,51 @@ fn shorten(
   packed: [Int],
   clearance: Clearance,
 ) -> List<Int> {
+  proved require are_allowed(rows, marks, extents, packed, packed, clearance)
+  proved require have_baselines(extents), are_within(packed, max_baseline)
+  claim are_allowed(rows, marks, extents, packed, result, clearance)
+  claim are_within(result, max_baseline)
+  claim every other: List<Int> {
+    if are_allowed(rows, marks, extents, packed, other, clearance) { are_no_lower(result, other) }
+  }
+
   var baselines = List<Int>(), frontier = Frontier()
   while baselines.size < rows.size {
+    invariant is_frontier_of(frontier, rows, marks, baselines)
+    invariant is_between_groups(rows, baselines.size)
+    invariant are_allowed_so_far(rows, marks, extents, packed, baselines, clearance)
+    invariant are_no_lower(baselines, packed) and are_within(baselines, max_baseline)
+    invariant every other: List<Int> {
+      if are_allowed(rows, marks, extents, packed, other, clearance) {
+        are_no_lower(baselines, other)
+      }
+    }
+
+    decreases rows.size - baselines.size
+
     start = baselines.size
     end = group_end(rows, start)
     lift = room_above(frontier, rows, marks, extents, packed, baselines, end, clearance)
+    proof group_is_highest(rows, marks, extents, packed, baselines, end, lift, packed, clearance)
+    prove every other: List<Int> {
+      if are_allowed(rows, marks, extents, packed, other, clearance) {
+        every row in start..end { packed[row] - lift <= other[row] }
+      }
+    } by {
+      group_is_highest(rows, marks, extents, packed, baselines, end, lift, other, clearance)
+    }
+
+    spec before = baselines
     for index in start..end {
+      invariant baselines.size == index and is_lifted(packed, before, baselines, lift)
+      invariant is_frontier_of(frontier, rows, marks, baselines)
+
       baselines.push(packed[index] - lift)
       solids = rows[index].shapes + marks[index]
       frontier.add(lower_skyline(solids, index, baselines[index] - rows[index].baseline))
     }
+
+    proof group_is_allowed(rows, marks, extents, packed, before, baselines, lift, clearance)
   }
 
   baselines
@@ -30,6 +91,9 @@ fn shorten(
 
 // The row after the group that begins at `start`.
 fn group_end(rows: [Row], start: Size) -> Size {
+  proved require start < rows.size, is_between_groups(rows, start)
+  claim is_group(rows, start, result)
+
   var end = start + 1
   while end < rows.size and rows[end].stretch == 0 { end += 1 }
   end
@@ -46,12 +110,44 @@ fn room_above(
   end: Size,
   clearance: Clearance,
 ) -> Int {
+  proved require has_every_row(rows, marks, packed), extents.size == rows.size
+  proved require baselines.size < end <= rows.size, is_frontier_of(frontier, rows, marks, baselines)
+  proved require have_baselines(extents),
+    are_within(packed, max_baseline),
+    are_within(baselines, max_baseline)
+  claim has_room_above(rows, marks, extents, packed, baselines, end, result, clearance)
+  claim not has_room_above(rows, marks, extents, packed, baselines, end, result + 1, clearance)
+
   start = baselines.size
   to_top = total_extent(extents[start..end], packed[start..end]).top
   previous = baselines.last() else return to_top
-  room = min(to_top, packed[start] - previous - rows[start].min_distance)
-  landing = frontier.landing(group_skyline(rows, marks, packed, start, end, clearance))
-  if landing is some(found) { min(room, -found.distance) } else { room }
+  var room = min(to_top, packed[start] - previous - rows[start].min_distance)
+  tops = group_skyline(rows, marks, packed, start, end, clearance)
+  if frontier.landing(tops) is some(landing) {
+    proof landing_holds_group(
+      frontier, tops, landing, rows, marks, packed, baselines, end, clearance,
+    )
+    room = min(room, -landing.distance)
+  }
+
+  prove every row in start..end {
+    every earlier in 0..start {
+      are_clear(rows, marks, earlier, baselines[earlier], row, packed[row] - room, clearance)
+    }
+  } by {
+    outlines_keep_clear(
+      frontier,
+      solids_of(rows, marks, earlier),
+      baselines[earlier] - rows[earlier].baseline,
+      tops,
+      solids_of(rows, marks, row),
+      packed[row] - rows[row].baseline,
+      room,
+      clearance,
+    )
+  }
+
+  room
 }
 
 // The upper skyline of a group, where it was packed. Landing its rows one at a time would be
@@ -64,8 +160,14 @@ fn group_skyline(
   end: Size,
   clearance: Clearance,
 ) -> List<Edge> {
+  proved require has_every_row(rows, marks, packed), start <= end <= rows.size
+  proved require are_within(packed, max_baseline)
+  claim are_tops_of(result, rows, marks, packed, start, end, clearance)
+
   var tops = List<Edge>()
   for index in start..end {
+    invariant are_tops_of(tops, rows, marks, packed, start, index, clearance)
+
     solids = rows[index].shapes + marks[index]
     tops.append(upper_skyline(solids, index, clearance, packed[index] - rows[index].baseline))
   }

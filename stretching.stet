@@ -2,6 +2,22 @@
 
 part of strips
 
+fn stretched_layout(rows: [Row], extents: [Extent], take start: Layout, height: Size) -> Layout {
+  proved require are_extents_of(rows, start.marks, extents), are_in_order(rows, start.baselines)
+  proved require is_on_page(rows, start), fills_page(rows, start), start.height <= height
+  claim result.marks == start.marks and result.limits == start.limits
+  claim is_on_page(rows, result) and fills_page(rows, result)
+  claim result.height == if can_stretch(rows) { height } else { start.height }
+  claim is_stretched_from(rows, start, result)
+  claim keep_rigid_gaps(rows, start.baselines, result.baselines)
+
+  proof rows_bound_extents(rows, start, extents)
+  layout =
+    on_page(stretch(rows, extents, start.baselines, height), extents, start.marks, start.limits)
+  proof extents_bound_rows(rows, layout, extents)
+  layout
+}
+
 // Widens the gaps until the rows take exactly `height`, or leaves them as they are if none of them
 // may stretch. The rows mustn't already be taller than that.
 fn stretch(rows: [Row], extents: [Extent], packed: [Int], height: Size) -> List<Int> {

@@ -24,6 +24,7 @@ part lemmas/outlines
 part lemmas/between_columns
 part lemmas/marks
 part lemmas/packing
+part lemmas/shortening
 part lemmas/sides
 part lemmas/sizes
 part lemmas/stretching
@@ -96,6 +97,7 @@ pub fn stack(rows: [Row], spacing: Spacing) -> Layout {
   claim keep_clear(rows, result.marks, result.baselines, spacing.between_rows)
   claim are_tight(rows, result.marks, result.baselines, result.limits, spacing.between_rows)
   claim is_on_page(rows, result) and fills_page(rows, result)
+  claim are_within(result.baselines, max_baseline)
 
   marks = rows.map(row => settle_marks(row, spacing.around_marks))
   packing = pack(rows, marks, spacing.between_rows)
@@ -145,16 +147,25 @@ pub fn stack_to_height(rows: [Row], spacing: Spacing, height: Size) -> Layout fa
   packed = stack(rows, spacing)
   extents = extents_of(rows, packed.marks)
   start = if packed.height <= height {
-    packed.baselines
+    packed
   } else {
-    shorten(rows, packed.marks, extents, packed.baselines, spacing.between_rows)
+    shortest_layout(rows, extents, packed, spacing.between_rows)
   }
 
-  needed = total_extent(extents, start).height()
-  if needed > height { fail TooTall { needed, available: height } }
-  layout = on_page(stretch(rows, extents, start, height), extents, packed.marks, packed.limits)
-  proof { extents_bound_rows(rows, layout, extents) }
+  if start.height > height { fail TooTall { needed: start.height, available: height } }
+  spec before = start
+  layout = stretched_layout(rows, extents, start, height)
+  proof moving_apart_keeps_clear(
+    rows, tightest.marks, before.baselines, layout.baselines, clearance,
+  )
+  prove every row in 1..rows.size {
+    widening(tightest.baselines, layout.baselines, row)
+      == widening(tightest.baselines, before.baselines, row)
+        + widening(before.baselines, layout.baselines, row)
+  }
 
+  // Rows that can't stretch are one group, so they're no shorter than when they were tightest.
+  proof rigid_rows_are_no_shorter(rows, extents, tightest, before, clearance)
   layout
 }
 

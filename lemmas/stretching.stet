@@ -79,6 +79,23 @@ proof fn extents_bound_rows(rows: [Row], layout: Layout, extents: [Extent]) {
   claim is_on_page(rows, layout) and fills_page(rows, layout)
 }
 
+proof fn rows_bound_extents(rows: [Row], layout: Layout, extents: [Extent]) {
+  require are_extents_of(rows, layout.marks, extents)
+  require is_on_page(rows, layout), fills_page(rows, layout)
+  claim span_exactly(extents, layout.baselines, 0, layout.height)
+}
+
+proof fn moving_apart_keeps_clear(
+  rows: [Row],
+  marks: [List<Shape>],
+  before: [Int],
+  after: [Int],
+  clearance: Clearance,
+) {
+  require keep_clear(rows, marks, before, clearance), are_no_closer(before, after)
+  claim keep_clear(rows, marks, after, clearance)
+}
+
 proof fn later_rows_move_further(weights: [Int], total: Int, spare: Int) {
   require are_running_totals(weights), total > 0, spare >= 0
   claim every row in 0..weights.size {
