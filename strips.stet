@@ -169,6 +169,14 @@ pub fn stack_to_height(rows: [Row], spacing: Spacing, height: Size) -> Layout fa
   layout
 }
 
+// Once rows have been refused, `needed` says exactly which heights they're accepted at.
+pub proof fn needed_is_least_height(rows: [Row], spacing: Spacing, refused: Size, height: Size) {
+  claim if stack_to_height(rows, spacing, refused) fails TooTall { needed, .. } {
+    (if stack_to_height(rows, spacing, height) returns _ { height >= needed })
+      and if stack_to_height(rows, spacing, height) fails TooTall { .. } { height < needed }
+  }
+}
+
 // Moves the rows together until their highest point is at y = 0.
 fn on_page(
   baselines: [Int],
