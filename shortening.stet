@@ -12,7 +12,6 @@ fn shortest_layout(rows: [Row], extents: [Extent], packed: Layout, clearance: Cl
   claim is_shortest(rows, packed, result, clearance) and fills_page(rows, result)
   claim result.limits == packed.limits
 
-  proof allowed_layout_has_allowed_baselines(rows, extents, packed, packed, clearance)
   baselines = shorten(rows, packed.marks, extents, packed.baselines, clearance)
   layout = on_page(baselines, extents, packed.marks, packed.limits)
   proof extents_bound_rows(rows, layout, extents)
@@ -25,7 +24,6 @@ fn shortest_layout(rows: [Row], extents: [Extent], packed: Layout, clearance: Cl
     }
   } by {
     allowed_layout_has_allowed_baselines(rows, extents, packed, other, clearance)
-    prove are_no_lower(baselines, other.baselines)
   }
 
   layout
@@ -49,10 +47,10 @@ fn shorten(
 
   var baselines = List<Int>(), frontier = Frontier()
   while baselines.size < rows.size {
+    // The frontier has whole groups, which keep the rules and are as high as in any other layout.
     invariant is_frontier_of(frontier, rows, marks, baselines)
-    invariant is_between_groups(rows, baselines.size)
-    invariant are_allowed_so_far(rows, marks, extents, packed, baselines, clearance)
-    invariant are_no_lower(baselines, packed) and are_within(baselines, max_baseline)
+      and is_between_groups(rows, baselines.size)
+      and are_allowed_so_far(rows, marks, extents, packed, baselines, clearance)
     invariant every other: List<Int> {
       if are_allowed(rows, marks, extents, packed, other, clearance) {
         are_no_lower(baselines, other)

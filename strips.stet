@@ -164,7 +164,7 @@ pub fn stack_to_height(rows: [Row], spacing: Spacing, height: Size) -> Layout fa
         + widening(before.baselines, layout.baselines, row)
   }
 
-  // Rows that can't stretch are one group, so they're no shorter than when they were tightest.
+  // Rows that can't stretch are one group, so they're no shorter than when they were packed.
   proof rigid_rows_are_no_shorter(rows, extents, tightest, before, clearance)
   layout
 }

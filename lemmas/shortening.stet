@@ -92,10 +92,7 @@ proof fn group_moves_as_one(rows: [Row], packed: [Int], other: [Int], start: Int
   claim every row in start..end { packed[row] - other[row] == packed[start] - other[start] }
   decreases end - start
 
-  if end - start > 1 {
-    group_moves_as_one(rows, packed, other, start, end - 1)
-    prove widening(packed, other, end - 1) == 0
-  }
+  if end - start > 1 { group_moves_as_one(rows, packed, other, start, end - 1) }
 }
 
 // If another layout had the next group any higher, there would be room for it here too, since the
@@ -127,10 +124,7 @@ proof fn group_is_highest(
       }
     } by {
       prove clears_earlier_rows(rows, marks, other, row, other[row], clearance)
-      prove are_clear(rows, marks, earlier, other[earlier], row, other[row], clearance)
     }
-
-    prove has_room_above(rows, marks, extents, packed, baselines, end, lift + 1, clearance)
   }
 }
 
@@ -154,20 +148,6 @@ proof fn group_is_allowed(
   require is_lifted(packed, before, after, lift)
 
   claim are_allowed_so_far(rows, marks, extents, packed, after, clearance)
-
-  prove every row in 0..after.size {
-    every earlier in 0..row {
-      are_clear(rows, marks, earlier, after[earlier], row, after[row], clearance)
-    }
-  } by {
-    if row < start {
-      prove clears_earlier_rows(rows, marks, before, row, before[row], clearance)
-    } else if earlier < start {
-      prove are_clear(rows, marks, earlier, before[earlier], row, packed[row] - lift, clearance)
-    } else {
-      prove clears_earlier_rows(rows, marks, packed, row, packed[row], clearance)
-    }
-  }
 }
 
 // `after` is `before`, followed by some rows that have moved up by `lift` from where they were
@@ -202,8 +182,6 @@ proof fn rigid_rows_are_no_shorter(
   claim can_stretch(rows) or layout.height >= packed.height
 
   if rows.size > 0 and not can_stretch(rows) {
-    rows_bound_extents(rows, packed, extents)
-    rows_bound_extents(rows, layout, extents)
     group_moves_as_one(rows, packed.baselines, layout.baselines, 0, rows.size)
   }
 }
