@@ -46,16 +46,16 @@ spec fn fit(extents: [Extent], baselines: [Int], height: Int) -> Bool {
 // The same, once `spare` has been shared out.
 spec fn fit_with(
   extents: [Extent],
-  packed: [Int],
+  start: [Int],
   weights: [Int],
   total: Int,
   spare: Int,
   height: Int,
 ) -> Bool {
-  packed.size == extents.size and every a in 0..extents.size {
+  start.size == extents.size and every a in 0..extents.size {
     every b in 0..extents.size {
-      bottom = packed[a] + share(weights, total, spare, a) + extents[a].bottom
-      top = packed[b] + share(weights, total, spare, b) + extents[b].top
+      bottom = start[a] + share(weights, total, spare, a) + extents[a].bottom
+      top = start[b] + share(weights, total, spare, b) + extents[b].top
       bottom - top <= height
     }
   }
@@ -107,7 +107,7 @@ proof fn later_rows_move_further(weights: [Int], total: Int, spare: Int) {
 
 proof fn one_more_adds_at_most_one(
   extents: [Extent],
-  packed: [Int],
+  start: [Int],
   weights: [Int],
   total: Int,
   spare: Int,
@@ -117,8 +117,8 @@ proof fn one_more_adds_at_most_one(
     spare >= 0,
     weights.size == extents.size,
     every weight in weights { 0 <= weight <= total }
-  require fit_with(extents, packed, weights, total, spare, height)
-  claim fit_with(extents, packed, weights, total, spare + 1, height + 1)
+  require fit_with(extents, start, weights, total, spare, height)
+  claim fit_with(extents, start, weights, total, spare + 1, height + 1)
 
   prove every row in 0..weights.size {
     0 <= share(weights, total, spare + 1, row) - share(weights, total, spare, row) <= 1
@@ -127,7 +127,7 @@ proof fn one_more_adds_at_most_one(
 
 proof fn spreading_is_fair(
   rows: [Row],
-  packed: [Int],
+  start: [Int],
   stretched: [Int],
   weights: [Int],
   spare: Int,
@@ -135,21 +135,21 @@ proof fn spreading_is_fair(
   spec total = weights[rows.size - 1]
 
   require rows.size > 0,
-    packed.size == rows.size,
+    start.size == rows.size,
     stretched.size == rows.size,
     weights.size == rows.size
   require total > 0, spare >= 0, are_running_totals(weights)
   require every row in 0..rows.size { weights[row] == weight_above(rows, row) }
   require every row in 0..rows.size {
-    stretched[row] == packed[row] + share(weights, total, spare, row)
+    stretched[row] == start[row] + share(weights, total, spare, row)
   }
 
-  claim are_shared_by_weight(rows, packed, stretched) and keep_rigid_gaps(rows, packed, stretched)
+  claim are_shared_by_weight(rows, start, stretched) and keep_rigid_gaps(rows, start, stretched)
 
   prove share(weights, total, spare, rows.size - 1) == spare
     and share(weights, total, spare, 0) == 0
   prove every row in 1..rows.size {
-    is_fair_share(widening(packed, stretched, row), spare, rows[row].stretch, total)
+    is_fair_share(widening(start, stretched, row), spare, rows[row].stretch, total)
   } by {
     rounding_is_fair(weights, total, spare, row)
   }
