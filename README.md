@@ -43,7 +43,7 @@ All numbers are whole, and slopes are compared exactly, so choose a unit as fine
 ## What you get back
 `stack(rows, spacing)` packs the rows, and puts the highest point at y = 0. `stack_to_height(rows, spacing, height)` then widens the gaps by weight until the rows fill the height, or leaves them packed if no gap has any weight.
 
-Where a row's peak rises above an earlier row, the tightest gaps needn't make the shortest page. So if the packed rows are too tall, `stack_to_height` starts from the *shortest layout* instead. There, each row is as high as it can be with nothing above y = 0, and keeps its order, its minimum distance and its clearance. A gap of weight 0 is exactly as wide as in `stack`, and any other may be wider or narrower. If even that's too tall, the call fails with `TooTall { needed, available }`, where `needed` is the least height that it would accept.
+Where a row's peak rises above an earlier row, the tightest gaps needn't make the shortest page. So if the packed rows are too tall, `stack_to_height` starts from the *shortest layout* instead. There, each row is as high as it can be with nothing above y = 0, and keeps its order, its minimum distance and its clearance. A gap of weight 0 is exactly as wide as in `stack`, and any other may be wider or narrower. If even that's too tall, the call fails with `TooTall { needed, available }`, where `needed` is the least height that it would accept, unless that's more than you can ask for.
 
 Both functions return a `Layout`:
 
@@ -56,25 +56,30 @@ Both functions return a `Layout`:
 
 A million slopes or boxes take about a second, whether they're in 2 rows or 500,000. On one 4-core machine, runs took from 0.4 to 1.5 s, and up to 2.7 s while it was overloaded. 100,000 marks on 100,000 slopes take less, even if they're all in one pile. The slow case is many rows or marks with a horizontal clearance far wider than they are, since each is compared with all of the outline within that distance. With a clearance as wide as the page, 10,000 rows of small boxes take about a second, and 40,000 take 20 s. bench/main.stet times these on your machine.
 
+Fitting or refusing rows that are too tall when they're packed takes about twice as long as `stack`, which bench/fitting.stet times. With millions of very tall rows of one box each, fitting took up to five times as long.
+
 ## What's proved
 These hold for every call that returns. The claims are on the public functions, and rules.stet defines their terms.
 - `Shape.box` and `Shape.slope` make a shape with exactly the corners and thickness that you gave.
-- Every shape and mark keeps its clearance from those of all other rows, with or without stretching. Like a mark's clearance, it holds between whole values of x too (lemmas/between_columns.stet).
+- Every shape and mark keeps its clearance from those of all other rows, in every layout that either function returns. Like a mark's clearance, it holds between whole values of x too (lemmas/between_columns.stet).
 - Rows stay in order, and keep their minimum distances.
 - Each mark keeps its x and its size, and is settled clear of its row's shapes and outside every mark of higher priority that's in its way.
 - Each mark is on its own side of the baseline, unless a shape or a mark of that side that was settled before it is in its way. No mark is ever on the wrong side of its whole row.
 - No mark is further out than it has to be. Either it would be too close to one of its row's shapes or to an earlier mark if it moved inward by 1, or it rests against the baseline, with no shape and no earlier mark of its own side in its way.
 - After `stack`, no row but the first could move up by 1: it would break the very contact or minimum distance that's named for its gap. If both limit the gap, it's the contact that's named.
 - Everything lies between y = 0 and the layout's height, and some baseline, shape or mark is at each of the two.
-- `stack_to_height` fails exactly when the packed rows are too tall, and `TooTall` then has their height and the one that you asked for. Otherwise it brings no two rows closer, leaves the marks and limits as they were, and never overruns the height. If any gap has weight, the layout's height is exactly the one asked for.
-- Each gap widens by less than 1 from its exact share, by weight, of what all the gaps gain. A gap of weight 0 doesn't widen at all. If no gap has weight, or there's no height to spare, the layout is the one that `stack` returns.
+- `stack_to_height` refuses rows only if no layout fits that keeps their order, minimum distances, clearance and gaps of weight 0, with the marks where `stack` put them. `needed` is the height of the shortest such layout. Every smaller height is refused, and no other is.
+- Otherwise it starts from the packed rows if they fit. If they don't, it starts from a layout that keeps those rules, and has each row at least as high as any other that does.
+- It brings no two rows closer than they are at that start, leaves the marks and limits as `stack` gave them, and never overruns the height. If any gap has weight, the layout's height is exactly the one asked for.
+- Each gap widens by less than 1 from its exact share, by weight, of what all the gaps gain. A gap of weight 0 is exactly as wide as in `stack`. If no gap has weight, or there's no height to spare, the layout is the one that it started from.
 
 Every call ends, and no index, sum or division in the package can fail. It has one panic of its own, for rows that are too large: a mark or a baseline more than 2^60 out, or weights that add up to 2^63. That never happens with up to 100 million rows and marks in all, and any number of shapes from `Shape.box` and `Shape.slope`.
 
 ### Where the proofs stop
 - They assume that Stet's own libraries, such as its sort and its SortedMap, do as they claim. `stet add` counts two calls of `panic`: the one above, and SortedMap's at 2^48 entries.
 - They say nothing of time, or of running out of memory or stack.
-- It's the gaps that are proved to be as small as they can be, and not the height. If a row's peak rises above an earlier row that hangs lower, a wider gap can make the page shorter, and `stack_to_height` doesn't try that before it fails.
+- After `stack`, it's the gaps that are as small as they can be, and not the height.
+- Keeping the clearance means that the later row is below the earlier one wherever they're in each other's way. A layout in which one row passes through another doesn't count as one that fits.
 - Positions are whole numbers, so a row or a mark that rests on a slope may have less than 1 to spare.
 - Where several contacts limit a gap, any of them may be named. Nor is it proved which gaps get the odd units when shares don't divide evenly.
 
@@ -83,7 +88,7 @@ Every call ends, and no index, sum or division in the package can fail. It has o
 - Marks, baselines and weights stay within the limits above. Only more than 100 million rows and marks can break those, or far-out mark boxes that you pass back in as shapes.
 
 ## What's only tested
-- Large inputs don't take quadratic time, unless a horizontal clearance is very wide. test/large.sh and test/piles.sh only catch a gross slowdown.
+- Large inputs don't take quadratic time, unless a horizontal clearance is very wide. test/large.sh, test/piles.sh and test/fitting.sh only catch a gross slowdown.
 - The example above prints what it says, in a project of its own. The demo and the text of `TooTall` are only tested too.
 
-As a check on the claims themselves, the tests compare thousands of random scenes with a plain version that tries every pair of shapes, including scenes that use the whole range of coordinates.
+As a check on the claims themselves, the tests compare thousands of random scenes with a plain version that tries every pair of shapes, including scenes that use the whole range of coordinates. It finds the shortest layout by moving rows down until none breaks a rule.
