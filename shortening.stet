@@ -45,11 +45,12 @@ fn shorten(
     if are_allowed(rows, marks, extents, packed, other, clearance) { are_no_lower(result, other) }
   }
 
-  var baselines = List<Int>(), frontier = Frontier()
-  while baselines.size < rows.size {
+  var baselines = List<Int>(), frontier = Frontier(), start: Size = 0
+  while start < rows.size {
     // The frontier has whole groups, which keep the rules and are as high as in any other layout.
-    invariant is_frontier_of(frontier, rows, marks, baselines)
-      and is_between_groups(rows, baselines.size)
+    invariant baselines.size == start
+      and is_frontier_of(frontier, rows, marks, baselines)
+      and is_between_groups(rows, start)
       and are_allowed_so_far(rows, marks, extents, packed, baselines, clearance)
     invariant every other: List<Int> {
       if are_allowed(rows, marks, extents, packed, other, clearance) {
@@ -57,9 +58,8 @@ fn shorten(
       }
     }
 
-    decreases rows.size - baselines.size
+    decreases rows.size - start
 
-    start = baselines.size
     end = group_end(rows, start)
     lift = room_above(frontier, rows, marks, extents, packed, baselines, end, clearance)
     proof group_is_highest(rows, marks, extents, packed, baselines, end, lift, packed, clearance)
@@ -82,6 +82,7 @@ fn shorten(
     }
 
     proof group_is_allowed(rows, marks, extents, packed, before, baselines, lift, clearance)
+    start = end
   }
 
   baselines
@@ -90,6 +91,7 @@ fn shorten(
 // The row after the group that begins at `start`.
 fn group_end(rows: [Row], start: Size) -> Size {
   proved require start < rows.size, is_between_groups(rows, start)
+  claim start < result
   claim is_group(rows, start, result)
 
   var end = start + 1
