@@ -11,6 +11,9 @@ None.
 6. A layout's height has no padding. Rows are refused only if no layout fits that keeps their order, minimum distances, clearance and gaps of weight 0. `needed` is the least height that would be accepted, and every greater height is accepted too.
 7. A shape has exactly the corners that the caller gave.
 8. Nothing overflows. Rows that are too large are stopped by one plain panic, which no input of an ordinary size reaches.
+9. Every row is on exactly one page, in order, with every forced break made and no forbidden one.
+10. A page is laid out as if there were no other rows, so rules 1 to 6 hold of it, and it never overruns its height. A closing page that's left short isn't stretched.
+11. Rows are refused pages only if no way of breaking them fits, and never take more pages than they have to. Of the ways with that many, the one with the least sum of squared spares is taken, and then the one with the most rows on the earliest pages.
 
 ## Other rules
 - Boxes that only touch don't sit side by side, even with a clearance of 0. So labels from 0 to 10, 10 to 20 and 20 to 30 form a staircase.
@@ -24,3 +27,5 @@ None.
 - The gaps may gain more than the height that was to spare, since the highest and lowest points needn't be in the first and last rows. So asking for 1 more can move a row by much more than 1. Rows can also jump, up or down, on reaching the packed height, where stretching changes its starting point.
 - Spare height isn't used to even out the baselines. A minimum distance does that.
 - Rows that pack past the limit of 2^60 panic in `stack_to_height` too, and don't fail with `TooTall`.
+- A page may fit where its last few rows alone wouldn't, since a gap of weight 0 is as wide as that page's own rows pack it. So a page is sometimes ended early to let the next one fit.
+- A page's spare is measured from its need, whatever its layout then is. So a page that has one row, or no gap with any weight, still counts its spare, though it can't fill it.
