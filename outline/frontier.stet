@@ -64,6 +64,27 @@ fn Frontier.add_edge(edit self, bottom: Edge) {
   put_all(edit @pieces, merged)
 }
 
+// Takes in an outline that replaces whatever was in its columns, even if that was lower.
+pub fn Frontier.overlay(edit self, bottoms: [Edge]) {
+  for bottom in bottoms { @overlay_edge(bottom) }
+}
+
+fn Frontier.overlay_edge(edit self, bottom: Edge) {
+  touched = @overlapping(bottom)
+  remove_all(edit @pieces, touched)
+
+  // Only the first and the last of those pieces can stick out past the new edge.
+  if touched.first() is some(first) and first.left < bottom.left {
+    put_all(edit @pieces, [first.between(first.left, bottom.left - 1)])
+  }
+
+  if touched.last() is some(last) and last.right > bottom.right {
+    put_all(edit @pieces, [last.between(bottom.right + 1, last.right)])
+  }
+
+  put_all(edit @pieces, [bottom])
+}
+
 fn remove_all(edit pieces: SortedMap<Int, Edge>, gone: [Edge]) {
   proved require is_skyline(pieces), every piece in gone { holds(pieces, piece) }
   claim is_skyline(pieces)
@@ -139,6 +160,24 @@ pub fn Frontier.landing(self, flipped_tops: [Edge]) -> Landing? {
   }
 
   furthest
+}
+
+// Where an upper outline, given upside down, would land on each piece if there were no others.
+pub fn Frontier.landings(self, flipped_tops: [Edge]) -> List<Landing> {
+  var found = List<Landing>()
+  for top in flipped_tops {
+    for bottom in @overlapping(top) {
+      drop = drop_to_clear(bottom, top)
+      found.push(Landing {
+        distance: drop.distance,
+        column: drop.column,
+        upper: bottom.source,
+        lower: top.source,
+      })
+    }
+  }
+
+  found
 }
 
 // The parts of an edge that are in columns where the frontier has no piece.

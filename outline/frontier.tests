@@ -54,3 +54,23 @@ test "an edge overhangs in just the empty columns" (placed: List<Sample>, arrivi
       == if lowest(bottoms, column) is none { lowest(wide, column) } else { none }
   }
 }
+
+test "overlaying keeps the latest edge in every column" (samples: List<Sample>) {
+  edges = edges_of(samples)
+  var frontier = Frontier()
+  frontier.overlay(edges)
+  pieces = frontier.pieces.values()
+  expect are_left_to_right(pieces)
+  for column in -13..=13 {
+    latest = edges.filter(each => each.left <= column <= each.right)
+    expect lowest(pieces, column) == lowest(latest.last_items(1), column)
+  }
+}
+
+test "there's a landing on each piece that's in the way" {
+  var frontier = Frontier()
+  frontier.overlay([edge(0, 9, 9, 9, 0), edge(4, 1, 6, 5, 1), edge(20, 0, 29, 0, 2)])
+  landings = frontier.landings([edge(0, 2, 5, 2, 7), edge(6, 0, 12, 0, 8)])
+  expect landings.map(each => (each.upper.index, each.lower.index, each.distance))
+    == [(0, 7, 11), (1, 7, 5), (1, 8, 5), (0, 8, 9)]
+}
