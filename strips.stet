@@ -7,7 +7,7 @@ pub module
 
 must only panic explicitly
 
-import ./outline/edges { Edge, Line, Point, Source, level_edge }
+import ./outline/edges { Distance, Edge, Line, Point, Source, level_edge }
 import ./outline/footprint { Footprint }
 import ./outline/fractions { fine, parts }
 import ./outline/frontier { Frontier, Landing }
@@ -19,6 +19,7 @@ part marks
 part packing
 part shortening
 part stretching
+part profiles
 part rules
 part lemmas/outlines
 part lemmas/between_columns

@@ -2,6 +2,7 @@ import runtime
 import sim
 import tasks
 import ./outline/samples { Sample, lowest, parts_per_unit }
+import ./tests/scenes { Scene, ragged_scene, random_scene }
 
 type Margin = Int where 0 <= it <= 4
 
@@ -87,4 +88,35 @@ test "rows that are nearly 2^57 tall when they're packed may fit in the largest 
   ]
 
   expect stack_to_height(rows, touching, 1 << 56).baselines == [0, 1 << 56]
+}
+
+fn profiles_in(scene: Scene) -> List<Profile> {
+  profiles_of(scene.rows, stack(scene.rows, scene.spacing).marks, scene.spacing.between_rows)
+}
+
+fn check_holds(scene: Scene) {
+  profiles = profiles_in(scene)
+  for start in 0..profiles.size {
+    var baselines = List<Int>()
+    for index, profile in profiles[start..] {
+      baselines.push(profile.baseline_under(baselines, index))
+    }
+
+    packed = stack(scene.rows[start..], scene.spacing).baselines
+    expect baselines == packed.map(y => y - packed[0])
+  }
+}
+
+test "holds pack the rows as `stack` does, from any first row" {
+  for seed in 0..500 {
+    check_holds(random_scene(seed, 6, 12))
+    check_holds(random_scene(seed, 6, 1_000_000_000))
+    check_holds(ragged_scene(seed, 8, 40))
+  }
+}
+
+test "a wide clearance doesn't give a row a hold on every earlier one" {
+  rows = List.filled_by(200, i => Row { shapes: [Shape.box(10 * i, 0, 10 * i + 5, 5)] })
+  spacing = Spacing { between_rows: Clearance { vertical: 0, horizontal: 10_001 } }
+  expect profiles_in(Scene { rows, spacing }).all(profile => profile.holds.size <= 3)
 }
