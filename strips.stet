@@ -20,6 +20,7 @@ part packing
 part shortening
 part stretching
 part profiles
+part needs
 part rules
 part lemmas/outlines
 part lemmas/between_columns

@@ -120,3 +120,27 @@ test "a wide clearance doesn't give a row a hold on every earlier one" {
   spacing = Spacing { between_rows: Clearance { vertical: 0, horizontal: 10_001 } }
   expect profiles_in(Scene { rows, spacing }).all(profile => profile.holds.size <= 3)
 }
+
+fn least_height(rows: [Row], spacing: Spacing) -> Size {
+  _ = stack_to_height(rows, spacing, 0) catch TooTall(refusal) { return refusal.needed }
+  0
+}
+
+fn check_needs(scene: Scene) {
+  profiles = profiles_in(scene)
+  for start in 0..profiles.size {
+    rows = scene.rows[start..]
+    needs = List.filled_by(rows.size, last => least_height(rows[..last + 1], scene.spacing))
+    for height in needs.flat_map(need => [max(need - 1, 0), need]) {
+      expect fitting_needs(profiles[start..], height) == needs.filter(need => need <= height)
+    }
+  }
+}
+
+test "a page needs the least height that its rows can be fitted to" {
+  for seed in 0..500 {
+    check_needs(random_scene(seed, 5, 12))
+    check_needs(ragged_scene(seed, 8, 40))
+    check_needs(ragged_scene(seed, 6, 1_000_000_000))
+  }
+}
