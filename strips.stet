@@ -12,6 +12,7 @@ import ./outline/footprint { Footprint }
 import ./outline/fractions { fine, parts }
 import ./outline/frontier { Frontier, Landing }
 import ./outline/skyline
+import ./waste { Waste }
 
 part shapes
 part outlines
@@ -21,6 +22,8 @@ part shortening
 part stretching
 part profiles
 part needs
+part breaking
+part pages
 part rules
 part lemmas/outlines
 part lemmas/between_columns
@@ -37,11 +40,12 @@ pub data Row {
   marks: List<Mark> = [],
   // Where the baseline is on the row's own y axis.
   baseline: Coordinate = 0,
-  // The last two are about the gap above the row, so the first row's aren't used. One is the least
-  // distance between the two baselines, and the other is the gap's weight when spare height is
-  // shared.
+  // The last three are about the gap above the row, so the first row's aren't used. They are the
+  // least distance between the two baselines, the gap's weight when spare height is shared, and
+  // whether `stack_on_pages` may end a page there.
   min_distance: Length = 0,
   stretch: u32 = 1,
+  break_before: Break = :allowed,
 }
 
 pub data Spacing {

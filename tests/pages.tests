@@ -1,0 +1,148 @@
+// Breaking rows into pages.
+
+import strips { Break, Clearance, Contact, Mark, Page, PageTooTall, Paper, Row, Shape, Spacing }
+import strips { stack, stack_on_pages, stack_to_height }
+
+const touching = Spacing { between_rows: Clearance(0) }
+
+fn square() -> Row { Row { shapes: [Shape.box(0, 0, 10, 10)] } }
+
+// The rows that are listed have `setting`, and the others have the default.
+fn squares(count: Size, setting: Break = :allowed, listed: [Int] = []) -> List<Row> {
+  var rows = List.filled(count, square())
+  for row in listed { rows[row].break_before = setting }
+  rows
+}
+
+fn short(height: Size) -> Paper { Paper { height, short_closing_pages: true } }
+
+fn row_counts(rows: [Row], paper: Paper) -> List<Int> {
+  stack_on_pages(rows, touching, paper).map(page => page.end - page.start)
+}
+
+// Each page's baselines and height.
+fn drawn(rows: [Row], paper: Paper, spacing: Spacing = touching) -> List<(List<Int>, Int)> {
+  stack_on_pages(rows, spacing, paper).map(page => (page.layout.baselines, page.layout.height))
+}
+
+test "rows are spread evenly over the fewest pages" {
+  expect drawn(squares(10), Paper { height: 40 })
+    == [([0, 10, 20, 30], 40), ([0, 15, 30], 40), ([0, 15, 30], 40)]
+  expect stack_on_pages(squares(10), touching, Paper { height: 40 }) is [
+    Page { start: 0, end: 4, .. },
+    Page { start: 4, end: 7, .. },
+    Page { start: 7, end: 10, .. },
+  ]
+}
+
+test "the last page may be left short" {
+  expect row_counts(squares(10), short(40)) == [4, 4, 2]
+  expect drawn(squares(10), short(40))[2] == ([0, 10], 20)
+}
+
+test "the first page may have its own height" {
+  expect row_counts(squares(8), Paper { height: 40, first_height: 20 }) == [2, 3, 3]
+  expect row_counts(squares(8), Paper { height: 0, first_height: 80 }) == [8]
+}
+
+test "a forbidden break isn't made" {
+  expect row_counts(squares(6, :forbidden, [3]), Paper { height: 40 }) == [4, 2]
+}
+
+test "a forced break is made, and the page before it is a closing one" {
+  rows = squares(7, :forced, [2])
+  expect row_counts(rows, Paper { height: 40 }) == [2, 3, 2]
+  expect drawn(rows, Paper { height: 40 })[0] == ([0, 30], 40)
+  expect row_counts(rows, short(40)) == [2, 4, 1]
+  expect drawn(rows, short(40))[0] == ([0, 10], 20)
+}
+
+test "the first row's setting is ignored" {
+  expect row_counts(squares(6, each(Break.all), [0]), Paper { height: 40 }) == [3, 3]
+}
+
+fn hill(left: strips.Coordinate, height: strips.Coordinate) -> Row {
+  Row {
+    shapes: [
+      Shape.slope(left, 0, left + 50, -height),
+      Shape.slope(left + 50, -height, left + 100, 0),
+    ],
+    min_distance: 12,
+  }
+}
+
+test "a page needs only the height of its shortest layout" {
+  hills = [hill(0, 40), hill(200, 100), hill(50, 60)]
+  expect drawn(hills, Paper { height: 112 }) == [([40, 100, 112], 112)]
+  expect drawn(hills, Paper { height: 111 }) == [([40, 111], 111), ([60], 60)]
+  expect drawn(hills, short(120)) == [([40, 100, 112], 112)]
+  expect drawn(hills, short(150)) == [([88, 100, 148], 148)]
+}
+
+test "a page is laid out as if there were no others" {
+  spacing = Spacing { between_rows: Clearance(2) }
+  rows = [
+    square(),
+    Row { ..square(), min_distance: 25 },
+    Row { ..square(), min_distance: 100, marks: [Mark { left: 0, right: 10, height: 6 }] },
+    square(),
+  ]
+  expect drawn(rows, Paper { height: 40 }, spacing) == [([0, 30], 40), ([6, 30], 40)]
+  pages = stack_on_pages(rows, spacing, Paper { height: 40 })
+  expect pages[0].layout.limits is [:min_distance]
+  expect pages[1].layout.limits is [:contact(Contact { upper_row: 0, .. })]
+  expect pages[1].layout.marks[0] == [Shape.box(0, -6, 10, 0)]
+}
+
+test "a gap of weight 0 doesn't forbid a break" {
+  expect drawn(List.filled(4, Row { ..square(), stretch: 0 }), Paper { height: 35 })
+    == [([0, 10], 20), ([0, 10], 20)]
+}
+
+test "a page ends early if the next one only fits with another row" {
+  rows = [
+    square(),
+    Row { shapes: [Shape.box(50, 0, 60, 0)] },
+    Row { shapes: [Shape.box(0, 0, 10, 30)] },
+    Row { shapes: [Shape.box(50, -20, 60, 0)], stretch: 0, break_before: :forbidden },
+  ]
+  expect drawn(rows, Paper { height: 30 }) == [([0], 10), ([0, 0, 20], 30)]
+  expect drawn(rows[..2], Paper { height: 30 }).size == 1
+  expect drawn(rows[2..], Paper { height: 30 }) fails PageTooTall {
+    first_row: 0,
+    last_row: 1,
+    needed: 50,
+    available: 30,
+  }
+}
+
+test "a refusal says which rows don't fit" {
+  expect drawn(
+    squares(7, :forbidden, [2, 3, 4, 5]),
+    each(Paper { height: 40 }, short(40)),
+  ) fails PageTooTall { first_row: 1, last_row: 5, needed: 50, available: 40 }
+  expect drawn(squares(2), Paper { height: 40, first_height: 5 }) fails PageTooTall {
+    first_row: 0,
+    last_row: 0,
+    needed: 10,
+    available: 5,
+  }
+
+  expect "{PageTooTall { first_row: 1, last_row: 5, needed: 50, available: 40 }}"
+    == "rows 1 to 5 need a height of 50, but only 40 is available"
+}
+
+test "no rows give no pages" { expect drawn([], Paper { height: 0 }) == [] }
+
+test "100,000 rows may each have a page of the greatest height" {
+  set_time_limit(120s)
+  rows = List.filled(100_000, Row { ..square(), break_before: :forced })
+  pages = drawn(rows, Paper { height: 1 << 56 })
+  expect pages.size == 100_000 and pages.all(page => page == ([0], 10))
+}
+
+test "`stack` and `stack_to_height` ignore break settings" {
+  rows = squares(4, each(Break.all), [1, 2])
+  expect stack(rows, touching) == stack(squares(4), touching)
+  expect stack_to_height(rows, touching, 55) == stack_to_height(squares(4), touching, 55)
+}
