@@ -1,7 +1,7 @@
 // Looks for what a reader of the page would see as wrong, by measuring it in floats. The plain
 // version only looks at whole values of x, so this looks between them too.
 
-import strips { Clearance, Layout, Row, Shape, Spacing, TooTall, stack_to_height }
+import strips { Clearance, Layout, Paper, Row, Shape, Spacing, TooTall, stack_to_height }
 import ./scenes { ragged_scene, random_scene }
 
 data Dot { x: F64, y: F64 }
@@ -62,6 +62,22 @@ test "every height from the one that's needed is accepted, and gives a sound pag
     for height in needed..=strips.stack(scene.rows, spacing).height + 1 {
       check_page(scene.rows, stack_to_height(scene.rows, spacing, height), height)
     }
+  }
+}
+
+test "every row is drawn once, on a sound page, if each would fit on a page of its own" {
+  for seed in 0..300 {
+    scene = ragged_scene(seed, 12, 20)
+    spacing = Spacing { ..scene.spacing, between_rows: Clearance(2) }
+    tallest = scene.rows.map(row => strips.stack([row], spacing).height).max() else 0
+    paper = Paper { height: tallest + seed % 20, short_closing_pages: seed % 3 == 0 }
+    var drawn = List<Row>()
+    for page in strips.stack_on_pages(scene.rows, spacing, paper) {
+      check_page(scene.rows[page.start..page.end], page.layout, paper.height)
+      drawn.extend(scene.rows[page.start..page.end])
+    }
+
+    expect drawn == scene.rows
   }
 }
 

@@ -87,7 +87,7 @@ fn plain_parts(row: Row, clearance: Clearance) -> List<Solid> {
 }
 
 // The baselines on the page, and its height.
-fn plain_stack(scene: Scene) -> (List<Int>, Int) {
+pub fn plain_stack(scene: Scene) -> (List<Int>, Int) {
   var baselines = List<Int>(), placed = List<Solid>()
   for row in scene.rows {
     parts = plain_parts(row, scene.spacing.around_marks)
@@ -109,7 +109,7 @@ fn plain_stack(scene: Scene) -> (List<Int>, Int) {
 
 // The shortest layout's baselines and height. Every row starts at y = 0, and whichever breaks a
 // rule moves down until none does.
-fn plain_shortest(scene: Scene) -> (List<Int>, Int) {
+pub fn plain_shortest(scene: Scene) -> (List<Int>, Int) {
   (packed, _) = plain_stack(scene)
   parts = scene.rows.map(row => plain_parts(row, scene.spacing.around_marks))
   corners = parts.map(solids => solids.flat_map(corner_ys) + [0])

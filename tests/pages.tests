@@ -141,6 +141,20 @@ test "100,000 rows may each have a page of the greatest height" {
   expect pages.size == 100_000 and pages.all(page => page == ([0], 10))
 }
 
+test "spares are compared exactly, however many huge ones follow" {
+  set_time_limit(120s)
+
+  // The second page needs 10 whether or not it has the flat row, so only the first page's spare
+  // differs: it's 0 with that row, and 1 without.
+  flat = Row { shapes: [Shape.box(50, 0, 60, 0)], min_distance: 11 }
+  rows = [square(), flat, square()] + List.filled(40_000, Row { ..square(), break_before: :forced })
+  expect row_counts(rows, Paper { height: 1 << 56, first_height: 11 })[..2] == [2, 1]
+
+  // Here the second page needs 1 more with the flat row, which outweighs that.
+  lower = rows[..2] + [Row { ..square(), min_distance: 1 }] + rows[3..]
+  expect row_counts(lower, Paper { height: 1 << 56, first_height: 11 })[..2] == [1, 2]
+}
+
 test "`stack` and `stack_to_height` ignore break settings" {
   rows = squares(4, each(Break.all), [1, 2])
   expect stack(rows, touching) == stack(squares(4), touching)
