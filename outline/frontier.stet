@@ -66,10 +66,26 @@ fn Frontier.add_edge(edit self, bottom: Edge) {
 
 // Takes in an outline that replaces whatever was in its columns, even if that was lower.
 pub fn Frontier.overlay(edit self, bottoms: [Edge]) {
-  for bottom in bottoms { @overlay_edge(bottom) }
+  proved require skyline.is_ordered(bottoms)
+  claim @is_overlaid(old self, bottoms)
+
+  for at, bottom in bottoms {
+    invariant @is_overlaid(old self, bottoms[..at])
+
+    @overlay_edge(bottom)
+  }
 }
 
 fn Frontier.overlay_edge(edit self, bottom: Edge) {
+  claim every point: Point, source: Source {
+    @has(point, source)
+      == if bottom.spans(point.x) {
+        bottom.has(point, source)
+      } else {
+        (old self).has(point, source)
+      }
+  }
+
   touched = @overlapping(bottom)
   remove_all(edit @pieces, touched)
 
@@ -164,10 +180,34 @@ pub fn Frontier.landing(self, flipped_tops: [Edge]) -> Landing? {
 
 // Where an upper outline, given upside down, would land on each piece if there were no others.
 pub fn Frontier.landings(self, flipped_tops: [Edge]) -> List<Landing> {
+  claim every bottom: Point, source: Source, top: Point {
+    if @has(bottom, source) and skyline.covers(flipped_tops, top) and bottom.x == top.x {
+      any landing in result {
+        landing.upper == source and bottom.y + top.y <= parts(landing.distance)
+      }
+    }
+  }
+
+  claim every landing in result { @is_needed(landing, flipped_tops) }
+
   var found = List<Landing>()
-  for top in flipped_tops {
-    for bottom in @overlapping(top) {
+  for at, top in flipped_tops {
+    bottoms = @overlapping(top)
+    for seen, bottom in bottoms {
+      invariant every piece: Edge {
+        every k in 0..at {
+          if holds(@pieces, piece) and piece.overlaps(flipped_tops[k]) {
+            has_landing(found, piece, flipped_tops[k])
+          }
+        }
+      }
+
+      invariant every k in 0..seen { has_landing(found, bottoms[k], top) }
+      invariant every landing in found { @is_needed(landing, flipped_tops) }
+
       drop = drop_to_clear(bottom, top)
+      prove @has(bottom.point_at(drop.column), bottom.source)
+      prove skyline.has(flipped_tops, top.point_at(drop.column), top.source)
       found.push(Landing {
         distance: drop.distance,
         column: drop.column,
@@ -249,6 +289,15 @@ pub spec fn Frontier.has(self, point: Point, source: Source) -> Bool {
   any piece: Edge { holds(@pieces, piece) and piece.has(point, source) }
 }
 
+// The frontier has the edges in their columns, and is as it was before in all the others.
+pub spec fn Frontier.is_overlaid(self, before: Frontier, edges: [Edge]) -> Bool {
+  every point: Point, source: Source {
+    @has(point, source)
+      == (skyline.has(edges, point, source)
+        or (before.has(point, source) and not any edge in edges { edge.spans(point.x) }))
+  }
+}
+
 // If two points are in the same column, the landing moves the top one to the bottom one or past it.
 pub spec fn is_cleared(bottom: Point, flipped_top: Point, landing: Landing?) -> Bool {
   bottom.x != flipped_top.x
@@ -272,6 +321,12 @@ spec fn are_clear(bottom: Edge, flipped_top: Edge, landing: Landing?) -> Bool {
       landing is some(found)
         and bottom.line.y_at(x) + flipped_top.line.y_at(x) <= parts(found.distance)
     }
+  }
+}
+
+spec fn has_landing(landings: [Landing], bottom: Edge, flipped_top: Edge) -> Bool {
+  any landing in landings {
+    landing.upper == bottom.source and are_clear(bottom, flipped_top, landing)
   }
 }
 
