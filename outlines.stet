@@ -75,6 +75,7 @@ fn lower_skyline(shapes: [Shape], row: Size, shift: Int = 0) -> List<Edge> {
 // by the clearance. Whatever stays above this keeps its clearance from every shape.
 fn upper_skyline(shapes: [Shape], row: Size, clearance: Clearance, shift: Int = 0) -> List<Edge> {
   proved require -max_shift <= shift <= max_shift
+  claim skyline.is_ordered(result)
   claim every shape in shapes {
     every point: Point {
       if shape.flipped_zone_has(point, clearance, shift) { skyline.covers(result, point) }

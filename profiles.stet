@@ -7,41 +7,101 @@
 part of strips
 
 // A row's baseline is at least `distance` below that of the row that's `back` rows before it.
-data Hold { back: Size, distance: Distance } where back > 0
+data Hold { back: Size, distance: Int } where back > 0, -(15 << 59) <= distance <= 15 << 59
 
 // A row that's joined has a gap of weight 0 above it.
 data Profile { holds: List<Hold>, extent: Extent, is_joined: Bool }
 
 fn profiles_of(rows: [Row], marks: [List<Shape>], clearance: Clearance) -> List<Profile> {
   require marks.size == rows.size
-
-  // Tops and bottoms are each grown by half of the horizontal clearance. A row then hides nearly
-  // all the pieces that it's compared with, so a wide clearance doesn't make this quadratic.
-  below = Clearance { vertical: 0, horizontal: clearance.horizontal / 2 }
-  above = Clearance { ..clearance, horizontal: clearance.horizontal - below.horizontal }
+  claim are_profiles_of(rows, marks, result, clearance)
 
   // Each piece of the frontier is on its own row's y axis.
   var profiles = List<Profile>(), frontier = Frontier()
   for index, row in rows {
+    invariant profiles.size == index and has_latest_bottoms(frontier, rows, marks, index, clearance)
+    invariant every done in 0..index { is_profile_of(rows, marks, done, profiles[done], clearance) }
+
     solids = row.shapes + marks[index]
-    var holds: List<Hold> = [Hold { back: 1, distance: row.min_distance }]
-    for landing in frontier.landings(upper_skyline(solids, index, above)) {
-      upper = landing.upper.row
-      distance = landing.distance + row.baseline - rows[upper].baseline
-      holds.push(Hold { back: index - upper, distance })
+    landings = land_on_each(solids, index, frontier, clearance)
+    holds = [Hold { back: 1, distance: row.min_distance }]
+      + landings.map(landing => hold_of(landing, rows, index))
+    profile = Profile {
+      holds,
+      extent: extent_of(solids, row.baseline),
+      is_joined: row.stretch == 0,
     }
 
-    extent = extent_of(solids, row.baseline)
-    profiles.push(Profile { holds, extent, is_joined: row.stretch == 0 })
-    frontier.overlay(upper_skyline(solids.map(shape => shape.flipped()), index, below))
+    proof landings_give_profile(frontier, rows, marks, index, landings, profile, clearance)
+    profiles.push(profile)
+
+    spec before = frontier
+    bottoms = grown_bottoms(solids, index, clearance)
+    frontier.overlay(bottoms)
+    proof latest_bottoms_are_kept(before, frontier, bottoms, rows, marks, index, clearance)
   }
 
   profiles
 }
 
+// Bottoms are grown sideways by half of the horizontal clearance, and tops by the rest. A row then
+// hides nearly all the pieces that it's compared with, so a wide clearance isn't quadratic.
+fn Clearance.of_bottoms(self) -> Clearance {
+  Clearance { vertical: 0, horizontal: @horizontal / 2 }
+}
+
+fn Clearance.of_tops(self) -> Clearance {
+  Clearance { ..self, horizontal: @horizontal - @horizontal / 2 }
+}
+
+fn grown_bottoms(shapes: [Shape], row: Size, clearance: Clearance) -> List<Edge> {
+  claim are_grown_bottoms_of(result, shapes, row, clearance)
+
+  flipped = shapes.map(shape => shape.flipped())
+  prove every index in 0..shapes.size {
+    every point: Point {
+      flipped[index].flipped_zone_has(point, clearance.of_bottoms(), 0)
+        == shapes[index].grown_bottom_has(point, clearance)
+    }
+  }
+
+  upper_skyline(flipped, row, clearance.of_bottoms())
+}
+
+fn land_on_each(
+  shapes: [Shape],
+  row: Size,
+  frontier: Frontier,
+  clearance: Clearance,
+) -> List<Landing> {
+  claim are_landings_of(result, shapes, frontier, clearance)
+
+  tops = upper_skyline(shapes, row, clearance.of_tops())
+  prove every shape in shapes {
+    every column: Int, x: Int {
+      if shape.spans(x) and clearance.of_tops().joins(x, column) {
+        top = Point { x: column, y: parts(clearance.vertical) - shape.top_at(x) }
+        shape.flipped_zone_has(top, clearance.of_tops(), 0) and skyline.covers(tops, top)
+      }
+    }
+  }
+
+  frontier.landings(tops)
+}
+
+fn hold_of(landing: Landing, rows: [Row], row: Size) -> Hold {
+  proved require landing.upper.row < row < rows.size
+
+  upper = landing.upper.row
+  Hold { back: row - upper, distance: landing.distance + rows[row].baseline - rows[upper].baseline }
+}
+
 // The highest baseline that a page's first few rows leave for its row `index`, or 0 if that's
 // lower.
 fn Profile.baseline_under(self, baselines: [Int], index: Size) -> Int {
+  proved require are_within(baselines, 1 << 57)
+  claim @allows(baselines, index, result) and not @allows(baselines, index, result - 1)
+
   var baseline = 0
   for hold in @holds {
     if baselines.get(index - hold.back) is some(upper) {

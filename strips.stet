@@ -7,7 +7,7 @@ pub module
 
 must only panic explicitly
 
-import ./outline/edges { Distance, Edge, Line, Point, Source, level_edge }
+import ./outline/edges { Edge, Line, Point, Source, level_edge }
 import ./outline/footprint { Footprint }
 import ./outline/fractions { fine, parts }
 import ./outline/frontier { Frontier, Landing }
@@ -29,6 +29,7 @@ part lemmas/outlines
 part lemmas/between_columns
 part lemmas/marks
 part lemmas/packing
+part lemmas/profiles
 part lemmas/shortening
 part lemmas/sides
 part lemmas/sizes
