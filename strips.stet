@@ -28,6 +28,7 @@ part rules
 part lemmas/outlines
 part lemmas/between_columns
 part lemmas/marks
+part lemmas/needs
 part lemmas/packing
 part lemmas/profiles
 part lemmas/shortening
