@@ -28,6 +28,7 @@ part rules
 part lemmas/outlines
 part lemmas/between_columns
 part lemmas/marks
+part lemmas/holds
 part lemmas/needs
 part lemmas/packing
 part lemmas/profiles
