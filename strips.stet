@@ -12,7 +12,7 @@ import ./outline/footprint { Footprint }
 import ./outline/fractions { fine, parts }
 import ./outline/frontier { Frontier, Landing }
 import ./outline/skyline
-import ./waste { Waste }
+import ./waste { Waste, square }
 
 part shapes
 part outlines
@@ -25,9 +25,11 @@ part needs
 part breaking
 part pages
 part rules
+part page_rules
 part lemmas/outlines
 part lemmas/between_columns
 part lemmas/marks
+part lemmas/breaking
 part lemmas/holds
 part lemmas/needs
 part lemmas/packing
