@@ -30,21 +30,76 @@ PageTooTall is Shown {
 // Breaks the rows into as few pages as they fit on, with the spare height as even as it can be, and
 // fits each page's rows to its height as `stack_to_height` would.
 pub fn stack_on_pages(rows: [Row], spacing: Spacing, paper: Paper) -> List<Page> fails PageTooTall {
+  claim terminates
+  claim before too_large() { not are_ordinary(rows) }
+  claim if succeeds { are_fitting_pages(rows, spacing, paper, result) }
+  claim if succeeds { end_of(result) == rows.size }
+  claim if succeeds {
+    every page in result { page.is_laid_out(rows, spacing, paper) }
+  }
+
+  // Rows are only refused if no way of breaking them fits, and no way has fewer pages.
+  claim every other: List<Page> {
+    if are_fitting_pages(rows, spacing, paper, other) and end_of(other) == rows.size {
+      succeeds and result.size <= other.size
+    }
+  }
+
+  claim if succeeds { are_evenest(rows, spacing, paper, result) }
+  claim if fails PageTooTall { first_row, last_row, needed, available } {
+    is_latest_start(rows, spacing, paper, first_row)
+      and are_tied(rows, first_row, last_row + 1)
+      and is_need(rows[first_row..last_row + 1], spacing, needed)
+      and available == page_height(paper, first_row)
+      and available < needed
+  }
+
   marks = rows.map(row => settle_marks(row, spacing.around_marks))
-  plans = plan_pages(rows, profiles_of(rows, marks, spacing.between_rows), paper)
+  profiles = profiles_of(rows, marks, spacing.between_rows)
+  proof profiles_are_plausible(rows, marks, profiles, spacing.between_rows)
+  plans = plan_pages(rows, profiles, paper)
+  spec job = Job { rows, spacing, paper, marks, profiles, plans }
+  prove job.is_planned()
+  proof no_pages_are_better(job)
+
+  // If no way fits, the plans lead to the rows that have to be reported, and those fail.
   var pages = List<Page>(), start: Size = 0
   while start < rows.size {
-    // If no way fits, the plans lead to the rows that have to be reported.
+    invariant start == end_of(pages) and start <= rows.size and job.has_led_to(pages)
+    decreases rows.size - start
+
+    proof next_page_is_planned(job, pages)
     end = plans[start].end
-    pages.push(lay_out_page(rows, spacing, paper, start, end))
+    proof pages_of_ordinary_rows_are_ordinary(rows, start, end)
+    page = lay_out_page(rows, spacing, paper, start, end)
+    proof next_page_is_kept(job, pages, page)
+    pages.push(page)
     start = end
   }
 
+  proof planned_pages_are_best(job, pages)
   pages
 }
 
 fn lay_out_page(rows: [Row], spacing: Spacing, paper: Paper, start: Size, end: Size) -> Page
     fails PageTooTall {
+  proved require start < end <= rows.size
+  claim before too_large() { not are_ordinary(rows[start..end]) }
+  claim if succeeds {
+    result.start == start
+      and result.end == end
+      and result.fits(rows, spacing, paper)
+      and result.is_laid_out(rows, spacing, paper)
+  }
+
+  claim if fails PageTooTall { first_row, last_row, needed, available } {
+    first_row == start
+      and last_row == end - 1
+      and is_need(rows[start..end], spacing, needed)
+      and available == page_height(paper, start)
+      and available < needed
+  }
+
   height = paper.height_at(start)
   layout = (if paper.leaves_short(rows, end) {
     unstretched_layout(rows[start..end], spacing, height)
@@ -59,6 +114,12 @@ fn lay_out_page(rows: [Row], spacing: Spacing, paper: Paper, start: Size, end: S
 
 // The packed layout if that fits, and otherwise the shortest one.
 fn unstretched_layout(rows: [Row], spacing: Spacing, height: Size) -> Layout fails TooTall {
+  claim before too_large() { not are_ordinary(rows) }
+  claim if succeeds { is_unstretched(rows, spacing, height, result) }
+  claim if fails TooTall { needed, available } {
+    available == height and height < needed and is_need(rows, spacing, needed)
+  }
+
   packed = stack(rows, spacing)
   if packed.height <= height { return packed }
   shortest = shortest_layout(rows, extents_of(rows, packed.marks), packed, spacing.between_rows)

@@ -33,6 +33,7 @@ part lemmas/breaking
 part lemmas/holds
 part lemmas/needs
 part lemmas/packing
+part lemmas/pages
 part lemmas/profiles
 part lemmas/shortening
 part lemmas/sides
@@ -97,6 +98,10 @@ pub fn stack(rows: [Row], spacing: Spacing) -> Layout {
   claim terminates
   claim before too_large() { not are_ordinary(rows) }
   claim has_every_row(rows, result.marks, result.baselines)
+  claim every i in 0..rows.size {
+    result.marks[i] == settle_marks(rows[i], spacing.around_marks)
+  }
+
   claim every i in 0..rows.size { are_settled(rows[i], result.marks[i], spacing.around_marks) }
   claim every i in 0..rows.size { are_snug(rows[i], result.marks[i], spacing.around_marks) }
   claim every i in 0..rows.size {
