@@ -21,24 +21,22 @@ fn Plan.is_better_than(self, other: Plan) -> Bool {
 // There's a plan for each row, and one for the end. Those of rows that can't start a page aren't
 // used.
 fn plan_pages(rows: [Row], profiles: [Profile], paper: Paper) -> List<Plan> {
-  proved require profiles.size == rows.size, are_plausible(profiles)
+  proved require profiles.size == rows.size, include_baselines(profiles)
   claim are_best_from(rows, profiles, paper, result, 0)
 
   var plans = List.filled(rows.size + 1, Plan { end: rows.size, reach: rows.size })
   var next_break = rows.size, next_forced = rows.size
   for start in reverse 0..rows.size {
+    // The later rows have their plans, and the two breaks are the first of their kinds among them.
     invariant are_best_from(rows, profiles, paper, plans, start)
     invariant start <= next_break <= next_forced <= rows.size
     invariant is_free_to_break(rows, next_break) and is_free_to_break(rows, next_forced)
     invariant every row in start..next_break { not is_free_to_break(rows, row) }
-    invariant next_forced == rows.size or rows[next_forced].break_before is :forced
     invariant every row in start..next_forced { rows[row].break_before is not :forced }
 
     if not may_break(rows, start) { continue }
 
-    spec before = plans
     plans[start] = best_plan(rows, profiles, paper, plans, start, next_break, next_forced)
-    proof later_plans_stay_best(rows, profiles, paper, before, plans, start)
     next_break = start
     if rows[start].break_before is :forced { next_forced = start }
   }
@@ -57,7 +55,7 @@ fn best_plan(
   next_break: Size,
   next_forced: Size,
 ) -> Plan {
-  proved require profiles.size == rows.size, are_plausible(profiles)
+  proved require profiles.size == rows.size, include_baselines(profiles)
   proved require are_best_from(rows, profiles, paper, plans, start + 1)
   proved require are_tied(rows, start, next_break), next_break <= next_forced <= rows.size
   proved require next_forced == rows.size or rows[next_forced].break_before is :forced
@@ -66,17 +64,6 @@ fn best_plan(
 
   height = paper.height_at(start)
   needs = fitting_needs(profiles[start..next_forced], height)
-  prove every end in start + 1..=next_forced {
-    need = need_of(profiles[start..end])
-    if end - start <= needs.size {
-      need == needs[end - start - 1] and need <= height
-    } else {
-      need > height
-    }
-  } by {
-    prove identical(profiles[start..next_forced][..end - start], profiles[start..end])
-  }
-
   var best = Plan { end: next_break, reach: start }
   for last, need in needs {
     invariant best.is_best(rows, profiles, paper, plans, start, start + last)
@@ -87,8 +74,6 @@ fn best_plan(
     rest = plans[end]
     waste = rest.waste.with_spare(if paper.leaves_short(rows, end) { 0 } else { height - need })
     plan = Plan { end, reach: rest.reach, page_count: rest.page_count + 1, waste }
-    prove is_page(rows, profiles, paper, start, end)
-    prove plan.score() == score_via(rows, profiles, paper, plans, start, end)
 
     // A tie goes to the longer page.
     if not best.is_better_than(plan) { best = plan }

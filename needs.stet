@@ -8,7 +8,7 @@ part of strips
 // This packs and shortens in one pass. Each group is as it was packed, but lower by one `drop`,
 // which grows as the group's rows arrive.
 fn fitting_needs(profiles: [Profile], height: Size) -> List<Size> {
-  proved require are_plausible(profiles)
+  proved require include_baselines(profiles)
   claim result.size <= profiles.size
   claim every last, need in result { need == need_of(profiles[..last + 1]) and need <= height }
   claim every count in result.size + 1..=profiles.size { need_of(profiles[..count]) > height }

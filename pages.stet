@@ -56,10 +56,8 @@ pub fn stack_on_pages(rows: [Row], spacing: Spacing, paper: Paper) -> List<Page>
 
   marks = rows.map(row => settle_marks(row, spacing.around_marks))
   profiles = profiles_of(rows, marks, spacing.between_rows)
-  proof profiles_are_plausible(rows, marks, profiles, spacing.between_rows)
   plans = plan_pages(rows, profiles, paper)
   spec job = Job { rows, spacing, paper, marks, profiles, plans }
-  prove job.is_planned()
   proof no_pages_are_better(job)
 
   // If no way fits, the plans lead to the rows that have to be reported, and those fail.
@@ -72,7 +70,6 @@ pub fn stack_on_pages(rows: [Row], spacing: Spacing, paper: Paper) -> List<Page>
     end = plans[start].end
     proof pages_of_ordinary_rows_are_ordinary(rows, start, end)
     page = lay_out_page(rows, spacing, paper, start, end)
-    proof next_page_is_kept(job, pages, page)
     pages.push(page)
     start = end
   }

@@ -20,7 +20,6 @@ fn profiles_of(rows: [Row], marks: [List<Shape>], clearance: Clearance) -> List<
   var profiles = List<Profile>(), frontier = Frontier()
   for index, row in rows {
     invariant profiles.size == index and has_latest_bottoms(frontier, rows, marks, index, clearance)
-    invariant every done in 0..index { is_profile_of(rows, marks, done, profiles[done], clearance) }
 
     solids = row.shapes + marks[index]
     landings = land_on_each(solids, index, frontier, clearance)
@@ -58,13 +57,6 @@ fn grown_bottoms(shapes: [Shape], row: Size, clearance: Clearance) -> List<Edge>
   claim are_grown_bottoms_of(result, shapes, row, clearance)
 
   flipped = shapes.map(shape => shape.flipped())
-  prove every index in 0..shapes.size {
-    every point: Point {
-      flipped[index].flipped_zone_has(point, clearance.of_bottoms(), 0)
-        == shapes[index].grown_bottom_has(point, clearance)
-    }
-  }
-
   upper_skyline(flipped, row, clearance.of_bottoms())
 }
 

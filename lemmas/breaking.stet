@@ -85,18 +85,3 @@ spec fn are_best_from(
       }
     }
 }
-
-proof fn later_plans_stay_best(
-  rows: [Row],
-  profiles: [Profile],
-  paper: Paper,
-  before: [Plan],
-  after: [Plan],
-  start: Int,
-) {
-  require 0 <= start < rows.size, are_best_from(rows, profiles, paper, before, start + 1)
-  require after.size == before.size,
-    every row in start + 1..after.size { after[row] == before[row] }
-  require after[start].is_best(rows, profiles, paper, before, start, rows.size)
-  claim are_best_from(rows, profiles, paper, after, start)
-}

@@ -76,7 +76,6 @@ proof fn holds_match_rules(
       and (row == 0 or baseline >= baselines[row - 1] + rows[row].min_distance)
       and clears_earlier_rows(rows, marks, baselines, row, baseline, clearance))
 
-  unfold is_profile_of(rows, marks, row, profile, clearance)
   if profile.allows(baselines, row, baseline) {
     holds_keep_clear(rows, marks, profile, baselines, 0, row, baseline, clearance)
   }
@@ -237,11 +236,9 @@ proof fn need_is_no_more(
       layout.baselines[row],
       clearance,
     )
-    unfold is_profile_of(rows, packed.marks, row, profiles[row], clearance)
   }
 
   prove trial.is_allowed(profiles) and trial.fits(profiles, layout.height)
-  prove can_fit(profiles, layout.height)
 }
 
 proof fn need_is_no_less(
@@ -260,7 +257,6 @@ proof fn need_is_no_less(
   claim shortest.height <= need
 
   holds_pack_as_stack_does(rows, profiles, packed, clearance)
-  prove can_fit(profiles, need)
   prove every trial: Trial {
     if trial.packed.size == profiles.size
         and trial.is_allowed(profiles)
@@ -277,11 +273,8 @@ proof fn need_is_no_less(
           solids_of(rows, packed.marks, row),
           rows[row].baseline,
         )
-    } by {
-      unfold is_profile_of(rows, packed.marks, row, profiles[row], clearance)
     }
 
-    prove are_within(trial.baselines, need)
     prove is_allowed(
       rows,
       packed,

@@ -6,7 +6,7 @@ part of strips
 // put them on the page.
 spec data Trial { packed: List<Int>, baselines: List<Int> }
 
-spec fn are_plausible(profiles: [Profile]) -> Bool {
+spec fn include_baselines(profiles: [Profile]) -> Bool {
   every profile in profiles { profile.extent.top <= 0 <= profile.extent.bottom }
 }
 
@@ -142,18 +142,6 @@ proof fn packing_is_highest(profiles: [Profile], packed: [Int], other: [Int], co
   if count > 0 { packing_is_highest(profiles, packed, other, count - 1) }
 }
 
-proof fn joined_rows_move_as_one(profiles: [Profile], trial: Trial, start: Int, last: Int) {
-  require trial.is_allowed(profiles), 0 <= start <= last < trial.packed.size
-  require every row in start + 1..last + 1 { profiles[row].is_joined }
-  claim every row in start..last + 1 {
-    trial.baselines[row] - trial.packed[row] == trial.baselines[last] - trial.packed[last]
-  }
-
-  decreases last - start
-
-  if start < last { joined_rows_move_as_one(profiles, trial, start, last - 1) }
-}
-
 proof fn next_row_is_highest(
   profiles: [Profile],
   page: Trial,
@@ -171,7 +159,7 @@ proof fn next_row_is_highest(
   spec next_need = max(need, next_bottom + next_drop)
   spec next = page.with_row(finished, baseline, next_drop)
 
-  require index < profiles.size, are_plausible(profiles), drop >= 0, need >= 0
+  require index < profiles.size, include_baselines(profiles), drop >= 0, need >= 0
   require page.is_highest(profiles), page.has_height(profiles, need)
   require page.has_group_after(profiles, finished, drop, bottom)
   require index == 0 or profile.is_joined == (finished.size < index)
@@ -184,15 +172,6 @@ proof fn next_row_is_highest(
   claim is_need_of_first(profiles, index + 1, next_need)
   claim next.has_last_group(profiles, finished, next_drop, next_bottom)
 
-  prove is_packing(profiles, next.packed)
-  prove every row in 0..index + 1 {
-    profiles[row].allows(next.baselines, row, next.baselines[row])
-  } by {
-    prove profiles[row].allows(next.packed, row, next.packed[row])
-    prove row == index or profiles[row].allows(page.baselines, row, page.baselines[row])
-  }
-
-  prove next.is_allowed(profiles)
   prove every other: Trial {
     if other.is_allowed(profiles) and other.baselines.size > index {
       are_no_lower(next.baselines, other.baselines)
@@ -201,12 +180,6 @@ proof fn next_row_is_highest(
     packing_is_highest(profiles, next.packed, other.packed, index + 1)
     packing_is_highest(profiles, other.packed, next.packed, index + 1)
     packing_is_highest(profiles, next.packed, other.baselines, index + 1)
-    joined_rows_move_as_one(profiles, other, finished.size, index)
-    prove are_no_lower(page.baselines, other.baselines)
-    prove other.baselines[index] >= highest
-    prove other.baselines[index] - baseline >= drop by {
-      prove finished.size == index or other.baselines[index - 1] >= page.baselines[index - 1]
-    }
   }
 
   height_is_need(profiles, next, next_need)
@@ -229,22 +202,4 @@ proof fn height_is_need(profiles: [Profile], page: Trial, height: Int) {
   require page.is_highest(profiles), page.has_height(profiles, height), height >= 0
 
   claim is_need_of_first(profiles, count, height)
-
-  prove page.is_allowed(profiles[..count]) and page.fits(profiles[..count], height)
-  prove can_fit(profiles[..count], height)
-  prove every more in count..=profiles.size {
-    need_of(profiles[..more]) >= min(height, (1 << 56) + 1)
-  } by {
-    less = need_of(profiles[..more])
-    prove every other: Trial {
-      if other.packed.size == more
-          and other.is_allowed(profiles[..more])
-          and other.fits(profiles[..more], less) {
-        less >= height
-      }
-    } by {
-      prove other.is_allowed(profiles)
-      prove are_no_lower(page.baselines, other.baselines)
-    }
-  }
 }

@@ -31,22 +31,6 @@ spec fn Job.has_led_to(self, pages: [Page]) -> Bool {
   }
 }
 
-proof fn profiles_are_plausible(
-  rows: [Row],
-  marks: [List<Shape>],
-  profiles: [Profile],
-  clearance: Clearance,
-) {
-  require are_profiles_of(rows, marks, profiles, clearance)
-  claim are_plausible(profiles)
-
-  prove every row in 0..rows.size {
-    profiles[row].extent.top <= 0 <= profiles[row].extent.bottom
-  } by {
-    unfold is_profile_of(rows, marks, row, profiles[row], clearance)
-  }
-}
-
 proof fn pages_of_ordinary_rows_are_ordinary(rows: [Row], start: Int, end: Int) {
   require 0 <= start <= end <= rows.size
   claim if are_ordinary(rows) { are_ordinary(rows[start..end]) }
@@ -184,14 +168,6 @@ proof fn next_page_is_planned(job: Job, pages: [Page]) {
   if job.plans[start].reach > start { needs_agree(job, start, end) }
 }
 
-proof fn next_page_is_kept(job: Job, pages: [Page], page: Page) {
-  require job.has_led_to(pages), page.start == end_of(pages), page.start < job.plans.size
-  require page.end == job.plans[page.start].end, obeys_breaks(job.rows, page.start, page.end)
-  require page.fits(job.rows, job.spacing, job.paper),
-    page.is_laid_out(job.rows, job.spacing, job.paper)
-  claim job.has_led_to(pages + [page])
-}
-
 // From page `index` on, the planned pages waste what their plan says.
 proof fn waste_is_as_planned(job: Job, pages: [Page], needs: [Int], index: Int) {
   require job.is_planned(), job.has_led_to(pages), end_of(pages) == job.rows.size
@@ -205,7 +181,6 @@ proof fn waste_is_as_planned(job: Job, pages: [Page], needs: [Int], index: Int) 
     waste_is_as_planned(job, pages, needs, index + 1)
     fitting_page_is_page(job, page)
     needs_agree(job, page.start, page.end)
-    prove is_page(job.rows, job.profiles, job.paper, page.start, page.end)
     prove job.plans[page.start].is_best(
       job.rows, job.profiles, job.paper, job.plans, page.start, job.rows.size,
     )

@@ -216,14 +216,6 @@ proof fn latest_bottoms_are_kept(
       }
     }
   }
-
-  prove every point: Point {
-    if skyline.covers(bottoms, point) { supersedes(after, point, row) }
-  }
-
-  prove every point: Point, earlier: Size {
-    if earlier < row and supersedes(before, point, earlier) { supersedes(after, point, earlier) }
-  }
 }
 
 proof fn landings_give_profile(
@@ -246,14 +238,6 @@ proof fn landings_give_profile(
   prove every k in 1..profile.holds.size {
     profile.holds[k] == hold_of(landings[k - 1], rows, row)
       and profile.holds[k].is_needed(rows, marks, row, clearance)
-  }
-
-  prove every landing in landings {
-    upper = landing.upper.row
-    profile.has_hold(
-      row - upper,
-      parts(landing.distance + rows[row].baseline - rows[upper].baseline),
-    )
   }
 
   prove every earlier in 0..row {
@@ -301,6 +285,4 @@ proof fn landings_hold_under(
       }
     }
   }
-
-  unfold is_held_under(rows, marks, earlier, row, profile, clearance)
 }

@@ -69,11 +69,7 @@ pub fn Frontier.overlay(edit self, bottoms: [Edge]) {
   proved require skyline.is_ordered(bottoms)
   claim @is_overlaid(old self, bottoms)
 
-  for at, bottom in bottoms {
-    invariant @is_overlaid(old self, bottoms[..at])
-
-    @overlay_edge(bottom)
-  }
+  for bottom in bottoms { @overlay_edge(bottom) }
 }
 
 fn Frontier.overlay_edge(edit self, bottom: Edge) {
@@ -203,7 +199,6 @@ pub fn Frontier.landings(self, flipped_tops: [Edge]) -> List<Landing> {
       }
 
       invariant every k in 0..seen { has_landing(found, bottoms[k], top) }
-      invariant every landing in found { @is_needed(landing, flipped_tops) }
 
       drop = drop_to_clear(bottom, top)
       prove @has(bottom.point_at(drop.column), bottom.source)
