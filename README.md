@@ -1,5 +1,5 @@
 # strips
-A Stet package that stacks rows with uneven outlines, such as ridge lines, staves or annotated tracks, as closely as their shapes allow. It settles each row's marks outside it, lets peaks fit into the valleys above them, and returns the baselines, along with what limits each gap.
+A Stet package that stacks rows with uneven outlines, such as ridge lines, staves or annotated tracks, as closely as their shapes allow. It settles each row's marks outside it, lets peaks fit into the valleys above them, and returns the baselines, along with what limits each gap. It can also break the rows into pages.
 
 Add it to your project with `stet add PATH/TO/THIS/FOLDER local/strips`.
 
@@ -34,11 +34,11 @@ To draw row `i`, move its shapes and `layout.marks[i]` down by `layout.baselines
 | `Shape.box(x1, y1, x2, y2)` | A box, by two opposite corners. It may have no width or no height. |
 | `Shape.slope(x1, y1, x2, y2, thickness: 0)` | A straight line. Any thickness lies below it. |
 | `Mark { left, right, height, side: :above, priority: 0 }` | A box, such as a label, that moves only up or down. Marks are settled from the highest priority down, and in the order given where they tie. Each rests against the shapes and its own side's marks that are in its way, or against the baseline if none is. A mark of the other side can only push it further out. |
-| `Row { shapes, marks: [], baseline: 0, min_distance: 0, stretch: 1 }` | `baseline` is a y in the row's own drawing. `min_distance` is the least distance from the baseline before, and `stretch` is that gap's weight when spare height is shared. The first row has no gap, so it uses neither. |
+| `Row { shapes, marks: [], baseline: 0, min_distance: 0, stretch: 1, break_before: :allowed }` | `baseline` is a y in the row's own drawing. `min_distance` is the least distance from the baseline before, and `stretch` is that gap's weight when spare height is shared. `break_before` is only for `stack_on_pages`. The first row has no gap, so it uses none of the three. |
 | `Clearance { vertical, horizontal }` | Points whose x differ by `horizontal` or less are kept `vertical` apart in y. `Clearance(n)` sets both, so nothing comes within `n` in any direction. |
 | `Spacing { between_rows, around_marks }` | The clearance between rows, and the one that a mark keeps within its own row, which is 0 unless you set it. |
 
-All numbers are whole, and slopes are compared exactly, so choose a unit as fine as you need, such as a hundredth of a pixel. A `Coordinate` is within ±1,000,000,000, and a `Length` is from 0 to 2,000,000,000. A `stretch` is a u32, and the height that you ask for is from 0 to 2^56. A number outside its range is a panic, and so is a mark whose `left` is past its `right`. Check outside data first, as with `Coordinate.of(n)`.
+All numbers are whole, and slopes are compared exactly, so choose a unit as fine as you need, such as a hundredth of a pixel. A `Coordinate` is within ±1,000,000,000, and a `Length` is from 0 to 2,000,000,000. A `stretch` is a u32, and any height that you ask for is from 0 to 2^56. A number outside its range is a panic, and so is a mark whose `left` is past its `right`. Check outside data first, as with `Coordinate.of(n)`.
 
 ## What you get back
 `stack(rows, spacing)` packs the rows, and puts the highest point at y = 0. `stack_to_height(rows, spacing, height)` then widens the gaps by weight until the rows fill the height, or leaves them packed if no gap has any weight.
@@ -58,10 +58,54 @@ A million slopes or boxes take about a second, whether they're in 2 rows or 500,
 
 Fitting or refusing rows that are too tall when they're packed takes about twice as long as `stack`, which bench/fitting.stet times. With millions of very tall rows of one box each, fitting took up to five times as long.
 
+## Pages
+`stack_on_pages(rows, spacing, paper)` breaks the rows into pages, and lays each one out.
+
+```stet
+import local/strips { Clearance, PageTooTall, Paper, Row, Shape, Spacing }
+
+fn main() {
+  var rows = List.filled(10, Row { shapes: [Shape.box(0, 0, 10, 10)] })
+  spacing = Spacing { between_rows: Clearance(0) }
+  pages = strips.stack_on_pages(rows, spacing, Paper { height: 40 })
+  Console.print("{pages.map(page => (page.start, page.end))}")  // [(0, 4), (4, 7), (7, 10)]
+  Console.print("{pages[1].layout.baselines}")  // [0, 15, 30]
+
+  // Row 5 starts a new movement, and the first page has a title.
+  rows[5].break_before = :forced
+  paper = Paper { height: 40, first_height: 20, short_closing_pages: true }
+  score = strips.stack_on_pages(rows, spacing, paper)
+  Console.print("{score.map(page => page.end - page.start)}")  // [2, 3, 4, 1]
+  Console.print("{score.map(page => page.layout.height)}")  // [20, 30, 40, 10]
+
+  for row in 1..=2 { rows[row].break_before = :forbidden }
+  _ = strips.stack_on_pages(rows, spacing, paper) catch PageTooTall(refusal) {
+    Console.print("{refusal}")  // rows 0 to 2 need a height of 30, but only 20 is available
+  }
+}
+```
+
+| Name | What it is |
+|-|-|
+| `Row.break_before` | Whether a page break just before the row is `:allowed`, `:forbidden` or `:forced`. A gap of weight 0 doesn't forbid one. |
+| `Paper { height, first_height: none, short_closing_pages: false }` | The height of each page, and of the first if that's different. A *closing page* is the last one, or one that's followed by a forced break. |
+| `Page { start, end, layout }` | The page has `rows[start..end]`, which leaves out row `end`. Its layout is of those rows alone, so `layout.baselines[0]` is row `start`'s, and its limits count rows from there too. |
+| `PageTooTall { first_row, last_row, needed, available }` | The failure, if no way of breaking the rows fits. `first_row` is the latest row that may start a page with all the rows before it on pages that fit. Forbidden breaks tie it to the rows up to and including `last_row`. Those need a height of `needed`, and their page would have `available`. |
+
+A page's layout is what `stack_to_height` gives for its rows at its height. So its first row's minimum distance and weight aren't used, and rows on other pages hold nothing back. A closing page that's left short isn't stretched: it has the packed layout if that fits, and otherwise the shortest one.
+
+A page's *need* is the least height that `stack_to_height` accepts for its rows, and its *spare* is its height less that. Of the ways to break the rows that obey their settings and fit, the call takes those with the fewest pages. Of those, it takes the ones with the least sum of squared spares, where a closing page that's left short counts as 0. If several remain, it takes the one with the most rows on the first page, then on the second, and so on. No rows give no pages.
+
+1,000 staves of 100 shapes and 100 marks each, about ten to a page, take about half a second. The shapes are compared once to choose the breaks and once to lay the pages out, and the rest of the time grows with the size of the input times the number of rows that fit on a page. So there are two slow cases:
+- With very many rows to a page, that product is quadratic. 100,000 one-box rows take about a second at 1,000 to a page, and a minute if they all fit on one. If you don't want any breaks, use `stack`.
+- Laying out a page has `stack`'s slow case of a very wide horizontal clearance, among that page's own rows, and so does settling a row's marks.
+
+bench/paging.stet times these on your machine, with smaller pages.
+
 ## What's proved
-These hold for every call that returns. The claims are on the public functions, and rules.stet defines their terms.
+These hold for every call that returns. The claims are on the public functions, and rules.stet and page_rules.stet define their terms.
 - `Shape.box` and `Shape.slope` make a shape with exactly the corners and thickness that you gave.
-- Every shape and mark keeps its clearance from those of all other rows, in every layout that either function returns. Like a mark's clearance, it holds between whole values of x too (lemmas/between_columns.stet).
+- Every shape and mark keeps its clearance from those of all other rows, in every layout that's returned, where a page counts only its own rows. Like a mark's clearance, it holds between whole values of x too (lemmas/between_columns.stet).
 - Rows stay in order, and keep their minimum distances.
 - Each mark keeps its x and its size, and is settled clear of its row's shapes and outside every mark of higher priority that's in its way.
 - Each mark is on its own side of the baseline, unless a shape or a mark of that side that was settled before it is in its way. No mark is ever on the wrong side of its whole row.
@@ -72,6 +116,10 @@ These hold for every call that returns. The claims are on the public functions, 
 - Otherwise it starts from the packed rows if they fit. If they don't, it starts from a layout that keeps those rules, and has each row at least as high as any other that does.
 - It brings no two rows closer than they are at that start, leaves the marks and limits as `stack` gave them, and never overruns the height. If any gap has weight, the layout's height is exactly the one asked for.
 - Each gap widens by less than 1 from its exact share, by weight, of what all the gaps gain. A gap of weight 0 is exactly as wide as in `stack`. If no gap has weight, or there's no height to spare, the layout is the one that it started from.
+- `stack_on_pages` puts every row on exactly one page, in order, with every forced break made and no forbidden one.
+- No page overruns its height. Each has exactly the layout that `stack_to_height` gives its rows, unless it's left short. Then it has that of `stack` if it fits, and otherwise the shortest, with the same marks and limits. Either way its rows keep their clearance, order and minimum distances.
+- Rows are refused pages only if no way of breaking them fits, and no way that fits has fewer pages. No way with as many has a smaller sum of squared spares, and any with the same sum has fewer rows on the first page where they differ.
+- All four numbers in `PageTooTall` are as described above.
 
 Every call ends, and no index, sum or division in the package can fail. It has one panic of its own, for rows that are too large: a mark or a baseline more than 2^60 out, or weights that add up to 2^63. That never happens with up to 100 million rows and marks in all, and any number of shapes from `Shape.box` and `Shape.slope`.
 
@@ -88,7 +136,7 @@ Every call ends, and no index, sum or division in the package can fail. It has o
 - Marks, baselines and weights stay within the limits above. Only more than 100 million rows and marks can break those, or far-out mark boxes that you pass back in as shapes.
 
 ## What's only tested
-- Large inputs don't take quadratic time, unless a horizontal clearance is very wide. test/large.sh, test/piles.sh and test/fitting.sh only catch a gross slowdown.
-- The example above prints what it says, in a project of its own. The demo and the text of `TooTall` are only tested too.
+- Large inputs don't take quadratic time, unless a horizontal clearance is very wide. Nor does paging, unless very many rows fit on a page. test/large.sh, test/piles.sh, test/fitting.sh and test/paging.sh only catch a gross slowdown.
+- The two examples above print what they say, in a project of their own. The demo and the texts of `TooTall` and `PageTooTall` are only tested too.
 
-As a check on the claims themselves, the tests compare thousands of random scenes with a plain version that tries every pair of shapes, including scenes that use the whole range of coordinates. It finds the shortest layout by moving rows down until none breaks a rule.
+As a check on the claims themselves, the tests compare thousands of random scenes with a plain version that tries every pair of shapes, including scenes that use the whole range of coordinates. It finds the shortest layout by moving rows down until none breaks a rule, and the best pages by trying every way of breaking the rows.

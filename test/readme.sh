@@ -1,5 +1,5 @@
 #!/bin/sh
-# Adds the package to a new project, as README.md says to, and runs the README's example there.
+# Adds the package to a new project, as README.md says to, and runs the README's examples there.
 set -eu
 
 package=$PWD
@@ -16,9 +16,16 @@ if grep -q 'unproved guard' ../added; then
   exit 1
 fi
 
+awk '/^```stet$/ { file = "../example" ++count; next } /^```$/ { file = "" } file { print > file }' \
+  "$package/README.md"
+
 # Each line that prints has what it should print in its comment.
-sed -n '/^```stet$/,/^```$/p' "$package/README.md" | grep -v '^```' > src/main.stet
-sed -n 's|.*Console.print(.*  // ||p' src/main.stet > ../expected
-stet run src/main.stet > ../printed
-test -s ../expected
-diff ../expected ../printed
+for example in ../example1 ../example2; do
+  cp "$example" src/main.stet
+  sed -n 's|.*Console.print(.*  // ||p' src/main.stet > ../expected
+  stet run src/main.stet > ../printed
+  test -s ../expected
+  diff ../expected ../printed
+done
+
+test ! -e ../example3
