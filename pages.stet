@@ -61,17 +61,16 @@ pub fn stack_on_pages(rows: [Row], spacing: Spacing, paper: Paper) -> List<Page>
   proof no_pages_are_better(job)
 
   // If no way fits, the plans lead to the rows that have to be reported, and those fail.
-  var pages = List<Page>(), start: Size = 0
-  while start < rows.size {
-    invariant start == end_of(pages) and start <= rows.size and job.has_led_to(pages)
-    decreases rows.size - start
+  var pages = List<Page>(), end: Size = 0
+  for start in 0..rows.size {
+    invariant start <= end <= rows.size and end == end_of(pages) and job.has_led_to(pages)
+
+    if start < end { continue }  // This row already has a page.
 
     proof next_page_is_planned(job, pages)
     end = plans[start].end
     proof pages_of_ordinary_rows_are_ordinary(rows, start, end)
-    page = lay_out_page(rows, spacing, paper, start, end)
-    pages.push(page)
-    start = end
+    pages.push(lay_out_page(rows, spacing, paper, start, end))
   }
 
   proof planned_pages_are_best(job, pages)

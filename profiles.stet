@@ -88,8 +88,8 @@ fn hold_of(landing: Landing, rows: [Row], row: Size) -> Hold {
   Hold { back: row - upper, distance: landing.distance + rows[row].baseline - rows[upper].baseline }
 }
 
-// The highest baseline that a page's first few rows leave for its row `index`, or 0 if that's
-// lower.
+// The highest baseline that a page's first few rows leave for its row `index`. It's never above
+// y = 0.
 fn Profile.baseline_under(self, baselines: [Int], index: Size) -> Int {
   proved require are_within(baselines, 1 << 57)
   claim @allows(baselines, index, result) and not @allows(baselines, index, result - 1)
