@@ -82,6 +82,7 @@ pub spec fn is_unstretched(rows: [Row], spacing: Spacing, height: Int, layout: L
     layout == packed
   } else {
     is_shortest(rows, packed, layout, spacing.between_rows)
+      and fills_page(rows, layout)
       and layout.limits == packed.limits
       and layout.height <= height
   }
