@@ -1,11 +1,12 @@
 # Notes
 ## Open questions
-None.
+1. What should happen to a mark whose distance is too small for it? The ticket puts a mark "at that distance", but there it may run into its row or an earlier mark, which rule 3 forbids. For now rule 3 wins: that mark goes just as far out as it has to, and so leaves the line. The others stay at their distances, and nothing is refused. The whole line could move out with it instead.
+2. Should distances change the order in which marks of equal priority are settled? For now they don't. So if a second verse is listed before the first, the first is pushed outside it, though there's room at its own distance. Listing the nearer line first, or giving it a higher priority, avoids that.
 
 ## Rules that must always hold
 1. In every layout, shapes and marks of different rows keep their clearance, even when the rows aren't neighbors.
 2. In every layout, rows stay in order, and each baseline is at least its minimum distance below the one before.
-3. A mark is settled outside its row on the side that was asked for, and outside every mark of higher priority that's in its way, and no further out than that takes.
+3. A mark is settled outside its row on the side that was asked for, and outside every mark of higher priority that's in its way, and no further out than that takes, or than its distance if it has one. It's never nearer than its distance, which runs outward from the baseline to the edge that faces the row, with no clearance added.
 4. After `stack`, no row but the first could move up without breaking a clearance or its minimum distance, and the limit named for its gap is one that it would break.
 5. Stretching starts from the packed rows if they fit, and from the shortest layout if they don't. It never brings two rows closer than they are there, shares the spare height by weight, and never overruns the height that was asked for. A gap of weight 0 is always exactly as wide as in `stack`.
 6. A layout's height has no padding. Rows are refused only if no layout fits that keeps their order, minimum distances, clearance and gaps of weight 0. `needed` is the least height that would be accepted, and every greater height is accepted too.
@@ -14,13 +15,15 @@ None.
 9. Every row is on exactly one page, in order, with every forced break made and no forbidden one.
 10. A page is laid out as if there were no other rows, so rules 1 to 6 hold of it, and it never overruns its height. A closing page that's left short isn't stretched.
 11. Rows are refused pages only if no way of breaking them fits, and never take more pages than they have to. Of the ways with that many, the one with the least sum of squared spares is taken, and then the one with the most rows on the earliest pages.
+12. A mark has the same place in its row's drawing whether the rows are packed, fitted or paged.
+13. Programs that give no distances work as they did before marks could have one, with the same answers and speed.
 
 ## Other rules
-- Boxes that only touch don't sit side by side, even with a clearance of 0. So labels from 0 to 10, 10 to 20 and 20 to 30 form a staircase.
+- Boxes that only touch don't sit side by side, even with a clearance of 0. So labels from 0 to 10, 10 to 20 and 20 to 30 form a staircase, even if they have the same distance.
 - In `stack`, the first row is the anchor. The others pack up against it, and the finished stack is moved as a whole until its highest point is at y = 0.
 - A row can't pass through another, even to reach empty space behind it. Wherever two rows are in each other's way, all of the later one is below all of the earlier one.
 - In the same way, a mark never slips between its row and a mark that was settled before it, or into a gap between two of the row's shapes that lie one above the other.
-- Priority holds across the two sides too. Where a mark above and a mark below would meet or be the wrong way up, as they can past the end of a row, the lower priority gives way.
+- Priority holds across the two sides too. Where a mark above and a mark below would meet or be the wrong way up, as they can past the end of a row, the lower priority gives way, even if it has a distance.
 - A baseline isn't solid, so a mark or another row may cross it. It does count toward the layout's height.
 - Two baselines may be at the same y, if the rows never meet and the minimum distance is 0.
 - If a contact and the minimum distance both limit a gap, the contact is named. If several contacts do, one of them is.
