@@ -12,6 +12,9 @@ pub data Mark {
   height: Length,
   side: Side = :above,
   priority: Int = 0,
+  // How far out from the baseline to put the edge that faces the row. The mark only goes further if
+  // it has to, to stay outside the row's shapes and the marks that are settled before it.
+  distance: Length? = none,
 } where left <= right
 
 // Returns the box of each mark, on the row's own y axis.
@@ -202,7 +205,7 @@ fn Hull.settle(
 }
 
 // Puts a mark just below an outline, or against the baseline if nothing is in its way. A mark with
-// no support is never put above the baseline.
+// no support is never put above the baseline, and none is put nearer to it than its distance.
 fn hang(
   mark: Mark,
   outline: Frontier,
@@ -234,6 +237,7 @@ fn hang(
   // With no support, all that it can have landed on is a mark of the other side. That may push it
   // outward, but mustn't draw it across the row.
   if not is_supported { top = max(top, baseline) }
+  if mark.distance is some(distance) { top = max(top, baseline + distance) }
   if not (-max_reach <= top <= max_reach - mark.height) { too_large() }
   mark.box_at(top)
 }

@@ -1,0 +1,141 @@
+// Marks at a set distance from the baseline.
+
+import sim
+import strips { Clearance, Contact, Length, Mark, Paper, Row, Shape, Spacing, TooTall }
+import strips { stack, stack_on_pages, stack_to_height }
+import tasks
+
+const touching = Spacing { between_rows: Clearance(0) }
+const roomy = Spacing { between_rows: Clearance(0), around_marks: Clearance(2) }
+
+fn above(left: Int, right: Int, height: Length, distance: Length?) -> Mark {
+  Mark { left, right, height, distance }
+}
+
+fn below(left: Int, right: Int, height: Length, distance: Length?) -> Mark {
+  Mark { left, right, height, side: :below, distance }
+}
+
+fn square(marks: [Mark]) -> Row { Row { shapes: [Shape.box(0, 0, 10, 10)], marks } }
+
+fn staff(distance: Length?) -> Row {
+  Row {
+    shapes: [Shape.box(0, 0, 100, 32), Shape.box(10, 20, 20, 50), Shape.box(50, 10, 60, 40)],
+    marks: [below(10, 25, 10, distance), below(50, 65, 10, distance), below(80, 95, 14, distance)],
+  }
+}
+
+// The top and bottom of each mark, in the row's drawing.
+fn places(row: Row, spacing: Spacing = touching) -> List<(Int, Int)> {
+  stack([row], spacing).marks[0].map(box => (box.top(), box.bottom()))
+}
+
+// The row's baseline on the page, and the page's height.
+fn drawn(row: Row, spacing: Spacing = touching) -> (List<Int>, Int) {
+  layout = stack([row], spacing)
+  (layout.baselines, layout.height)
+}
+
+test "marks below with the same distance line up by their tops" {
+  expect places(staff(none), roomy) == [(52, 62), (42, 52), (34, 48)]
+  expect places(staff(60), roomy) == [(60, 70), (60, 70), (60, 74)]
+  expect drawn(staff(60), roomy) == ([0], 74)
+  expect places(staff(52), roomy) == [(52, 62), (52, 62), (52, 66)]
+  expect drawn(staff(52), roomy) == ([0], 66)
+}
+
+test "marks above with the same distance line up by their bottoms" {
+  marks = [above(0, 10, 6, 30), above(20, 30, 12, 30)]
+  row = Row { shapes: [Shape.box(0, 90, 50, 100)], marks, baseline: 100 }
+  expect stack([row], touching).marks == [[Shape.box(0, 64, 10, 70), Shape.box(20, 58, 30, 70)]]
+  expect drawn(row) == ([42], 42)
+}
+
+fn sunken_row(distance: Length?) -> Row {
+  marks = [above(0, 10, 5, distance), below(50, 60, 5, distance)]
+  Row { shapes: [Shape.box(0, 20, 10, 30)], marks }
+}
+
+test "a distance of 0 isn't the same as none" {
+  expect Mark { left: 0, right: 10, height: 5 }.distance is none
+  expect places(sunken_row(none)) == [(15, 20), (0, 5)] and drawn(sunken_row(none)) == ([0], 30)
+  expect places(sunken_row(0)) == [(-5, 0), (0, 5)] and drawn(sunken_row(0)) == ([5], 35)
+  expect places(sunken_row(7)) == [(-12, -7), (7, 12)] and drawn(sunken_row(7)) == ([12], 42)
+}
+
+test "a later mark is settled outside one that has a distance" {
+  row = square([Mark { ..below(0, 10, 5, 30), priority: 1 }, below(5, 15, 5, none)])
+  expect places(row, roomy) == [(30, 35), (37, 42)]
+}
+
+test "a mark at its distance limits a gap, and stays there when the rows are fitted" {
+  rows = [square([below(0, 10, 5, 30)]), square([])]
+  spacing = Spacing { between_rows: Clearance(2) }
+  packed = stack(rows, spacing)
+  expect packed.baselines == [0, 37] and packed.height == 47
+  expect packed.limits
+    is [:contact(Contact { upper_row: 0, upper: :mark(0), lower: :shape(0), .. })]
+
+  fitted = stack_to_height(rows, spacing, 60)
+  expect fitted.baselines == [0, 50] and fitted.marks[0] == [Shape.box(0, 30, 10, 35)]
+  expect stack_to_height(rows, spacing, 46) fails TooTall { needed: 47, available: 46 }
+}
+
+test "a mark's distance counts toward its page's need" {
+  paper = Paper { height: 60 }
+  near = stack_on_pages(List.filled(4, square([below(0, 10, 5, none)])), touching, paper)
+  expect near.map(page => page.layout.baselines) == [[0, 15, 30, 45]]
+
+  far = stack_on_pages(List.filled(4, square([below(0, 10, 5, 15)])), touching, paper)
+  expect far.size == 2
+  for page in far {
+    expect page.layout.baselines == [0, 40] and page.layout.height == 60
+    expect page.layout.marks == [[Shape.box(0, 15, 10, 20)], [Shape.box(0, 15, 10, 20)]]
+  }
+}
+
+test "the greatest distance and height may be used together" {
+  marks = [above(0, 10, 2_000_000_000, 2_000_000_000)]
+  row = Row { shapes: [], marks, baseline: -1_000_000_000 }
+  expect places(row) == [(-5_000_000_000, -3_000_000_000)]
+  expect drawn(row) == ([4_000_000_000], 4_000_000_000)
+}
+
+fn is_refused(distance: Int) -> Bool {
+  sim.allow_panics(1)
+  _ = tasks.isolated(() => Mark { left: 0, right: 10, height: 5, distance }) catch _ { return true }
+  false
+}
+
+test "a distance that's out of range is a panic, like any other length" {
+  expect is_refused(each(-1, 2_000_000_001))
+}
+
+// The rest are where a mark can't be at its distance without breaking rule 3 of NOTES.md.
+
+test "a mark goes past a distance that's too small for its row, and the others stay" {
+  expect places(staff(51), roomy) == [(52, 62), (51, 61), (51, 65)]
+  expect places(staff(0), roomy) == places(staff(none), roomy)
+  expect places(Row { ..square([above(0, 10, 5, 3)]), baseline: 10 }) == [(-5, 0)]
+}
+
+test "a mark doesn't stop at its distance in a gap inside its row" {
+  shapes = [Shape.box(0, 0, 10, 10), Shape.box(0, 50, 10, 60)]
+  expect places(Row { shapes, marks: [below(0, 10, 5, 20)] }) == [(60, 65)]
+}
+
+test "marks with the same distance don't overlap" {
+  expect places(square([below(0, 10, 5, 30), below(5, 15, 5, 30)]), roomy) == [(30, 35), (37, 42)]
+}
+
+test "a distance doesn't put a mark inside one that's settled before it" {
+  (first_verse, second_verse) = (below(0, 10, 5, 20), below(0, 10, 5, 40))
+  expect places(square([first_verse, second_verse])) == [(20, 25), (40, 45)]
+  expect places(square([second_verse, first_verse])) == [(40, 45), (45, 50)]
+  expect places(square([second_verse, Mark { ..first_verse, priority: 1 }])) == [(40, 45), (20, 25)]
+}
+
+test "a mark with a distance gives way to an earlier one of the other side" {
+  marks = [above(0, 60, 5, none), below(50, 60, 5, 16)]
+  expect places(Row { shapes: [Shape.box(0, 20, 10, 30)], marks }) == [(15, 20), (20, 25)]
+}
