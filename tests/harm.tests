@@ -2,7 +2,7 @@
 // version only looks at whole values of x, so this looks between them too.
 
 import strips { Clearance, Layout, Paper, Row, Shape, Spacing, TooTall, stack_to_height }
-import ./scenes { ragged_scene, random_scene }
+import ./scenes { Scene, ragged_scene, random_scene, with_distances }
 
 data Dot { x: F64, y: F64 }
 
@@ -10,20 +10,27 @@ data Dot { x: F64, y: F64 }
 // page.
 fn dots_of(rows: [Row], layout: Layout, row: Int) -> List<Dot> {
   shift = layout.baselines[row] - rows[row].baseline
+  (rows[row].shapes + layout.marks[row]).flat_map(shape => dots_along(shape, shift))
+}
+
+fn dots_along(shape: Shape, shift: Int) -> List<Dot> {
   var dots = List<Dot>()
-  for shape in rows[row].shapes + layout.marks[row] {
-    for step in 0..=7 {
-      along = F64(step) / 7.0
-      x = F64(shape.left) + along * F64(shape.right - shape.left)
-      y = F64(shape.top_left + shift) + along * F64(shape.top_right - shape.top_left)
-      dots.extend([Dot { x, y }, Dot { x, y: y + F64(shape.thickness) }])
-    }
+  for step in 0..=7 {
+    along = F64(step) / 7.0
+    x = F64(shape.left) + along * F64(shape.right - shape.left)
+    y = F64(shape.top_left + shift) + along * F64(shape.top_right - shape.top_left)
+    dots.extend([Dot { x, y }, Dot { x, y: y + F64(shape.thickness) }])
   }
 
   dots
 }
 
 const rounding = 1e-9
+
+// Whether a dot keeps a clearance of 2 from all the others.
+fn is_clear_of(others: [Dot], dot: Dot) -> Bool {
+  others.all(other => (dot.x - other.x).hypot(dot.y - other.y) >= 2.0 - rounding)
+}
 
 // The rows have to have been given a clearance of 2.
 fn check_page(rows: [Row], layout: Layout, height: Int) {
@@ -32,7 +39,7 @@ fn check_page(rows: [Row], layout: Layout, height: Int) {
     dots = dots_of(rows, layout, row)
     for dot in dots {
       expect -rounding <= dot.y <= F64(height) + rounding
-      expect earlier.all(other => (dot.x - other.x).hypot(dot.y - other.y) >= 2.0 - rounding)
+      expect is_clear_of(earlier, dot)
     }
 
     earlier.append(dots)
@@ -78,6 +85,36 @@ test "every row is drawn once, on a sound page, if each would fit on a page of i
     }
 
     expect drawn == scene.rows
+  }
+}
+
+test "whatever its distance, no mark is drawn over its row or another mark" {
+  for seed in 0..300 {
+    scene = with_distances(random_scene(seed, 5, 10), seed, 20)
+    layout = strips.stack(scene.rows, Spacing { ..scene.spacing, around_marks: Clearance(2) })
+    for index, row in scene.rows {
+      var earlier = row.shapes.flat_map(shape => dots_along(shape, 0))
+      for box in layout.marks[index] {
+        dots = dots_along(box, 0)
+        expect dots.all(dot => is_clear_of(earlier, dot))
+        earlier.append(dots)
+      }
+    }
+  }
+}
+
+test "a mark has the same place whether its rows are packed, fitted or paged" {
+  for seed in 0..300 {
+    Scene { rows, spacing } = with_distances(random_scene(seed, 6, 10), seed, 40)
+    packed = strips.stack(rows, spacing)
+    for height in [needed_for(rows, spacing, 0) else 0, packed.height + 50] {
+      expect stack_to_height(rows, spacing, height).marks == packed.marks
+    }
+
+    tallest = rows.map(row => strips.stack([row], spacing).height).max() else 0
+    paper = Paper { height: tallest + seed % 100, short_closing_pages: seed % 3 == 0 }
+    pages = strips.stack_on_pages(rows, spacing, paper)
+    expect pages.flat_map(page => page.layout.marks) == packed.marks
   }
 }
 

@@ -1,7 +1,7 @@
 // Compares the package with a plain version, which has no skylines and tries every pair of shapes.
 
 import strips { Clearance, Layout, Mark, Part, Row, Shape, Side, TooTall, stack, stack_to_height }
-import ./scenes { Scene, ragged_scene, random_scene }
+import ./scenes { Scene, ragged_scene, random_scene, with_distances }
 
 // A shape's top runs from (left, y) to (right, y + rise).
 data Solid { left: Int, right: Int, y: Int, rise: Int, thickness: Int }
@@ -60,6 +60,7 @@ fn push_from(obstacles: [Solid], box: Solid, side: Side, clearance: Clearance) -
 }
 
 // A mark rests on its row or its own side's marks. The other side's can only push it further out.
+// One with a distance starts there, and anything that's in its way can only push it further out.
 fn plain_marks(row: Row, clearance: Clearance) -> List<Solid> {
   shapes = row.shapes.map(solid_of)
   var settled = Map<Int, Solid>()
@@ -72,8 +73,13 @@ fn plain_marks(row: Row, clearance: Clearance) -> List<Solid> {
 
     at_zero = Solid { left: mark.left, right: mark.right, y: 0, rise: 0, thickness: mark.height }
     to_baseline = if mark.side is :below { row.baseline } else { mark.height - row.baseline }
-    resting = push_from(shapes + same_side, at_zero, mark.side, clearance) else to_baseline
-    push = max(resting, push_from(other_side, at_zero, mark.side, clearance) else resting)
+    (start, obstacles) = if mark.distance is some(distance) {
+      (to_baseline + distance, shapes + same_side + other_side)
+    } else {
+      (push_from(shapes + same_side, at_zero, mark.side, clearance) else to_baseline, other_side)
+    }
+
+    push = max(start, push_from(obstacles, at_zero, mark.side, clearance) else start)
     settled[index] = Solid { ..at_zero, y: if mark.side is :below { push } else { -push } }
   }
 
@@ -203,6 +209,14 @@ test "any scene matches the plain version" (seed: Int, reach: u16) {
   check(random_scene(seed, 6, Int(reach) + 4))
 }
 
+test "scenes with distances match the plain version" {
+  for (reach, scenes) in [(8, 2000), (1_000_000_000, 500)] {
+    for seed in 0..scenes {
+      check(with_distances(random_scene(seed, 6, reach), seed, 2 * reach))
+    }
+  }
+}
+
 // Tries heights from just under the shortest layout's to just under the packed one's. Returns
 // whether the shortest layout is any shorter.
 fn check_fitting(scene: Scene) -> Bool {
@@ -245,4 +259,12 @@ test "ragged rows are fitted as in the plain version" {
 test "any scene is fitted as in the plain version" (seed: Int, reach: u16) {
   _ = check_fitting(random_scene(seed, 6, Int(reach) + 4))
   _ = check_fitting(ragged_scene(seed, 8, Int(reach) + 4))
+}
+
+test "any scene with distances is packed and fitted as in the plain version" (seed: Int, far: u8) {
+  for scene in [random_scene(seed, 6, 30), ragged_scene(seed, 8, 100)] {
+    distant = with_distances(scene, seed, far)
+    check(distant)
+    _ = check_fitting(distant)
+  }
 }

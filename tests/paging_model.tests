@@ -4,7 +4,7 @@ import big { Integer }
 import random
 import strips { Layout, Page, PageTooTall, Paper, stack, stack_on_pages, stack_to_height }
 import ./model { plain_shortest, plain_stack }
-import ./scenes { Scene, ragged_scene, random_scene }
+import ./scenes { Scene, ragged_scene, random_scene, with_distances }
 
 type Outcome = paged(List<Page>) | refused(PageTooTall)
 
@@ -133,4 +133,9 @@ test "ragged rows are paged as in the plain version" {
 test "any scene is paged as in the plain version" (seed: Int, reach: u16) {
   _ = check_paging(random_scene(seed, 5, Int(reach) + 4), seed)
   _ = check_paging(ragged_scene(seed, 8, Int(reach) + 4), seed)
+}
+
+test "any scene with distances is paged as in the plain version" (seed: Int, far: u8) {
+  _ = check_paging(with_distances(random_scene(seed, 5, 30), seed, far), seed)
+  _ = check_paging(with_distances(ragged_scene(seed, 8, 100), seed, far), seed)
 }

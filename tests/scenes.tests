@@ -1,7 +1,7 @@
 // Random rows for tests.
 
 import random { Rng }
-import strips { Clearance, Mark, Row, Shape, Spacing }
+import strips { Clearance, Length, Mark, Row, Shape, Spacing }
 
 pub data Scene { rows: List<Row>, spacing: Spacing }
 
@@ -46,6 +46,19 @@ pub fn ragged_scene(seed: Int, count: Int, reach: Int) -> Scene {
     rows,
     spacing: Spacing { between_rows, around_marks: random_clearance(edit rng, narrow) },
   }
+}
+
+// Gives about half of the marks a distance of up to `furthest`. A quarter of those are 0.
+pub fn with_distances(take scene: Scene, seed: Int, furthest: Length) -> Scene {
+  var rng = random.new(~seed)
+  for edit row in scene.rows {
+    for edit mark in row.marks {
+      if rng.chance(0.5) { continue }
+      mark.distance = if rng.chance(0.25) { 0 } else { rng.below(furthest + 1) }
+    }
+  }
+
+  scene
 }
 
 fn random_shape(edit rng: Rng, reach: Int) -> Shape {
