@@ -101,6 +101,13 @@ test "the greatest distance and height may be used together" {
   expect drawn(row) == ([4_000_000_000], 4_000_000_000)
 }
 
+test "100,000 marks with one distance form one line" {
+  marks = List.filled_by(100_000, i => below(20 * i, 20 * i + 10, 10, 40))
+  layout = stack([Row { shapes: [Shape.box(0, 0, 2_000_000, 32)], marks }], touching)
+  expect layout.marks == [marks.map(mark => Shape.box(mark.left, 40, mark.right, 50))]
+  expect layout.baselines == [0] and layout.height == 50
+}
+
 fn is_refused(distance: Int) -> Bool {
   sim.allow_panics(1)
   _ = tasks.isolated(() => Mark { left: 0, right: 10, height: 5, distance }) catch _ { return true }
