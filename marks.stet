@@ -22,6 +22,7 @@ fn settle_marks(row: Row, clearance: Clearance) -> List<Shape> {
   claim are_settled(row, result, clearance)
   claim are_snug(row, result, clearance)
   claim respect_baseline(row, result, clearance)
+  claim keep_distances(row, result)
   claim are_on_own_sides(row, result)
   claim if row.is_ordinary() and row.marks.size <= 100_000_000 { too_large never called }
   claim if row.is_ordinary() { are_all_within(result, reach_after(row.marks.size)) }
@@ -57,7 +58,7 @@ fn settle_marks(row: Row, clearance: Clearance) -> List<Shape> {
     invariant every done in 0..turn {
       is_snug(
         settled[done],
-        row.marks[order[done]].side,
+        row.marks[order[done]],
         row.shapes + settled[..done],
         row.baseline,
         supported[order[done]],
@@ -72,7 +73,7 @@ fn settle_marks(row: Row, clearance: Clearance) -> List<Shape> {
     proof held_is_resting(hull, row.shapes + settled, box, row.marks[index].side, clearance)
     prove is_snug(
       box,
-      row.marks[index].side,
+      row.marks[index],
       row.shapes + settled,
       row.baseline,
       supported[index],
@@ -187,12 +188,17 @@ fn Hull.settle(
   }
 
   claim @holds(result, mark.side, clearance)
-      or (inner_y(result, mark.side) == baseline
-        and (not is_supported or @is_aside_from(result, clearance))) by {
+      or if mark.distance is some(distance) {
+        distance_of(result, mark.side, baseline) == distance
+      } else {
+        inner_y(result, mark.side) == baseline
+          and (not is_supported or @is_aside_from(result, clearance))
+      } by {
     passing_is_aside(self, mark, result, clearance)
   }
 
   claim is_supported or is_beyond(result, mark.side, baseline)
+  claim mark.keeps_distance(result, baseline)
   claim if @is_within(max_reach - mark_step) { too_large never called }
   claim every limit: Int {
     if limit >= 3_000_000_000 and @is_within(limit) { result.is_within(limit + mark_step) }
@@ -222,9 +228,15 @@ fn hang(
 
   claim (any point: Point, source: Source {
     outline.has(point, source) and is_held_by(result, :below, point, clearance)
-  }) or (result.top_left == baseline and (not is_supported or passes(mark, outline, clearance)))
+  })
+    or if mark.distance is some(distance) {
+      result.top_left == baseline + distance
+    } else {
+      result.top_left == baseline and (not is_supported or passes(mark, outline, clearance))
+    }
 
   claim is_supported or result.top_left >= baseline
+  claim if mark.distance is some(distance) { result.top_left >= baseline + distance }
   claim if stays_within(outline, max_reach - mark_step) { too_large never called }
   claim every limit: Int {
     if limit >= 3_000_000_000 and stays_within(outline, limit) {

@@ -71,7 +71,8 @@ pub spec fn are_settled(row: Row, boxes: [Shape], clearance: Clearance) -> Bool 
 }
 
 // No mark is further out than it has to be. Each rests on one of the row's shapes or on a mark that
-// goes before it, or else it has no support and rests against the baseline.
+// goes before it, or is exactly at its distance, or else has no distance and no support and rests
+// against the baseline.
 pub spec fn are_snug(row: Row, boxes: [Shape], clearance: Clearance) -> Bool {
   boxes.size == row.marks.size and every index in 0..boxes.size {
     box = boxes[index]
@@ -80,7 +81,29 @@ pub spec fn are_snug(row: Row, boxes: [Shape], clearance: Clearance) -> Bool {
       or (any other in 0..boxes.size {
         goes_before(row.marks, other, index) and rests_on(box, side, boxes[other], clearance)
       })
-      or (inner_y(box, side) == row.baseline and not has_support(row, index, clearance))
+      or if row.marks[index].distance is some(distance) {
+        distance_of(box, side, row.baseline) == distance
+      } else {
+        inner_y(box, side) == row.baseline and not has_support(row, index, clearance)
+      }
+  }
+}
+
+// No mark is nearer to the baseline than its distance.
+pub spec fn keep_distances(row: Row, boxes: [Shape]) -> Bool {
+  boxes.size == row.marks.size
+    and every index in 0..boxes.size { row.marks[index].keeps_distance(boxes[index], row.baseline) }
+}
+
+pub spec fn Mark.keeps_distance(self, box: Shape, baseline: Int) -> Bool {
+  if @distance is some(distance) { distance_of(box, @side, baseline) >= distance }
+}
+
+// How far it is from the baseline, outward on a mark's side, to the edge that faces its row.
+pub spec fn distance_of(box: Shape, side: Side, baseline: Int) -> Int {
+  match side {
+    :above => baseline - inner_y(box, side)
+    :below => inner_y(box, side) - baseline
   }
 }
 

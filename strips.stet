@@ -108,6 +108,7 @@ pub fn stack(rows: [Row], spacing: Spacing) -> Layout {
     respect_baseline(rows[i], result.marks[i], spacing.around_marks)
   }
 
+  claim every i in 0..rows.size { keep_distances(rows[i], result.marks[i]) }
   claim every i in 0..rows.size { are_on_own_sides(rows[i], result.marks[i]) }
   claim are_in_order(rows, result.baselines)
   claim keep_clear(rows, result.marks, result.baselines, spacing.between_rows)

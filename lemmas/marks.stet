@@ -146,19 +146,25 @@ spec fn is_settling_order(marks: [Mark], order: [Size]) -> Bool {
     }
 }
 
-// `are_snug` and `respect_baseline` for one mark, given all that was there before it.
+// `are_snug`, `respect_baseline` and `keep_distances` for one mark, given all that was there before
+// it.
 spec fn is_snug(
   box: Shape,
-  side: Side,
+  mark: Mark,
   inner: [Shape],
   baseline: Int,
   is_supported: Bool,
   clearance: Clearance,
 ) -> Bool {
-  (is_supported or is_beyond(box, side, baseline))
-    and ((any shape in inner { rests_on(box, side, shape, clearance) })
-      or (inner_y(box, side) == baseline
-        and (not is_supported or every shape in inner { are_aside(box, shape, clearance) })))
+  (is_supported or is_beyond(box, mark.side, baseline))
+    and mark.keeps_distance(box, baseline)
+    and ((any shape in inner { rests_on(box, mark.side, shape, clearance) })
+      or if mark.distance is some(distance) {
+        distance_of(box, mark.side, baseline) == distance
+      } else {
+        inner_y(box, mark.side) == baseline
+          and (not is_supported or every shape in inner { are_aside(box, shape, clearance) })
+      })
 }
 
 proof fn snug_in_turn(
@@ -175,7 +181,7 @@ proof fn snug_in_turn(
   require every turn in 0..order.size {
     is_snug(
       settled[turn],
-      row.marks[order[turn]].side,
+      row.marks[order[turn]],
       row.shapes + settled[..turn],
       row.baseline,
       supported[order[turn]],
@@ -184,4 +190,5 @@ proof fn snug_in_turn(
   }
 
   claim are_snug(row, boxes, clearance) and respect_baseline(row, boxes, clearance)
+  claim keep_distances(row, boxes)
 }
