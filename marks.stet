@@ -22,7 +22,7 @@ fn settle_marks(row: Row, clearance: Clearance) -> List<Shape> {
   claim are_settled(row, result, clearance)
   claim are_snug(row, result, clearance)
   claim respect_baseline(row, result, clearance)
-  claim keep_distances(row, result)
+  claim keep_distances(row, result) and line_up(row, result, clearance)
   claim are_on_own_sides(row, result)
   claim if row.is_ordinary() and row.marks.size <= 100_000_000 { too_large never called }
   claim if row.is_ordinary() { are_all_within(result, reach_after(row.marks.size)) }
@@ -86,6 +86,7 @@ fn settle_marks(row: Row, clearance: Clearance) -> List<Shape> {
   }
 
   proof snug_in_turn(row, boxes, order, settled, supported, clearance)
+  proof snug_marks_line_up(row, boxes, clearance)
   proof sides_are_kept(row, boxes, order, order.size, clearance)
   boxes
 }

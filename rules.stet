@@ -99,6 +99,38 @@ pub spec fn Mark.keeps_distance(self, box: Shape, baseline: Int) -> Bool {
   if @distance is some(distance) { distance_of(box, @side, baseline) >= distance }
 }
 
+// Each mark that has room at its distance is exactly there, so those with the same one line up.
+pub spec fn line_up(row: Row, boxes: [Shape], clearance: Clearance) -> Bool {
+  boxes.size == row.marks.size and every index in 0..boxes.size {
+    mark = row.marks[index]
+    every wanted: Shape {
+      if mark.is_placed_as(wanted)
+          and mark.distance is some(distance)
+          and distance_of(wanted, mark.side, row.baseline) == distance
+          and has_room_at(row, boxes, index, wanted, clearance) {
+        boxes[index] == wanted
+      }
+    }
+  }
+}
+
+// In this box, the mark would be outside the row's shapes and the marks that go before it.
+pub spec fn has_room_at(
+  row: Row,
+  boxes: [Shape],
+  index: Int,
+  box: Shape,
+  clearance: Clearance,
+) -> Bool {
+  require 0 <= index < row.marks.size, boxes.size == row.marks.size
+
+  side = row.marks[index].side
+  (every shape in row.shapes { is_outside(box, side, shape, clearance) })
+    and every other in 0..boxes.size {
+      if goes_before(row.marks, other, index) { is_outside(box, side, boxes[other], clearance) }
+    }
+}
+
 // How far it is from the baseline, outward on a mark's side, to the edge that faces its row.
 pub spec fn distance_of(box: Shape, side: Side, baseline: Int) -> Int {
   match side {

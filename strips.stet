@@ -30,6 +30,7 @@ part lemmas/outlines
 part lemmas/between_columns
 part lemmas/marks
 part lemmas/breaking
+part lemmas/distances
 part lemmas/holds
 part lemmas/needs
 part lemmas/packing
@@ -109,6 +110,7 @@ pub fn stack(rows: [Row], spacing: Spacing) -> Layout {
   }
 
   claim every i in 0..rows.size { keep_distances(rows[i], result.marks[i]) }
+  claim every i in 0..rows.size { line_up(rows[i], result.marks[i], spacing.around_marks) }
   claim every i in 0..rows.size { are_on_own_sides(rows[i], result.marks[i]) }
   claim are_in_order(rows, result.baselines)
   claim keep_clear(rows, result.marks, result.baselines, spacing.between_rows)
@@ -191,6 +193,22 @@ pub proof fn needed_is_least_height(rows: [Row], spacing: Spacing, refused: Size
   claim if stack_to_height(rows, spacing, refused) fails TooTall { needed, .. } {
     (if stack_to_height(rows, spacing, height) returns _ { height >= needed })
       and if stack_to_height(rows, spacing, height) fails TooTall { .. } { height < needed }
+  }
+}
+
+// A row's marks depend on nothing but that row and the clearance around them, so they have the same
+// places whether the rows are packed, fitted or paged.
+pub proof fn marks_keep_their_places(rows: [Row], spacing: Spacing, height: Size, paper: Paper) {
+  claim if stack(rows, spacing) returns packed
+      and stack_to_height(rows, spacing, height) returns fitted {
+    fitted.marks == packed.marks
+  }
+
+  claim if stack(rows, spacing) returns packed
+      and stack_on_pages(rows, spacing, paper) returns pages {
+    every page in pages {
+      every row in page.start..page.end { page.layout.marks[row - page.start] == packed.marks[row] }
+    }
   }
 }
 
