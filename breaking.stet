@@ -27,11 +27,17 @@ fn plan_pages(rows: [Row], profiles: [Profile], paper: Paper) -> List<Plan> {
   var plans = List.filled(rows.size + 1, Plan { end: rows.size, reach: rows.size })
   var next_break = rows.size, next_forced = rows.size
   for start in reverse 0..rows.size {
-    // The later rows have their plans, and the two breaks are the first of their kinds among them.
+    // The later rows have their plans, and the two breaks are among them.
     invariant are_best_from(rows, profiles, paper, plans, start)
     invariant start <= next_break <= next_forced <= rows.size
+
+    // A page may end at either break.
     invariant is_free_to_break(rows, next_break) and is_free_to_break(rows, next_forced)
+
+    // None may end before the first.
     invariant every row in start..next_break { not is_free_to_break(rows, row) }
+
+    // None has to end before the second.
     invariant every row in start..next_forced { rows[row].break_before is not :forced }
 
     if not may_break(rows, start) { continue }

@@ -73,6 +73,7 @@ fn shorten(
 
     spec before = baselines
     for index in start..end {
+      // The group's rows so far are their packed selves, all lifted by the same amount.
       invariant baselines.size == index and is_lifted(packed, before, baselines, lift)
       invariant is_frontier_of(frontier, rows, marks, baselines)
 
