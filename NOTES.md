@@ -20,6 +20,7 @@
 
 ## Other rules
 - Boxes that only touch don't sit side by side, even with a clearance of 0. So labels from 0 to 10, 10 to 20 and 20 to 30 form a staircase, even if they have the same distance.
+- `distance` is a field of `Mark` like the others. So a printed mark shows it, and a pattern that takes a mark apart has to name it or end with `..`.
 - In `stack`, the first row is the anchor. The others pack up against it, and the finished stack is moved as a whole until its highest point is at y = 0.
 - A row can't pass through another, even to reach empty space behind it. Wherever two rows are in each other's way, all of the later one is below all of the earlier one.
 - In the same way, a mark never slips between its row and a mark that was settled before it, or into a gap between two of the row's shapes that lie one above the other.

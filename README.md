@@ -33,7 +33,7 @@ To draw row `i`, move its shapes and `layout.marks[i]` down by `layout.baselines
 |-|-|
 | `Shape.box(x1, y1, x2, y2)` | A box, by two opposite corners. It may have no width or no height. |
 | `Shape.slope(x1, y1, x2, y2, thickness: 0)` | A straight line. Any thickness lies below it. |
-| `Mark { left, right, height, side: :above, priority: 0 }` | A box, such as a label, that moves only up or down. Marks are settled from the highest priority down, and in the order given where they tie. Each rests against the shapes and its own side's marks that are in its way, or against the baseline if none is. A mark of the other side can only push it further out. |
+| `Mark { left, right, height, side: :above, priority: 0, distance: none }` | A box, such as a label, that moves only up or down. Marks are settled from the highest priority down, and in the order given where they tie. Each rests against the shapes and its own side's marks that are in its way, or against the baseline if none is. A mark of the other side can only push it further out. A `distance` puts it that far from the baseline instead, as under [Lining marks up](#lining-marks-up). |
 | `Row { shapes, marks: [], baseline: 0, min_distance: 0, stretch: 1, break_before: :allowed }` | `baseline` is a y in the row's own drawing. `min_distance` is the least distance from the baseline before, and `stretch` is that gap's weight when spare height is shared. `break_before` is only for `stack_on_pages`. The first row has no gap, so it uses none of the three. |
 | `Clearance { vertical, horizontal }` | Points whose x differ by `horizontal` or less are kept `vertical` apart in y. `Clearance(n)` sets both, so nothing comes within `n` in any direction. |
 | `Spacing { between_rows, around_marks }` | The clearance between rows, and the one that a mark keeps within its own row, which is 0 unless you set it. |
@@ -57,6 +57,45 @@ Both functions return a `Layout`:
 A million slopes or boxes take about a second, whether they're in 2 rows or 500,000. On one 4-core machine, runs took from 0.4 to 1.5 s, and up to 2.7 s while it was overloaded. 100,000 marks on 100,000 slopes take less, even if they're all in one pile. The slow case is many rows or marks with a horizontal clearance far wider than they are, since each is compared with all of the outline within that distance. With a clearance as wide as the page, 10,000 rows of small boxes take about a second, and 40,000 take 20 s. bench/main.stet times these on your machine.
 
 Fitting or refusing rows that are too tall when they're packed takes about twice as long as `stack`, which bench/fitting.stet times. With millions of very tall rows of one box each, fitting took up to five times as long.
+
+## Lining marks up
+Give marks the same `distance` to put them in one straight line, as for lyrics.
+
+```stet
+import local/strips { Clearance, Mark, Row, Shape, Spacing }
+
+fn main() {
+  // A staff with two notes that hang below it, and three syllables.
+  shapes = [Shape.box(0, 0, 100, 32), Shape.box(10, 20, 20, 50), Shape.box(50, 10, 60, 40)]
+  syllables = [
+    Mark { left: 10, right: 25, height: 10, side: :below },
+    Mark { left: 50, right: 65, height: 10, side: :below },
+    Mark { left: 80, right: 95, height: 14, side: :below },
+  ]
+
+  spacing = Spacing { between_rows: Clearance(5), around_marks: Clearance(2) }
+  ragged = strips.stack([Row { shapes, marks: syllables }], spacing)
+  Console.print("{ragged.marks[0].map(box => box.top())}")  // [52, 42, 34]
+
+  lyrics = syllables.map(syllable => Mark { ..syllable, distance: 60 })
+  level = strips.stack([Row { shapes, marks: lyrics }], spacing)
+  Console.print("{level.marks[0].map(box => box.top())} in {level.height}")  // [60, 60, 60] in 74
+
+  // The first note leaves no room at 45, so its syllable goes further out.
+  close = syllables.map(syllable => Mark { ..syllable, distance: 45 })
+  bent = strips.stack([Row { shapes, marks: close }], spacing)
+  Console.print("{bent.marks[0].map(box => box.top())}")  // [52, 45, 45]
+}
+```
+
+A distance is a `Length`. It runs from the row's baseline, outward on the mark's side, to the edge that faces the row: the top of a mark below, and the bottom of a mark above. No clearance is added to it, and 0 means against the baseline, which isn't the same as `none`. The rows are spaced for where the marks end up, in all three calls.
+
+**A mark is still settled outside its row, and outside the marks that go before it.** If it wouldn't be at its distance, with the clearance around marks, it goes just as far out as that takes, and the rest of the line stays. So to keep a line straight:
+- Choose a distance that clears the row's lowest note.
+- Keep its marks more than the horizontal clearance apart. Marks that touch are in each other's way.
+- With several verses, list the nearest first, or give it the highest priority.
+
+Marks with distances take about as long as those without. A line of 100,000 takes about 0.1 s, which bench/distances.stet times.
 
 ## Pages
 `stack_on_pages(rows, spacing, paper)` breaks the rows into pages, and lays each one out.
@@ -109,7 +148,9 @@ These hold for every call that returns. The claims are on the public functions, 
 - Rows stay in order, and keep their minimum distances.
 - Each mark keeps its x and its size, and is settled clear of its row's shapes and outside every mark of higher priority that's in its way.
 - Each mark is on its own side of the baseline, unless a shape or a mark of that side that was settled before it is in its way. No mark is ever on the wrong side of its whole row.
-- No mark is further out than it has to be. Either it would be too close to one of its row's shapes or to an earlier mark if it moved inward by 1, or it rests against the baseline, with no shape and no earlier mark of its own side in its way.
+- No mark is further out than it has to be. Either it would be too close to one of its row's shapes or to an earlier mark if it moved inward by 1, or it's exactly at its distance, or it has none and rests against the baseline, with no shape and no earlier mark of its own side in its way.
+- No mark is nearer than its distance. It's exactly there whenever that puts it clear outside its row's shapes and the earlier marks, so such marks of one row, side and distance line up.
+- A mark has the same place in its row's drawing whether the rows are packed, fitted or paged.
 - After `stack`, no row but the first could move up by 1: it would break the very contact or minimum distance that's named for its gap. If both limit the gap, it's the contact that's named.
 - Everything lies between y = 0 and the layout's height, and some baseline, shape or mark is at each of the two.
 - `stack_to_height` refuses rows only if no layout fits that keeps their order, minimum distances, clearance and gaps of weight 0, with the marks where `stack` put them. `needed` is the height of the shortest such layout. Every smaller height is refused, and no other is.
@@ -136,7 +177,7 @@ Every call ends, and no index, sum or division in the package can fail. It has o
 - Marks, baselines and weights stay within the limits above. Only more than 100 million rows and marks can break those, or far-out mark boxes that you pass back in as shapes.
 
 ## What's only tested
-- Large inputs don't take quadratic time, unless a horizontal clearance is very wide. Nor does paging, unless very many rows fit on a page. test/large.sh, test/piles.sh, test/fitting.sh and test/paging.sh only catch a gross slowdown.
-- The two examples above print what they say, in a project of their own. The demo and the texts of `TooTall` and `PageTooTall` are only tested too.
+- Large inputs don't take quadratic time, unless a horizontal clearance is very wide. Nor does paging, unless very many rows fit on a page. test/large.sh, test/piles.sh, test/fitting.sh, test/paging.sh and test/distances.sh only catch a gross slowdown.
+- The three examples above print what they say, in a project of their own. The demo and the texts of `TooTall` and `PageTooTall` are only tested too.
 
 As a check on the claims themselves, the tests compare thousands of random scenes with a plain version that tries every pair of shapes, including scenes that use the whole range of coordinates. It finds the shortest layout by moving rows down until none breaks a rule, and the best pages by trying every way of breaking the rows.

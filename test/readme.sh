@@ -20,7 +20,7 @@ awk '/^```stet$/ { file = "../example" ++count; next } /^```$/ { file = "" } fil
   "$package/README.md"
 
 # Each line that prints has what it should print in its comment.
-for example in ../example1 ../example2; do
+for example in ../example1 ../example2 ../example3; do
   cp "$example" src/main.stet
   sed -n 's|.*Console.print(.*  // ||p' src/main.stet > ../expected
   stet run src/main.stet > ../printed
@@ -28,4 +28,4 @@ for example in ../example1 ../example2; do
   diff ../expected ../printed
 done
 
-test ! -e ../example3
+test ! -e ../example4
