@@ -142,24 +142,36 @@ A page's *need* is the least height that `stack_to_height` accepts for its rows,
 bench/paging.stet times these on your machine, with smaller pages.
 
 ## What's proved
-These hold for every call that returns. The claims are on the public functions, and rules.stet and page_rules.stet define their terms.
+These hold unless a call panics. The claims are on the public functions, and rules.stet and page_rules.stet define their terms. Two things are *in each other's way* where their x differ by the horizontal clearance or less, so things that touch always are.
+
+**Every layout**
 - `Shape.box` and `Shape.slope` make a shape with exactly the corners and thickness that you gave.
-- Every shape and mark keeps its clearance from those of all other rows, in every layout that's returned, where a page counts only its own rows. Like a mark's clearance, it holds between whole values of x too (lemmas/between_columns.stet).
+- Every shape and mark keeps its clearance from those of all the layout's other rows. This and the clearance around marks hold between whole values of x too (lemmas/between_columns.stet).
 - Rows stay in order, and keep their minimum distances.
-- Each mark keeps its x and its size, and is settled clear of its row's shapes and outside every mark of higher priority that's in its way.
-- Each mark is on its own side of the baseline, unless a shape or a mark of that side that was settled before it is in its way. No mark is ever on the wrong side of its whole row.
-- No mark is further out than it has to be. Either it would be too close to one of its row's shapes or to an earlier mark if it moved inward by 1, or it's exactly at its distance, or it has none and rests against the baseline, with no shape and no earlier mark of its own side in its way.
-- No mark is nearer than its distance. It's exactly there whenever that puts it clear outside its row's shapes and the earlier marks, so such marks of one row, side and distance line up.
-- A mark has the same place in its row's drawing whether the rows are packed, fitted or paged.
-- After `stack`, no row but the first could move up by 1: it would break the very contact or minimum distance that's named for its gap. If both limit the gap, it's the contact that's named.
 - Everything lies between y = 0 and the layout's height, and some baseline, shape or mark is at each of the two.
-- `stack_to_height` refuses rows only if no layout fits that keeps their order, minimum distances, clearance and gaps of weight 0, with the marks where `stack` put them. `needed` is the height of the shortest such layout. Every smaller height is refused, and no other is.
-- Otherwise it starts from the packed rows if they fit. If they don't, it starts from a layout that keeps those rules, and has each row at least as high as any other that does.
-- It brings no two rows closer than they are at that start, leaves the marks and limits as `stack` gave them, and never overruns the height. If any gap has weight, the layout's height is exactly the one asked for.
-- Each gap widens by less than 1 from its exact share, by weight, of what all the gaps gain. A gap of weight 0 is exactly as wide as in `stack`. If no gap has weight, or there's no height to spare, the layout is the one that it started from.
-- `stack_on_pages` puts every row on exactly one page, in order, with every forced break made and no forbidden one.
-- No page overruns its height. Each has exactly the layout that `stack_to_height` gives its rows, unless it's left short. Then it has that of `stack` if it fits, and otherwise the shortest, with the same marks and limits. Either way its rows keep their clearance, order and minimum distances.
-- Rows are refused pages only if no way of breaking them fits, and no way that fits has fewer pages. No way with as many has a smaller sum of squared spares, and any with the same sum has fewer rows on the first page where they differ.
+
+**Marks.** An *earlier* mark is one of the same row that has a higher priority, or has the same one and is listed first.
+- Each mark keeps its x and its size. It's outside all of its row's shapes and earlier marks that are in its way, by at least the clearance around marks.
+- Each mark is on its own side of the baseline, unless a shape or an earlier mark of its own side is in its way. No mark is ever on the wrong side of its whole row.
+- No mark is nearer than its distance. It's exactly there unless a shape or an earlier mark pushes it further out, by the first rule. So the marks of one row, side and distance line up, apart from any that are pushed.
+- No mark is further out than those rules take it. Each rests on a shape or an earlier mark, or is exactly at its distance. The only exception is a mark with no distance, and no shape or earlier mark of its own side in its way, which may rest against the baseline instead.
+- A mark has the same place in its row's drawing whether the rows are packed, fitted or paged.
+
+**Packing, with `stack`**
+- No row but the first could move up by 1: it would break the very contact or minimum distance that's named for its gap. If both limit the gap, it's the contact that's named.
+
+**Fitting, with `stack_to_height`**
+- Rows are refused only if no layout fits that keeps their order, minimum distances, clearance and gaps of weight 0, with the marks where `stack` put them. `needed` is the height of the shortest such layout. Every smaller height is refused, and no other is.
+- Stretching starts from the packed rows if they fit. If they don't, it starts from the shortest layout, which has each row at least as high as any other that keeps those rules.
+- Stretching brings no two rows closer together, and the marks and limits stay as `stack` gave them.
+- The layout never overruns the height that you asked for. If any gap has weight, it has exactly that height.
+- The gaps share what they gain by weight, and each gets its exact share, rounded up or down. A gap of weight 0 is exactly as wide as in `stack`. If no gap has weight, or there's no height to spare, nothing is stretched.
+
+**Paging, with `stack_on_pages`**
+- Every row is on exactly one page, in order, with every forced break made and no forbidden one.
+- No page overruns its height. Each has exactly the layout that `stack_to_height` gives its rows, unless it's left short. Then it has the packed layout if that fits, and otherwise the shortest, with the same marks and limits.
+- Rows are refused only if no way of breaking them fits, and no way that fits has fewer pages.
+- Of the ways with that many pages, the one that's chosen has the least sum of squared spares. If another ties with it, the chosen one has more rows on the first page where they differ.
 - All four numbers in `PageTooTall` are as described above.
 
 Every call ends, and no index, sum or division in the package can fail. It has one panic of its own, for rows that are too large: a mark or a baseline more than 2^60 out, or weights that add up to 2^63. That never happens with up to 100 million rows and marks in all, and any number of shapes from `Shape.box` and `Shape.slope`.
@@ -168,7 +180,7 @@ Every call ends, and no index, sum or division in the package can fail. It has o
 - They assume that Stet's own libraries, such as its sort and its SortedMap, do as they claim. `stet add` counts two calls of `panic`: the one above, and SortedMap's at 2^48 entries.
 - They say nothing of time, or of running out of memory or stack.
 - After `stack`, it's the gaps that are as small as they can be, and not the height.
-- Keeping the clearance means that the later row is below the earlier one wherever they're in each other's way. A layout in which one row passes through another doesn't count as one that fits.
+- Empty space behind something doesn't count as room. A row has to be below all of an earlier row that's in its way, so a layout in which one passes through another doesn't count as one that fits. In the same way, a mark goes outside every shape and earlier mark that's in its way, even if the space at its distance is empty. So marks aren't always in the order of their distances.
 - Positions are whole numbers, so a row or a mark that rests on a slope may have less than 1 to spare.
 - Where several contacts limit a gap, any of them may be named. Nor is it proved which gaps get the odd units when shares don't divide evenly.
 
