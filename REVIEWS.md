@@ -39,3 +39,26 @@ README.md or NOTES.md gives each of these, so they aren't counted as bugs. In th
 - Distances of -1 and 2,000,000,001 panic, whether they're given as the mark is built or assigned later. So do heights, clearances, coordinates and minimum distances that are out of range, and a `left` past its `right`.
 - Large inputs were timed in both orders, and with and without clearances and distances. Marks with distances took about as long as those without. A million identical points, 500,000 crossing slopes and 200,000 nested marks on alternate sides each took under a second.
 - The demo prints well-formed SVG.
+
+## 2027-01-09, second review, at 25fedf3
+No new bug was found. The code hasn't changed since the review above, and its bug is still open: 62,500 sorted bars take 2 s, and 125,000 take 8 s.
+
+### For the owner to decide
+README.md or NOTES.md gives each of these, so they aren't counted as bugs, and the list above has none of them. S is a row with the box (0, 0)-(10, 10). Clearances are 0, unless a case says otherwise.
+
+1. **Removing a row can make a chart too tall.** Take four rows with the boxes (50, 0)-(60, 5), (0, 0)-(10, 30), (50, -20)-(60, 0) and (0, 0)-(10, 5), the last with a `stretch` of 0. They fit in 35, as [0, 0, 25, 30]. Without the first row they're refused, and need 55. So hiding one track of a chart that fits can fail with `TooTall`.
+2. **A mark with no distance can land outside the lyrics.** Under the staff (0, 0)-(100, 32), list a syllable from 10 to 25, 10 high, at a distance of 60, and then a dot from 15 to 18, 3 high, with no distance. The dot's top is at 70, though 32 to 60 is empty. With a priority of 1 it's at 32. README.md's advice on order only speaks of verses.
+3. **Adding `distance` stopped some programs from compiling.** `Mark { left, right, height, side, priority } = mark` compiles at cfa3142, and is now the error `fields-left`. NOTES.md says so, but its rule 13 and the ticket say that programs with no distances work unchanged. Ending the pattern with `..` mends it.
+4. **An empty row takes no room, and a later row can be drawn above an earlier one.** With a clearance of 5, S, a row with no shapes, and S get [0, 0, 15], so a series with no data shares the baseline of the one before. Rows with the boxes (0, 0)-(10, 10) and (40, -30)-(50, -20) share a baseline too, with the second wholly above the first. The cure is a `min_distance`, which is 0 by default, and which none of README.md's examples sets.
+5. **After fitting, a gap's limit may not be what holds it.** Rows with the boxes (0, 0)-(10, 30), (50, -20)-(60, 0) and (0, 0)-(10, 5) are fitted to 40 as [0, 22, 35]. The first gap's limit is `:min_distance`, which is 0, though it's the top of the page that keeps that gap from closing.
+6. **Rows that are kept together on a page are still pulled apart.** Two S with a forbidden break between them, like a piano's staves, get [0, 90] on a page of 100. A `stretch` of 0 alone doesn't keep them together either: three such pairs, on pages of 40, are broken inside the second pair. A caller has to set both.
+
+### What was tried
+All of it ran from separate projects that added the package.
+
+- **Larger scenes.** The proofs assume Stet's sort and SortedMap, which small scenes barely use. So 1,000 random scenes, with up to 120 rows, or up to 3,000 shapes and 1,500 marks in a row, were compared with a new model that tries every pair of shapes exactly. Each was packed, fitted to seven heights and paged on three papers. The marks, baselines, named parts, shares, breaks and failures all agreed.
+- **Other builds.** A development build gave the same output as the optimized one on 600 of those scenes, and JavaScript did on 100.
+- **Programs with no distances.** 300 of the scenes had none, and cfa3142 gave the same output for them. bench/main.stet is no slower now than it was there. Marks that were saved there as bytes read back the same, and their JSON is unchanged. A JSON mark with a distance of -1, or with its `left` past its `right`, is refused as it's read.
+- **Time.** Twelve kinds of input, such as nested boxes and marks, staircases in both directions and slopes that are nearly all on the outline, went through all three calls with a clearance of 2. Time grew about in line with size, up to a million rows, or a million shapes in a row. It did in the development and JavaScript builds too, up to 16,000 and 32,000.
+- **Past 2^56.** 13 million rows, each 4,000,000,000 tall, were packed in 5 s. Fitting and paging refused them with the right `needed`, and 12 million were fitted to 2^56. That run took 4 GB.
+- **As a dependency.** `stet prove deps` passes, though `stet add` leaves out proofs/. A program whose own claims rest on those of `stack` releases. Eight tasks that stacked the same rows got the same layout.
