@@ -49,6 +49,29 @@ test "a peak only passes what's beyond its horizontal clearance" {
   expect stack([hanging, standing], spacing(2, 4)).baselines == [0, 62]
 }
 
+test "an earlier, longer bar is met just where it's in the way" {
+  bars = [Row { shapes: [Shape.box(0, 0, 100, 10)] }, Row { shapes: [Shape.box(0, 0, 90, 10)] }]
+  [at_100, at_101, at_110, at_111] = [100, 101, 110, 111].map(x => {
+    stack(bars + [Row { shapes: [Shape.box(x, -5, 120, 10)] }], spacing(2, 10))
+  }) else panic("there are four")
+
+  expect at_100.baselines == [0, 12, 29] and at_100.height == 39
+  expect at_100.limits[1] is :contact(Contact { upper_row: 1, x: 90, .. })
+  expect at_101.baselines == [0, 12, 17] and at_101.height == 27
+  expect at_101.limits[1] is :contact(Contact { upper_row: 0, .. })
+  expect at_110.baselines == [0, 12, 17] and at_110.height == 27
+  expect at_110.limits[1] is :contact(Contact { upper_row: 0, x: 100, .. })
+  expect at_111.baselines == [0, 12, 12] and at_111.height == 22
+  expect at_111.limits[1] == :min_distance
+}
+
+test "a slope is met at its lowest point within the horizontal clearance" {
+  rows = [Row { shapes: [Shape.slope(0, 0, 100, 50)] }, Row { shapes: [Shape.box(20, 0, 30, 10)] }]
+  layout = stack(rows, spacing(2, 10))
+  expect layout.baselines == [0, 22] and layout.height == 50
+  expect layout.limits[0] is :contact(Contact { x: 40, .. })
+}
+
 test "rows that never meet stay in order" {
   rows = [
     Row { shapes: [Shape.box(0, 0, 1, 9)] },
