@@ -1,0 +1,143 @@
+// Draws charts of many kinds, and checks that each call's time grows about in line with their size,
+// whatever the order of their rows or marks, and whatever the horizontal clearance.
+import random { Rng }
+import strips { Clearance, Mark, Paper, Row, Shape, Side, Spacing }
+import tasks
+
+// Each chart is run at both sizes, and the small one has no horizontal clearance. The large one
+// would take 20 times as long if time were linear, and 400 times if it were quadratic.
+const small = 2000
+const large = 40_000
+const slowest_ratio = 100
+
+// What the rows are put under, or the marks on.
+type Ground = nothing | ridge | separate_boxes | small_marks
+
+// How an end of each row or mark lies from that of the one before.
+type Drift = level | inward | outward | scattered | zigzag
+
+type Body = boxes | rising_slopes | falling_slopes | marks_above | marks_below | marks_on_both_sides
+
+// Fitting needs the shortest layout, and paging has one page, so that it's laid out in one piece.
+type Call = packed | fitted | refused | paged
+
+data Chart {
+  ground: Ground,
+  left: Drift,
+  right: Drift,
+  body: Body,
+  // The horizontal clearance is about the width of the rows or marks, divided by this.
+  narrowness: Int,
+  is_odd: Bool,
+  // Gaps of weight 0 join the rows in groups of this size.
+  group_size: Int,
+  call: Call,
+}
+
+fn pick<T: Copy>(edit rng: Rng, choices: [T]) -> T { choices[rng.below(choices.size)] }
+
+fn draw(edit rng: Rng) -> Chart {
+  Chart {
+    ground: pick(edit rng, Ground.all),
+    left: pick(edit rng, Drift.all),
+    right: pick(edit rng, Drift.all),
+    body: pick(edit rng, Body.all),
+    narrowness: pick(edit rng, [4, 20, 50]),
+    is_odd: rng.chance(0.5),
+    group_size: pick(edit rng, [1, 2, 100, large]),
+    call: pick(edit rng, Call.all),
+  }
+}
+
+// It runs from -20 * count to 20 * count, and the rows or marks cover about the middle half.
+fn Ground.row(self, count: Int) -> Row {
+  lefts = List.filled_by(count, at => 40 * at - 20 * count)
+  match self {
+    :nothing => Row { shapes: [] }
+    :ridge => Row {
+      shapes: List.filled_by(count, at => {
+        Shape.slope(lefts[at], 6 * (at % 2), lefts[at] + 40, 6 - 6 * (at % 2))
+      }),
+    }
+    :separate_boxes => Row { shapes: lefts.map(x => Shape.box(x, 0, x + 1, x.floor_mod(7))) }
+    :small_marks => Row {
+      shapes: [],
+      marks: lefts.map(x => Mark { left: x, right: x + 1, height: 3, priority: 1 }),
+    }
+  }
+}
+
+// How far an end is from x = 0.
+fn Drift.reach(self, edit rng: Rng, at: Int, count: Int) -> Int {
+  10 * count + match self {
+    :level => 0
+    :inward => -2 * at
+    :outward => 2 * at
+    :scattered => -rng.below(2 * count)
+    :zigzag => if at % 2 == 0 { -2 * at } else { -2 * count - 2 * at }
+  }
+}
+
+fn Chart.rows(self, count: Int) -> List<Row> {
+  // The second row's peak is beside the rest, and makes the packed rows taller than they need be.
+  var rows: List<Row> = [
+    Row { ..@ground.row(count), baseline: -1000 },
+    Row { shapes: [Shape.box(900_000_000, -500, 900_000_000, 0)] },
+  ]
+
+  var rng = random.new(0)
+  for at in 0..count {
+    (left, right) = (-@left.reach(edit rng, at, count), @right.reach(edit rng, at, count))
+    row = Row { shapes: [], stretch: if at % @group_size == 0 { 1 } else { 0 } }
+    mark = Mark { left, right, height: 10 }
+    side: Side = if at % 2 == 0 { :above } else { :below }
+    match @body {
+      :boxes => rows.push(Row { ..row, shapes: [Shape.box(left, 0, right, 10)] })
+      :rising_slopes => rows.push(Row { ..row, shapes: [Shape.slope(left, 50, right, 0)] })
+      :falling_slopes => rows.push(Row { ..row, shapes: [Shape.slope(left, 0, right, 50)] })
+      :marks_above => rows[0].marks.push(mark)
+      :marks_below => rows[0].marks.push(Mark { ..mark, side: :below })
+      :marks_on_both_sides => rows[0].marks.push(Mark { ..mark, side })
+    }
+  }
+
+  rows.map(row => Row { ..row, break_before: :forbidden })
+}
+
+// Returns a height, so that the work can't be left out.
+fn Call.run(self, rows: [Row], horizontal: Int) -> Int {
+  clearance = Clearance { vertical: 2, horizontal }
+  spacing = Spacing { between_rows: clearance, around_marks: clearance }
+  match self {
+    :packed => strips.stack(rows, spacing).height
+    :fitted => strips.stack_to_height(rows, spacing, strips.stack(rows, spacing).height - 1).height
+    :refused => strips.stack_to_height(rows, spacing, 0).height
+    :paged => strips.stack_on_pages(rows, spacing, Paper { height: 1 << 40 })[0].layout.height
+  } catch _ {
+    0
+  }
+}
+
+fn Chart.is_linear(self) -> Bool {
+  (few, many) = (@rows(small), @rows(large))
+  start = Clock.monotonic()
+  _ = @call.run(few, 0)
+
+  // This only counts the time on a processor, so a busy machine can't make a chart fail.
+  limits = tasks.Limits { cpu: :total((Clock.monotonic() - start) * slowest_ratio + 300ms) }
+  horizontal = 20 * large / @narrowness + Int(@is_odd)
+  _ = tasks.isolated(limits, f: () => @call.run(many, horizontal)) catch stop {
+    Console.print("{self}: {stop}")
+    return false
+  }
+
+  true
+}
+
+fn main() -> u8 {
+  var rng = random.new(1)
+  charts = List.filled_by(150, _ => draw(edit rng))
+  stopped = charts.count(chart => not chart.is_linear())
+  Console.print("{stopped} of {charts.size} charts were stopped")
+  if stopped == 0 { 0 } else { 1 }
+}
