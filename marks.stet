@@ -30,13 +30,14 @@ fn settle_marks(row: Row, clearance: Clearance) -> List<Shape> {
   var boxes = row.marks.map(mark => mark.box_at(row.baseline))
   if boxes.is_empty() { return boxes }
 
-  var hull = Hull(row.shapes)
+  var hull = Hull(row.shapes, clearance)
   order = settling_order(row.marks)
   supported = find_supported(row, order, clearance)
   spec var settled = List<Shape>()  // The boxes so far, in the order that they were settled.
   for turn, index in order {
-    invariant boxes.size == row.marks.size and every shape in row.shapes { hull.encloses(shape) }
-    invariant every done in 0..turn { hull.encloses(boxes[order[done]]) }
+    invariant boxes.size == row.marks.size
+      and every shape in row.shapes { hull.encloses(shape, clearance) }
+    invariant every done in 0..turn { hull.encloses(boxes[order[done]], clearance) }
     invariant every done in 0..turn {
       row.marks[order[done]].is_placed_as(boxes[order[done]]) and every shape in row.shapes {
         is_outside(boxes[order[done]], row.marks[order[done]].side, shape, clearance)
@@ -52,7 +53,7 @@ fn settle_marks(row: Row, clearance: Clearance) -> List<Shape> {
     invariant settled.size == turn and every done in 0..turn { settled[done] == boxes[order[done]] }
 
     // The hull has nothing but real shapes in it, so whatever holds a mark out is one of them.
-    invariant hull.is_made_of(row.shapes + settled)
+    invariant hull.is_made_of(row.shapes + settled, clearance)
 
     // Each mark is snug against what was there on its turn.
     invariant every done in 0..turn {
@@ -68,7 +69,7 @@ fn settle_marks(row: Row, clearance: Clearance) -> List<Shape> {
 
     invariant if row.is_ordinary() { are_all_within(row.shapes + settled, reach_after(turn)) }
 
-    proof hull_is_within(hull, row.shapes + settled, reach_after(turn))
+    proof hull_is_within(hull, row.shapes + settled, reach_after(turn), clearance)
     box = hull.settle(row.marks[index], row.baseline, supported[index], clearance)
     proof held_is_resting(hull, row.shapes + settled, box, row.marks[index].side, clearance)
     prove is_snug(
@@ -80,7 +81,7 @@ fn settle_marks(row: Row, clearance: Clearance) -> List<Shape> {
       clearance,
     )
     proof outside_is_in_front(hull, row.shapes + settled, box, row.marks[index].side, clearance)
-    hull.add(box, row.marks[index].side)
+    hull.add(box, row.marks[index].side, clearance)
     boxes[index] = box
     spec settled = settled + [box]
   }
@@ -133,37 +134,44 @@ fn find_supported(row: Row, order: [Size], clearance: Clearance) -> List<Bool> {
   supported
 }
 
-// Both outlines of a row and the marks that it has so far. The upper one is upside down.
+// Both outlines of a row and the marks that it has so far. The upper one is upside down, and both
+// are grown as bottoms are.
 data Hull { upper: Frontier, lower: Frontier }
 
-fn Hull.new(shapes: [Shape]) -> Hull {
-  claim result.is_made_of(shapes) and every shape in shapes { result.encloses(shape) }
+fn Hull.new(shapes: [Shape], clearance: Clearance) -> Hull {
+  claim result.is_made_of(shapes, clearance)
+    and every shape in shapes { result.encloses(shape, clearance) }
 
   var upper = Frontier(), lower = Frontier()
   flipped = shapes.map(shape => shape.flipped())
-  upper.add(lower_skyline(flipped, 0))
-  lower.add(lower_skyline(shapes, 0))
+  upper.add(lower_skyline(flipped, 0, clearance))
+  lower.add(lower_skyline(shapes, 0, clearance))
   Hull { upper, lower }
 }
 
 // A settled mark is the new outline of its own side. It's only part of the other side's where it
 // sticks out past all that was there. Trying it against the rest of that outline, which it can
 // never hide, would make a pile of marks quadratic.
-fn Hull.add(edit self, box: Shape, side: Side) {
-  proved require @is_behind(box, side)
-  claim @encloses(box)
+fn Hull.add(edit self, box: Shape, side: Side, clearance: Clearance) {
+  proved require box.top_left == box.top_right, @is_behind(box, side, clearance)
+  claim @encloses(box, clearance)
   claim every shape: Shape {
-    if (old self).encloses(shape) { @encloses(shape) }
+    if (old self).encloses(shape, clearance) { @encloses(shape, clearance) }
   }
 
   claim every point: Point, outline: Side {
     if @has(point, outline) {
-      (old self).has(point, outline) or box.side_has(point, outline)
+      (old self).has(point, outline) or box.side_has(point, outline, clearance)
     }
   }
 
+  proof box_is_level(box)
+  proof grown_box_is_level(box, clearance)
   source = Source { row: 0, index: 0 }
-  (top, bottom) = (box.flipped().bottom_edge(source), box.bottom_edge(source))
+  margin = clearance.of_bottoms().horizontal
+  (left, right) = (box.left - margin, box.right + margin)
+  top = level_edge(left, right, -box.top(), source)
+  bottom = level_edge(left, right, box.bottom(), source)
   match side {
     :above => {
       @lower.add(@upper.overhangs(bottom))
@@ -185,7 +193,9 @@ fn Hull.settle(
 ) -> Shape {
   claim mark.is_placed_as(result)
   claim every shape: Shape {
-    if @encloses(shape) { is_outside(result, mark.side, shape, clearance) }
+    if @encloses(shape, clearance) { is_outside(result, mark.side, shape, clearance) }
+  } by {
+    enclosed_is_cleared(self, shape, result, mark.side, clearance)
   }
 
   claim @holds(result, mark.side, clearance)
@@ -221,12 +231,7 @@ fn hang(
   clearance: Clearance,
 ) -> Shape {
   claim mark.is_placed_as(result)
-  claim every point: Point, x: Int {
-    if outline.covers(point) and result.spans(x) and clearance.joins(point.x, x) {
-      point.y + parts(clearance.vertical) <= result.top_at(x)
-    }
-  }
-
+  claim clears(result, :below, outline, clearance)
   claim (any point: Point, source: Source {
     outline.has(point, source) and is_held_by(result, :below, point, clearance)
   })

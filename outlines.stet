@@ -13,21 +13,33 @@ pub fn Clearance.new(distance: Length) -> Clearance {
   Clearance { vertical: distance, horizontal: distance }
 }
 
-// How far some shapes have to move down to keep their clearance from a frontier. Returns none if
-// nothing is in their way.
+// Bottoms are grown sideways by half of the horizontal clearance, and tops by the rest. Whatever is
+// placed then hides all the pieces of a frontier that it was compared with, but for a column at
+// each end. If the tops had it all, the pieces just past their ends would stay, to be compared
+// again.
+fn Clearance.of_bottoms(self) -> Clearance {
+  Clearance { vertical: 0, horizontal: @horizontal / 2 }
+}
+
+fn Clearance.of_tops(self) -> Clearance {
+  Clearance { ..self, horizontal: @horizontal - @horizontal / 2 }
+}
+
+// How far some shapes have to move down to keep their clearance from a frontier of grown bottoms.
+// Returns none if nothing is in their way.
 fn land(shapes: [Shape], row: Size, frontier: Frontier, clearance: Clearance) -> Landing? {
   claim every shape in shapes {
     every point: Point, x: Int {
-      if frontier.covers(point) and shape.spans(x) and clearance.joins(point.x, x) {
+      if frontier.covers(point) and shape.spans(x) and clearance.of_tops().joins(point.x, x) {
         result is some(landing)
           and point.y + parts(clearance.vertical) <= shape.top_at(x) + parts(landing.distance)
       }
     }
   } by {
-    prove if shape.spans(x) and clearance.joins(point.x, x) {
+    prove if shape.spans(x) and clearance.of_tops().joins(point.x, x) {
       shape.flipped_zone_has(
         Point { x: point.x, y: parts(clearance.vertical) - shape.top_at(x) },
-        clearance,
+        clearance.of_tops(),
         0,
       )
     }
@@ -38,21 +50,23 @@ fn land(shapes: [Shape], row: Size, frontier: Frontier, clearance: Clearance) ->
       frontier.has(point, landing.upper)
         and point.x == landing.column
         and shapes[landing.lower.index].spans(x)
-        and clearance.joins(point.x, x)
+        and clearance.of_tops().joins(point.x, x)
         and point.y + parts(clearance.vertical)
           > shapes[landing.lower.index].top_at(x) + parts(landing.distance - 1)
     }
   }
 
-  frontier.landing(upper_skyline(shapes, row, clearance))
+  frontier.landing(upper_skyline(shapes, row, clearance.of_tops()))
 }
 
-// The skyline of the shapes' bottoms, once they've been moved down by `shift`.
-fn lower_skyline(shapes: [Shape], row: Size, shift: Int = 0) -> List<Edge> {
+// The skyline of the shapes' bottoms once they've been moved down by `shift`, and grown by their
+// share of the clearance.
+fn lower_skyline(shapes: [Shape], row: Size, clearance: Clearance, shift: Int = 0) -> List<Edge> {
   proved require -max_shift <= shift <= max_shift
+  claim skyline.is_ordered(result)
   claim every shape in shapes {
     every point: Point {
-      if shape.bottom_has(point, shift) { skyline.covers(result, point) }
+      if shape.grown_bottom_has(point, clearance, shift) { skyline.covers(result, point) }
     }
   }
 
@@ -60,13 +74,15 @@ fn lower_skyline(shapes: [Shape], row: Size, shift: Int = 0) -> List<Edge> {
     if skyline.has(result, point, source) {
       source.row == row
         and source.index < shapes.size
-        and shapes[source.index].bottom_has(point, shift)
+        and shapes[source.index].grown_bottom_has(point, clearance, shift)
     }
   }
 
-  bottoms = List.filled_by(shapes.size, index => {
-    shapes[index].bottom_edge(Source { row, index }).moved_down(shift)
-  })
+  var bottoms = List<Edge>()
+  for index, shape in shapes {
+    source = Source { row, index }
+    add_grown_top(edit bottoms, shape.flipped(), source, clearance.of_bottoms(), -shift)
+  }
 
   skyline.of(bottoms)
 }
@@ -152,6 +168,18 @@ fn Shape.bottom_edge(self, source: Source) -> Edge {
   Edge { left: @left, right: @right, line, source }
 }
 
+// The x of the bottom's lowest point within `margin` of a column, or the leftmost if it's level.
+fn Shape.lowest_near(self, column: Column, margin: Length) -> Int {
+  claim every x: Int {
+    if @spans(x) and -margin <= x - column <= margin {
+      @spans(result) and -margin <= result - column <= margin and @top_at(x) <= @top_at(result)
+    }
+  }
+
+  proof top_is_straight(self)
+  if @top_left < @top_right { min(@right, column + margin) } else { max(@left, column - margin) }
+}
+
 // The shape upside down, with every y negated.
 fn Shape.flipped(self) -> Shape {
   claim result.is_flipped(self) by { flipping_negates(self, result) }
@@ -161,9 +189,14 @@ fn Shape.flipped(self) -> Shape {
 
 // The claims above are written in terms of these definitions, which are never compiled.
 
-// Whether a point is on the shape's bottom, once that has been moved down by `shift`.
-spec fn Shape.bottom_has(self, point: Point, shift: Int) -> Bool {
-  @spans(point.x) and point.y == @bottom_at(point.x) + parts(shift)
+// Whether a point is level with some point of the shape's bottom, and within the bottoms' share of
+// the horizontal clearance of it, once that has been moved down by `shift`.
+spec fn Shape.grown_bottom_has(self, point: Point, clearance: Clearance, shift: Int) -> Bool {
+  any x: Int {
+    @spans(x)
+      and clearance.of_bottoms().joins(x, point.x)
+      and point.y == @bottom_at(x) + parts(shift)
+  }
 }
 
 // Whether a point, turned the right way up, is the vertical clearance above some point of the

@@ -19,7 +19,8 @@ fn pack(rows: [Row], marks: [List<Shape>], clearance: Clearance) -> Packing {
   // This has every earlier row, and not just the last, since a peak may reach past its neighbor.
   var frontier = Frontier()
   for index, row in rows {
-    invariant baselines.size == index and is_frontier_of(frontier, rows, marks, baselines)
+    invariant baselines.size == index
+      and is_frontier_of(frontier, rows, marks, baselines, clearance)
     invariant if are_modest(rows, marks) { have_room(rows, baselines) }
 
     // Both skylines have the marks of both sides, since a mark may stick out past the row's ends.
@@ -34,7 +35,7 @@ fn pack(rows: [Row], marks: [List<Shape>], clearance: Clearance) -> Packing {
       limits.push(limit)
     }
 
-    frontier.add(lower_skyline(solids, index, baselines[index] - row.baseline))
+    frontier.add(lower_skyline(solids, index, clearance, baselines[index] - row.baseline))
   }
 
   Packing { baselines, limits }
@@ -52,7 +53,8 @@ fn place_next(
   spec next = baselines.size
   proved require 0 < next < rows.size, marks.size == rows.size
   proved require identical(solids, solids_of(rows, marks, next))
-  proved require is_frontier_of(frontier, rows, marks, baselines), are_within(baselines, max_reach)
+  proved require is_frontier_of(frontier, rows, marks, baselines, clearance),
+    are_within(baselines, max_reach)
   claim result.0 >= baselines[next - 1] + rows[next].min_distance
   claim clears_earlier_rows(rows, marks, baselines, next, result.0, clearance)
   claim is_against(rows, marks, baselines, next, result.0, result.1, clearance)
@@ -60,22 +62,38 @@ fn place_next(
   index = baselines.size
   row = rows[index]
   nearest = baselines[index - 1] + row.min_distance
+  proof clearing_frontier_clears_rows(frontier, rows, marks, baselines, clearance)
   if land(solids, index, frontier, clearance) is some(landing)
       and row.baseline + landing.distance >= nearest {
-    (row.baseline + landing.distance, :contact(contact_of(landing, rows)))
+    (row.baseline + landing.distance, :contact(contact_of(landing, rows, marks, clearance)))
   } else {
     (nearest, :min_distance)
   }
 }
 
-fn contact_of(landing: Landing, rows: [Row]) -> Contact {
+fn contact_of(
+  landing: Landing,
+  rows: [Row],
+  marks: [List<Shape>],
+  clearance: Clearance,
+) -> Contact {
   proved require landing.upper.row < rows.size, landing.lower.row < rows.size
+  proved require marks.size == rows.size
+  proved require landing.upper.index < solids_of(rows, marks, landing.upper.row).size
 
+  upper_row = landing.upper.row
+  upper = part_at(landing.upper, rows)
+  shape = match upper {
+    :shape(index) => rows[upper_row].shapes[index]
+    :mark(index) => marks[upper_row][index]
+  }
+
+  // The landing's column is on the shape's grown bottom, so it may be past the shape's end.
   Contact {
-    upper_row: landing.upper.row,
-    upper: part_at(landing.upper, rows),
+    upper_row,
+    upper,
     lower: part_at(landing.lower, rows),
-    x: landing.column,
+    x: shape.lowest_near(landing.column, clearance.of_bottoms().horizontal),
   }
 }
 

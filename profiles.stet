@@ -35,29 +35,12 @@ fn profiles_of(rows: [Row], marks: [List<Shape>], clearance: Clearance) -> List<
     profiles.push(profile)
 
     spec before = frontier
-    bottoms = grown_bottoms(solids, index, clearance)
+    bottoms = lower_skyline(solids, index, clearance)
     frontier.overlay(bottoms)
     proof latest_bottoms_are_kept(before, frontier, bottoms, rows, marks, index, clearance)
   }
 
   profiles
-}
-
-// Bottoms are grown sideways by half of the horizontal clearance, and tops by the rest. A row then
-// hides nearly all the pieces that it's compared with, so a wide clearance isn't quadratic.
-fn Clearance.of_bottoms(self) -> Clearance {
-  Clearance { vertical: 0, horizontal: @horizontal / 2 }
-}
-
-fn Clearance.of_tops(self) -> Clearance {
-  Clearance { ..self, horizontal: @horizontal - @horizontal / 2 }
-}
-
-fn grown_bottoms(shapes: [Shape], row: Size, clearance: Clearance) -> List<Edge> {
-  claim are_grown_bottoms_of(result, shapes, row, clearance)
-
-  flipped = shapes.map(shape => shape.flipped())
-  upper_skyline(flipped, row, clearance.of_bottoms())
 }
 
 fn land_on_each(

@@ -49,7 +49,7 @@ fn shorten(
   while start < rows.size {
     // The frontier has whole groups, which keep the rules and are as high as in any other layout.
     invariant baselines.size == start
-      and is_frontier_of(frontier, rows, marks, baselines)
+      and is_frontier_of(frontier, rows, marks, baselines, clearance)
       and is_between_groups(rows, start)
       and are_allowed_so_far(rows, marks, extents, packed, baselines, clearance)
     invariant every other: List<Int> {
@@ -75,11 +75,11 @@ fn shorten(
     for index in start..end {
       // The group's rows so far are their packed selves, all lifted by the same amount.
       invariant baselines.size == index and is_lifted(packed, before, baselines, lift)
-      invariant is_frontier_of(frontier, rows, marks, baselines)
+      invariant is_frontier_of(frontier, rows, marks, baselines, clearance)
 
       baselines.push(packed[index] - lift)
       solids = rows[index].shapes + marks[index]
-      frontier.add(lower_skyline(solids, index, baselines[index] - rows[index].baseline))
+      frontier.add(lower_skyline(solids, index, clearance, baselines[index] - rows[index].baseline))
     }
 
     proof group_is_allowed(rows, marks, extents, packed, before, baselines, lift, clearance)
@@ -112,7 +112,8 @@ fn room_above(
   clearance: Clearance,
 ) -> Int {
   proved require has_every_row(rows, marks, packed), extents.size == rows.size
-  proved require baselines.size < end <= rows.size, is_frontier_of(frontier, rows, marks, baselines)
+  proved require baselines.size < end <= rows.size,
+    is_frontier_of(frontier, rows, marks, baselines, clearance)
   proved require have_baselines(extents),
     are_within(packed, max_baseline),
     are_within(baselines, max_baseline)
@@ -170,7 +171,8 @@ fn group_skyline(
     invariant are_tops_of(tops, rows, marks, packed, start, index, clearance)
 
     solids = rows[index].shapes + marks[index]
-    tops.append(upper_skyline(solids, index, clearance, packed[index] - rows[index].baseline))
+    shift = packed[index] - rows[index].baseline
+    tops.append(upper_skyline(solids, index, clearance.of_tops(), shift))
   }
 
   skyline.of(tops)

@@ -7,7 +7,7 @@ pub module
 
 must only panic explicitly
 
-import ./outline/edges { Edge, Line, Point, Source, level_edge }
+import ./outline/edges { Column, Edge, Line, Point, Source, level_edge }
 import ./outline/footprint { Footprint }
 import ./outline/fractions { fine, parts }
 import ./outline/frontier { Frontier, Landing }

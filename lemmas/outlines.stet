@@ -52,3 +52,9 @@ proof fn top_keeps_direction(shape: Shape, a: Int, b: Int) {
   width = width_of(shape)
   fractions.order_is_kept(top_numerator(shape, a), width, top_numerator(shape, b), width)
 }
+
+// Two x that are in each other's way meet in this column once they've both been grown.
+spec fn Clearance.meeting_column(self, upper_x: Int, lower_x: Int) -> Int {
+  half = @of_bottoms().horizontal
+  max(upper_x - half, min(lower_x, upper_x + half))
+}

@@ -102,12 +102,6 @@ spec fn Profile.allows(self, baselines: [Int], index: Int, baseline: Int) -> Boo
   }
 }
 
-spec fn Shape.grown_bottom_has(self, point: Point, clearance: Clearance) -> Bool {
-  any x: Int {
-    @spans(x) and clearance.of_bottoms().joins(x, point.x) and point.y == @bottom_at(x)
-  }
-}
-
 spec fn are_grown_bottoms_of(
   edges: [Edge],
   shapes: [Shape],
@@ -117,12 +111,12 @@ spec fn are_grown_bottoms_of(
   skyline.is_ordered(edges)
     and (every shape in shapes {
       every point: Point {
-        if shape.grown_bottom_has(point, clearance) { skyline.covers(edges, point) }
+        if shape.grown_bottom_has(point, clearance, 0) { skyline.covers(edges, point) }
       }
     })
     and every point: Point, source: Source {
       if skyline.has(edges, point, source) {
-        source.row == row and any shape in shapes { shape.grown_bottom_has(point, clearance) }
+        source.row == row and any shape in shapes { shape.grown_bottom_has(point, clearance, 0) }
       }
     }
 }
@@ -141,14 +135,14 @@ spec fn has_latest_bottoms(
     and (every row in 0..count {
       every shape in solids_of(rows, marks, row) {
         every point: Point {
-          if shape.grown_bottom_has(point, clearance) { supersedes(frontier, point, row) }
+          if shape.grown_bottom_has(point, clearance, 0) { supersedes(frontier, point, row) }
         }
       }
     })
     and every point: Point, source: Source {
       if frontier.has(point, source) {
         source.row < count and any shape in solids_of(rows, marks, source.row) {
-          shape.grown_bottom_has(point, clearance)
+          shape.grown_bottom_has(point, clearance, 0)
         }
       }
     }
@@ -269,17 +263,12 @@ proof fn landings_hold_under(
 
   claim is_held_under(rows, marks, earlier, row, profile, clearance)
 
-  // Two x that are in each other's way meet in a column once they've both been grown.
   prove every upper in solids_of(rows, marks, earlier) {
     every upper_x: Int, lower_x: Int {
       if upper.spans(upper_x) and clearance.joins(upper_x, lower_x) {
-        half = clearance.of_bottoms().horizontal
-        point = Point {
-          x: max(upper_x - half, min(lower_x, upper_x + half)),
-          y: upper.bottom_at(upper_x),
-        }
+        point = Point { x: clearance.meeting_column(upper_x, lower_x), y: upper.bottom_at(upper_x) }
 
-        upper.grown_bottom_has(point, clearance)
+        upper.grown_bottom_has(point, clearance, 0)
           and clearance.of_tops().joins(lower_x, point.x)
           and supersedes(frontier, point, earlier)
       }

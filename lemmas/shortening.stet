@@ -205,8 +205,11 @@ spec fn are_tops_of(
       if skyline.has(tops, point, source) {
         start <= source.row < end
           and source.index < solids_of(rows, marks, source.row).size
-          and solids_of(rows, marks, source.row)[source.index]
-            .flipped_zone_has(point, clearance, packed[source.row] - rows[source.row].baseline)
+          and solids_of(rows, marks, source.row)[source.index].flipped_zone_has(
+            point,
+            clearance.of_tops(),
+            packed[source.row] - rows[source.row].baseline,
+          )
       }
     }
 }
@@ -214,7 +217,7 @@ spec fn are_tops_of(
 spec fn covers_tops(tops: [Edge], shapes: [Shape], shift: Int, clearance: Clearance) -> Bool {
   every shape in shapes {
     every point: Point {
-      if shape.flipped_zone_has(point, clearance, shift) { skyline.covers(tops, point) }
+      if shape.flipped_zone_has(point, clearance.of_tops(), shift) { skyline.covers(tops, point) }
     }
   }
 }
@@ -230,7 +233,8 @@ proof fn outlines_keep_clear(
   lift: Int,
   clearance: Clearance,
 ) {
-  require hides(frontier, uppers, upper_shift), covers_tops(tops, lowers, lower_shift, clearance)
+  require hides(frontier, uppers, upper_shift, clearance),
+    covers_tops(tops, lowers, lower_shift, clearance)
   require every bottom: Point, top: Point {
     if frontier.covers(bottom) and skyline.covers(tops, top) and bottom.x == top.x {
       bottom.y + top.y <= parts(-lift)
@@ -243,11 +247,11 @@ proof fn outlines_keep_clear(
     every upper_x: Int, lower_x: Int {
       if lower.spans(lower_x) and clearance.joins(upper_x, lower_x) {
         top = Point {
-          x: upper_x,
+          x: clearance.meeting_column(upper_x, lower_x),
           y: parts(clearance.vertical - lower_shift) - lower.top_at(lower_x),
         }
 
-        lower.flipped_zone_has(top, clearance, lower_shift) and skyline.covers(tops, top)
+        lower.flipped_zone_has(top, clearance.of_tops(), lower_shift) and skyline.covers(tops, top)
       }
     }
   }
@@ -268,7 +272,8 @@ proof fn landing_holds_group(
   spec upper = landing.upper.row
   spec lower = landing.lower.row
 
-  require is_frontier_of(frontier, rows, marks, baselines), frontier.is_needed(landing, tops)
+  require is_frontier_of(frontier, rows, marks, baselines, clearance),
+    frontier.is_needed(landing, tops)
   require are_tops_of(tops, rows, marks, packed, baselines.size, end, clearance)
 
   claim upper < baselines.size <= lower < end

@@ -33,13 +33,13 @@ proof fn corners_bound_shape(shape: Shape, limit: Int) {
   top_is_straight(shape)
 }
 
-proof fn hull_is_within(hull: Hull, shapes: [Shape], limit: Int) {
-  require hull.is_made_of(shapes)
+proof fn hull_is_within(hull: Hull, shapes: [Shape], limit: Int, clearance: Clearance) {
+  require hull.is_made_of(shapes, clearance)
   claim if are_all_within(shapes, limit) { hull.is_within(limit) }
 
   prove every shape in shapes {
     every point: Point, side: Side {
-      if shape.is_within(limit) and shape.side_has(point, side) {
+      if shape.is_within(limit) and shape.side_has(point, side, clearance) {
         -parts(limit) <= point.y <= parts(limit)
       }
     }

@@ -30,7 +30,7 @@ pub fn Footprint.meets(self, left: Column, right: Column) -> Bool {
   proved require left <= right
   claim result == any x in left..=right { @spans(x) }
 
-  @frontier.landing([edge_over(left, right)]) is not none
+  @frontier.meets(edge_over(left, right))
 }
 
 fn edge_over(left: Column, right: Column) -> Edge {

@@ -242,6 +242,17 @@ pub fn Frontier.overhangs(self, edge: Edge) -> List<Edge> {
   found
 }
 
+// Whether any piece shares a column with an edge. This looks at one piece, however many do.
+pub fn Frontier.meets(self, edge: Edge) -> Bool {
+  claim result == any x in edge.left..=edge.right { @spans(x) }
+
+  var onward = @pieces.iter().at_least(edge.left)
+  proof entries_are_in_order(@pieces, edge.left, onward.entries())
+  entry = onward.next() else return false
+  prove @spans(max(entry.value.left, edge.left))
+  entry.value.left <= edge.right
+}
+
 // The pieces that share a column with an edge, from left to right.
 fn Frontier.overlapping(self, edge: Edge) -> List<Edge> {
   claim skyline.is_ordered(result)
