@@ -141,11 +141,15 @@ fn add_grown_top(
   peak_y = clearance.vertical - shift - shape.top()
   margin = clearance.horizontal
   proof top_is_straight(shape)
-  if shape.top_right < shape.top_left {
+
+  // The two edges share no column, so that they needn't be merged.
+  if margin == 0 {
+    edges.push(top)
+  } else if shape.top_right < shape.top_left {
     edges.push(top.moved_right(-margin))
-    edges.push(level_edge(shape.right - margin, shape.right + margin, peak_y, source))
+    edges.push(level_edge(shape.right - margin + 1, shape.right + margin, peak_y, source))
   } else if shape.top_left < shape.top_right {
-    edges.push(level_edge(shape.left - margin, shape.left + margin, peak_y, source))
+    edges.push(level_edge(shape.left - margin, shape.left + margin - 1, peak_y, source))
     edges.push(top.moved_right(margin))
   } else {
     edges.push(level_edge(shape.left - margin, shape.right + margin, peak_y, source))

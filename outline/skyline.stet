@@ -18,7 +18,11 @@ pub fn of(edges: [Edge]) -> List<Edge> {
 
   decreases edges.size
 
-  if edges.size <= 1 { return copy edges }
+  if every i in 1..edges.size { edges[i - 1].right < edges[i].left } {
+    proof neighbors_give_order(edges)
+    return copy edges
+  }
+
   half = edges.size / 2
   merge(of(edges[..half]), of(edges[half..]))
 }
@@ -36,6 +40,7 @@ pub fn merge(first: [Edge], second: [Edge]) -> List<Edge> {
   }
 
   var merged = List<Edge>(), i = 0, j = 0
+  merged.reserve(first.size + second.size)
   var start = -last_column  // The columns before this one are done.
   while i < first.size or j < second.size {
     invariant is_split_at(first, i, start) and is_split_at(second, j, start)
@@ -59,9 +64,39 @@ pub fn merge(first: [Edge], second: [Edge]) -> List<Edge> {
     start = piece.right + 1
     if i < first.size and first[i].right < start { i += 1 }
     if j < second.size and second[j].right < start { j += 1 }
+
+    copy_until(second.get(j)?.left, first, edit i, edit start, edit merged)
+    copy_until(first.get(i)?.left, second, edit j, edit start, edit merged)
   }
 
   merged
+}
+
+// Copies the whole pieces that come next, up to the column where the other skyline resumes. Most
+// pieces have nothing to be compared with, and this is several times as fast for those.
+inline fn copy_until(
+  limit: Column?,
+  pieces: [Edge],
+  edit next: Int,
+  edit start: Int,
+  edit merged: List<Edge>,
+) {
+  proved require is_ordered(pieces), is_split_at(pieces, next, start)
+  proved require is_ordered(merged), every each in merged { each.right < start }
+  claim is_split_at(pieces, next, start) and old start <= start
+  claim start == old start or (start <= last_column + 1 and start <= (limit else start))
+  claim is_ordered(merged) and every each in merged { each.right < start }
+  claim old next <= next and identical(merged, old merged + pieces[old next..next])
+
+  while pieces.get(next) is some(piece)
+      and start <= piece.left
+      and piece.right < (limit else last_column + 1) {
+    decreases pieces.size - next
+
+    merged.push(piece)
+    start = piece.right + 1
+    next += 1
+  }
 }
 
 fn rest_of(edge: Edge, start: Column) -> Edge {
@@ -131,4 +166,12 @@ pub spec fn has(edges: [Edge], point: Point, source: Source) -> Bool {
 // The pieces before `next` end before column `start`, and the rest don't.
 spec fn is_split_at(pieces: [Edge], next: Int, start: Int) -> Bool {
   0 <= next <= pieces.size and every k in 0..pieces.size { (k < next) == (pieces[k].right < start) }
+}
+
+proof fn neighbors_give_order(edges: [Edge]) {
+  require every i in 1..edges.size { edges[i - 1].right < edges[i].left }
+  claim is_ordered(edges)
+  decreases edges.size
+
+  if edges.size > 1 { neighbors_give_order(edges[..edges.size - 1]) }
 }
