@@ -7,8 +7,11 @@ import ./edges { Column, Distance, Edge, Point, Source, drop_to_clear }
 import ./fractions { parts }
 import ./skyline
 
-// Each piece is kept under its right column.
-pub type Frontier { pieces: SortedMap<Int, Edge> }
+// Each piece is kept under its right column. The map moves its entries about as it changes, so a
+// large one is much faster if they're small.
+type Pieces = SortedMap<Int, Box<Edge>>
+
+pub type Frontier { pieces: Pieces }
   claim is_skyline(@pieces)
 
 // How far something has to move down to clear a frontier, and the two edges that then meet.
@@ -33,32 +36,58 @@ pub fn Frontier.add(edit self, bottoms: [Edge]) {
     }
   }
 
-  for bottom in bottoms { @add_edge(bottom) }
+  // Edges that follow on from each other go in together, which saves a search for each.
+  var start: Size = 0
+  while start < bottoms.size {
+    invariant every point: Point {
+      if (old self).covers(point) or skyline.covers(bottoms[..start], point) { @covers(point) }
+    }
+
+    decreases bottoms.size - start
+
+    end = run_end(bottoms, start)
+    @add_run(bottoms[start..end])
+    start = end
+  }
 }
 
-fn Frontier.add_edge(edit self, bottom: Edge) {
+// The first edge after `start` that doesn't begin in the column after the one before it ends.
+fn run_end(edges: [Edge], start: Size) -> Size {
+  proved require start < edges.size
+  claim start < result <= edges.size and skyline.is_ordered(edges[start..result])
+
+  var end = start + 1
+  while end < edges.size and edges[end].left == edges[end - 1].right + 1 { end += 1 }
+  proof skyline.neighbors_give_order(edges[start..end])
+  end
+}
+
+fn Frontier.add_run(edit self, run: [Edge]) {
+  proved require not run.is_empty(), skyline.is_ordered(run)
   claim every point: Point {
-    if (old self).covers(point) or bottom.covers(point) { @covers(point) }
+    if (old self).covers(point) or skyline.covers(run, point) { @covers(point) }
   }
 
   claim every point: Point, source: Source {
-    if @has(point, source) { (old self).has(point, source) or bottom.has(point, source) }
+    if @has(point, source) {
+      (old self).has(point, source) or skyline.has(run, point, source)
+    }
   }
 
-  touched = @overlapping(bottom)
+  touched = @overlapping(run[0].left, run[run.size - 1].right)
 
-  // The new edge goes first so that it wins ties. Otherwise the pieces that are level with it would
-  // stay, to be compared with every later edge too.
-  merged = skyline.merge([bottom], touched)
+  // The new edges go first so that they win ties. Otherwise the pieces that are level with them
+  // would stay, to be compared with every later edge too.
+  merged = skyline.merge(run, touched)
   remove_all(edit @pieces, touched)
 
-  // The new pieces only have columns that the old ones or `bottom` had, and those are now free.
+  // The new pieces only have columns that the old ones or the run had, and those are now free.
   prove every piece in merged {
     every other: Edge {
       if holds(@pieces, other) { not piece.overlaps(other) }
     }
   } by {
-    stays_apart(touched, bottom, merged, piece, other)
+    stays_apart(touched, run, merged, piece, other)
   }
 
   put_all(edit @pieces, merged)
@@ -82,7 +111,7 @@ fn Frontier.overlay_edge(edit self, bottom: Edge) {
       }
   }
 
-  touched = @overlapping(bottom)
+  touched = @overlapping(bottom.left, bottom.right)
   remove_all(edit @pieces, touched)
 
   // Only the first and the last of those pieces can stick out past the new edge.
@@ -97,7 +126,7 @@ fn Frontier.overlay_edge(edit self, bottom: Edge) {
   put_all(edit @pieces, [bottom])
 }
 
-fn remove_all(edit pieces: SortedMap<Int, Edge>, gone: [Edge]) {
+fn remove_all(edit pieces: Pieces, gone: [Edge]) {
   proved require is_skyline(pieces), every piece in gone { holds(pieces, piece) }
   claim is_skyline(pieces)
   claim every edge: Edge {
@@ -114,7 +143,7 @@ fn remove_all(edit pieces: SortedMap<Int, Edge>, gone: [Edge]) {
   }
 }
 
-fn put_all(edit pieces: SortedMap<Int, Edge>, added: [Edge]) {
+fn put_all(edit pieces: Pieces, added: [Edge]) {
   proved require is_skyline(pieces), skyline.is_ordered(added)
   proved require every piece in added {
     every other: Edge {
@@ -133,7 +162,7 @@ fn put_all(edit pieces: SortedMap<Int, Edge>, added: [Edge]) {
       holds(pieces, edge) == (holds(old pieces, edge) or added[..at].has(edge))
     }
 
-    _ = pieces.put(piece.right, piece)
+    _ = pieces.put(piece.right, Box.of(piece))
   }
 }
 
@@ -148,7 +177,7 @@ pub fn Frontier.landing(self, flipped_tops: [Edge]) -> Landing? {
 
   var furthest: Landing? = none
   for at, top in flipped_tops {
-    bottoms = @overlapping(top)
+    bottoms = @overlapping(top.left, top.right)
     for seen, bottom in bottoms {
       invariant every piece: Edge {
         every k in 0..at {
@@ -188,7 +217,7 @@ pub fn Frontier.landings(self, flipped_tops: [Edge]) -> List<Landing> {
 
   var found = List<Landing>()
   for at, top in flipped_tops {
-    bottoms = @overlapping(top)
+    bottoms = @overlapping(top.left, top.right)
     for seen, bottom in bottoms {
       invariant every piece: Edge {
         every k in 0..at {
@@ -227,7 +256,7 @@ pub fn Frontier.overhangs(self, edge: Edge) -> List<Edge> {
 
   var found = List<Edge>()
   var start: Int = edge.left  // The columns before this one are done.
-  for piece in @overlapping(edge) {
+  for piece in @overlapping(edge.left, edge.right) {
     invariant edge.left <= start and every point: Point {
       if point.x < start and edge.covers(point) and not @spans(point.x) {
         skyline.covers(found, point)
@@ -253,25 +282,26 @@ pub fn Frontier.meets(self, edge: Edge) -> Bool {
   entry.value.left <= edge.right
 }
 
-// The pieces that share a column with an edge, from left to right.
-fn Frontier.overlapping(self, edge: Edge) -> List<Edge> {
+// The pieces that have any of the columns from `left` to `right`, in order.
+fn Frontier.overlapping(self, left: Column, right: Column) -> List<Edge> {
   claim skyline.is_ordered(result)
-  claim every piece in result { holds(@pieces, piece) and piece.overlaps(edge) }
+  claim every piece in result {
+    holds(@pieces, piece) and piece.left <= right and left <= piece.right
+  }
+
   claim every piece: Edge {
-    if holds(@pieces, piece) and piece.overlaps(edge) { result.has(piece) }
+    if holds(@pieces, piece) and piece.left <= right and left <= piece.right { result.has(piece) }
   }
 
   var found = List<Edge>()
-  onward = @pieces.iter().at_least(edge.left)
+  onward = @pieces.iter().at_least(left)
   spec entries = onward.entries()
-  proof entries_are_in_order(@pieces, edge.left, entries)
+  proof entries_are_in_order(@pieces, left, entries)
   for entry in onward {
     invariant found.size <= entries.size and identical(_rest.entries(), entries[found.size..])
-    invariant every i in 0..found.size {
-      found[i] == entries[i].value and found[i].left <= edge.right
-    }
+    invariant every i in 0..found.size { found[i] == entries[i].value and found[i].left <= right }
 
-    if entry.value.left > edge.right { break }
+    if entry.value.left > right { break }
     found.push(entry.value)
   }
 
@@ -336,11 +366,9 @@ spec fn has_landing(landings: [Landing], bottom: Edge, flipped_top: Edge) -> Boo
   }
 }
 
-spec fn holds(pieces: SortedMap<Int, Edge>, piece: Edge) -> Bool {
-  pieces.get(piece.right) == piece
-}
+spec fn holds(pieces: Pieces, piece: Edge) -> Bool { pieces.get(piece.right) == piece }
 
-spec fn is_skyline(pieces: SortedMap<Int, Edge>) -> Bool {
+spec fn is_skyline(pieces: Pieces) -> Bool {
   pieces.is_valid()
     and (every key: Int {
       if pieces.get(key) is some(piece) { piece.right == key }
@@ -364,15 +392,15 @@ pub proof fn Frontier.columns_have_points(self) {
   }
 }
 
-proof fn stays_apart(touched: [Edge], bottom: Edge, merged: [Edge], piece: Edge, other: Edge) {
+proof fn stays_apart(touched: [Edge], run: [Edge], merged: [Edge], piece: Edge, other: Edge) {
   require every point: Point, source: Source {
     if skyline.has(merged, point, source) {
-      skyline.has(touched, point, source) or bottom.has(point, source)
+      skyline.has(touched, point, source) or skyline.has(run, point, source)
     }
   }
 
   claim if merged.has(piece) and piece.overlaps(other) {
-    bottom.overlaps(other) or any each in touched { each.overlaps(other) }
+    (any each in run { each.overlaps(other) }) or any each in touched { each.overlaps(other) }
   }
 
   x = max(piece.left, other.left)
@@ -382,7 +410,7 @@ proof fn stays_apart(touched: [Edge], bottom: Edge, merged: [Edge], piece: Edge,
 }
 
 // The entries from a key onward are the pieces that end there or later, from left to right.
-proof fn entries_are_in_order(pieces: SortedMap<Int, Edge>, key: Int, entries: [Entry<Int, Edge>]) {
+proof fn entries_are_in_order(pieces: Pieces, key: Int, entries: [Entry<Int, Box<Edge>>]) {
   require is_skyline(pieces), identical(entries, sorted.entries_from(pieces.entries(), key))
   require every entry in entries {
     entry.key >= key and sorted.has_entry(pieces.entries(), entry)

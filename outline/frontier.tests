@@ -1,12 +1,24 @@
 import ./samples { Sample, are_left_to_right, edge, edges_of, lowest, parts_per_unit }
 
+fn Frontier.edges(self) -> List<Edge> { @pieces.values().map(piece => piece.value) }
+
 test "a frontier keeps the lowest edge in every column" (samples: List<Sample>) {
   edges = edges_of(samples)
   var frontier = Frontier()
   frontier.add(edges)
-  pieces = frontier.pieces.values()
+  pieces = frontier.edges()
   expect are_left_to_right(pieces)
   for column in -13..=13 { expect lowest(pieces, column) == lowest(edges, column) }
+}
+
+test "a whole skyline is added as its edges would be" (placed: List<Sample>, more: List<Sample>) {
+  var frontier = Frontier()
+  frontier.add(edges_of(placed))
+  frontier.add(skyline.of(edges_of(more)))
+  expect are_left_to_right(frontier.edges())
+  for column in -13..=13 {
+    expect lowest(frontier.edges(), column) == lowest(edges_of(placed + more), column)
+  }
 }
 
 test "a landing is set by the worst column" (placed: List<Sample>, arriving: List<Sample>) {
@@ -59,7 +71,7 @@ test "overlaying keeps the latest edge in every column" (samples: List<Sample>) 
   edges = edges_of(samples)
   var frontier = Frontier()
   frontier.overlay(edges)
-  pieces = frontier.pieces.values()
+  pieces = frontier.edges()
   expect are_left_to_right(pieces)
   for column in -13..=13 {
     latest = edges.filter(each => each.left <= column <= each.right)

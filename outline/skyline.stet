@@ -168,7 +168,7 @@ spec fn is_split_at(pieces: [Edge], next: Int, start: Int) -> Bool {
   0 <= next <= pieces.size and every k in 0..pieces.size { (k < next) == (pieces[k].right < start) }
 }
 
-proof fn neighbors_give_order(edges: [Edge]) {
+pub proof fn neighbors_give_order(edges: [Edge]) {
   require every i in 1..edges.size { edges[i - 1].right < edges[i].left }
   claim is_ordered(edges)
   decreases edges.size
