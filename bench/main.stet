@@ -71,9 +71,9 @@ fn main() {
   time("100,000 wide marks on 100,000 slopes", labeled_ridge(edit rng, width / 2))
   time("100,000 marks in one pile on 100,000 slopes", one_deep_pile(edit rng))
 
-  // The slow case: each box is compared with all those within its clearance, but hides few of them.
-  tasks = List.filled_by(10_000, _ => Row { shapes: task(edit rng) })
-  time("10,000 rows of 2 boxes, with a clearance as wide as the page", tasks, Clearance {
+  // Every box is in the way of every other.
+  tasks = List.filled_by(500_000, _ => Row { shapes: task(edit rng) })
+  time("500,000 rows of 2 boxes, with a clearance as wide as the page", tasks, Clearance {
     vertical: 20,
     horizontal: width,
   })

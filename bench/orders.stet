@@ -26,9 +26,9 @@ data Chart {
   left: Drift,
   right: Drift,
   body: Body,
-  // The horizontal clearance is about the width of the rows or marks, divided by this.
-  narrowness: Int,
-  is_odd: Bool,
+  // Each row or mark ends just after it starts, and not where `right` says.
+  is_narrow: Bool,
+  horizontal: Int,
   // Gaps of weight 0 join the rows in groups of this size.
   group_size: Int,
   call: Call,
@@ -42,14 +42,14 @@ fn draw(edit rng: Rng) -> Chart {
     left: pick(edit rng, Drift.all),
     right: pick(edit rng, Drift.all),
     body: pick(edit rng, Body.all),
-    narrowness: pick(edit rng, [4, 20, 50]),
-    is_odd: rng.chance(0.5),
+    is_narrow: rng.chance(0.25),
+    horizontal: pick(edit rng, [16_000, 40_000, 200_000, 100_000_000]) + rng.below(2),
     group_size: pick(edit rng, [1, 2, 100, large]),
     call: pick(edit rng, Call.all),
   }
 }
 
-// It runs from -20 * count to 20 * count, and the rows or marks cover about the middle half.
+// It runs from -20 * count to 20 * count, and wide rows or marks cover about the middle half.
 fn Ground.row(self, count: Int) -> Row {
   lefts = List.filled_by(count, at => 40 * at - 20 * count)
   match self {
@@ -87,7 +87,8 @@ fn Chart.rows(self, count: Int) -> List<Row> {
 
   var rng = random.new(0)
   for at in 0..count {
-    (left, right) = (-@left.reach(edit rng, at, count), @right.reach(edit rng, at, count))
+    left = -@left.reach(edit rng, at, count)
+    right = if @is_narrow { left + 1 } else { @right.reach(edit rng, at, count) }
     row = Row { shapes: [], stretch: if at % @group_size == 0 { 1 } else { 0 } }
     mark = Mark { left, right, height: 10 }
     side: Side = if at % 2 == 0 { :above } else { :below }
@@ -125,8 +126,7 @@ fn Chart.is_linear(self) -> Bool {
 
   // This only counts the time on a processor, so a busy machine can't make a chart fail.
   limits = tasks.Limits { cpu: :total((Clock.monotonic() - start) * slowest_ratio + 300ms) }
-  horizontal = 20 * large / @narrowness + Int(@is_odd)
-  _ = tasks.isolated(limits, f: () => @call.run(many, horizontal)) catch stop {
+  _ = tasks.isolated(limits, f: () => @call.run(many, @horizontal)) catch stop {
     Console.print("{self}: {stop}")
     return false
   }
@@ -136,7 +136,7 @@ fn Chart.is_linear(self) -> Bool {
 
 fn main() -> u8 {
   var rng = random.new(1)
-  charts = List.filled_by(150, _ => draw(edit rng))
+  charts = List.filled_by(200, _ => draw(edit rng))
   stopped = charts.count(chart => not chart.is_linear())
   Console.print("{stopped} of {charts.size} charts were stopped")
   if stopped == 0 { 0 } else { 1 }
