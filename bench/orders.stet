@@ -134,10 +134,33 @@ fn Chart.is_linear(self) -> Bool {
   true
 }
 
+// Millions of slopes that are all on the outline, in rows that each start beside the one before.
+fn long_chart(direction: Int) -> List<Row> {
+  List.filled_by(1_000_000, row => Row {
+    shapes: List.filled_by(10, at => {
+      left = direction * 500 * row + 50 * at
+      Shape.slope(left, 0, left + 10, 5)
+    }),
+  })
+}
+
+// The drawn charts are too small to show what it costs to keep a huge outline in order.
+fn is_either_direction_linear() -> Bool {
+  start = Clock.monotonic()
+  _ = Call.packed.run(long_chart(1), 10)
+  limits = tasks.Limits { cpu: :total((Clock.monotonic() - start) * 3) }
+  _ = tasks.isolated(limits, f: () => Call.packed.run(long_chart(-1), 10)) catch stop {
+    Console.print("a long chart that grows leftward: {stop}")
+    return false
+  }
+
+  true
+}
+
 fn main() -> u8 {
   var rng = random.new(1)
   charts = List.filled_by(200, _ => draw(edit rng))
   stopped = charts.count(chart => not chart.is_linear())
   Console.print("{stopped} of {charts.size} charts were stopped")
-  if stopped == 0 { 0 } else { 1 }
+  if stopped == 0 and is_either_direction_linear() { 0 } else { 1 }
 }

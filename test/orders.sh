@@ -1,6 +1,6 @@
 #!/bin/sh
 # Checks that charts of many kinds and orders take about linear time, in an optimized build. They
-# take about 20 s in all, and each has a limit of its own.
+# take about 30 s and 2 GB in all, and each has a limit of its own.
 set -eu
 
 work=$(mktemp -d)
