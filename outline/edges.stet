@@ -165,9 +165,10 @@ spec fn Line.is_near(self, x: Int) -> Bool { @rise == 0 or @x <= x <= @x + @run 
 
 pub spec fn Edge.spans(self, x: Int) -> Bool { @left <= x <= @right }
 
-pub spec fn Edge.overlaps(self, other: Edge) -> Bool {
-  @left <= other.right and other.left <= @right
-}
+// Whether the edge has any of the columns from `left` to `right`.
+pub spec fn Edge.meets(self, left: Int, right: Int) -> Bool { @left <= right and left <= @right }
+
+pub spec fn Edge.overlaps(self, other: Edge) -> Bool { @meets(other.left, other.right) }
 
 // Its y is counted in parts, as `y_at` is.
 pub spec data Point { x: Int, y: Int }

@@ -1,18 +1,12 @@
 // The lower outline of all that has been placed so far. It's a skyline that grows a piece at a
-// time, so it's kept in a sorted map, where a change costs only as much as the pieces that it
-// touches.
+// time, and a change costs only as much as the pieces that it touches.
 
-import sorted { Entry, SortedMap }
 import ./edges { Column, Distance, Edge, Point, Source, drop_to_clear }
 import ./fractions { parts }
+import ./pieces { Pieces }
 import ./skyline
 
-// Each piece is kept under its right column. The map moves its entries about as it changes, so a
-// large one is much faster if they're small.
-type Pieces = SortedMap<Int, Box<Edge>>
-
 pub type Frontier { pieces: Pieces }
-  claim is_skyline(@pieces)
 
 // How far something has to move down to clear a frontier, and the two edges that then meet.
 pub data Landing { distance: Distance, column: Column, upper: Source, lower: Source }
@@ -21,7 +15,7 @@ pub fn Frontier.new() -> Frontier {
   claim every point: Point, source: Source { not result.has(point, source) }
   claim every x: Int { not result.spans(x) }
 
-  Frontier { pieces: SortedMap.new() }
+  Frontier { pieces: Pieces() }
 }
 
 // Takes in the lower outline of something that has been placed.
@@ -74,23 +68,14 @@ fn Frontier.add_run(edit self, run: [Edge]) {
     }
   }
 
-  touched = @overlapping(run[0].left, run[run.size - 1].right)
+  touched = @pieces.overlapping(run[0].left, run[run.size - 1].right)
 
   // The new edges go first so that they win ties. Otherwise the pieces that are level with them
   // would stay, to be compared with every later edge too.
   merged = skyline.merge(run, touched)
-  remove_all(edit @pieces, touched)
-
-  // The new pieces only have columns that the old ones or the run had, and those are now free.
-  prove every piece in merged {
-    every other: Edge {
-      if holds(@pieces, other) { not piece.overlaps(other) }
-    }
-  } by {
-    stays_apart(touched, run, merged, piece, other)
-  }
-
-  put_all(edit @pieces, merged)
+  proof @pieces.never_overlap()
+  proof merging_keeps_span(run, touched, merged)
+  @pieces.replace(merged)
 }
 
 // Takes in an outline that replaces whatever was in its columns, even if that was lower.
@@ -111,59 +96,21 @@ fn Frontier.overlay_edge(edit self, bottom: Edge) {
       }
   }
 
-  touched = @overlapping(bottom.left, bottom.right)
-  remove_all(edit @pieces, touched)
+  touched = @pieces.overlapping(bottom.left, bottom.right)
+  proof @pieces.never_overlap()
 
   // Only the first and the last of those pieces can stick out past the new edge.
+  var added = List<Edge>()
   if touched.first() is some(first) and first.left < bottom.left {
-    put_all(edit @pieces, [first.between(first.left, bottom.left - 1)])
+    added.push(first.between(first.left, bottom.left - 1))
   }
 
+  added.push(bottom)
   if touched.last() is some(last) and last.right > bottom.right {
-    put_all(edit @pieces, [last.between(bottom.right + 1, last.right)])
+    added.push(last.between(bottom.right + 1, last.right))
   }
 
-  put_all(edit @pieces, [bottom])
-}
-
-fn remove_all(edit pieces: Pieces, gone: [Edge]) {
-  proved require is_skyline(pieces), every piece in gone { holds(pieces, piece) }
-  claim is_skyline(pieces)
-  claim every edge: Edge {
-    holds(pieces, edge) == (holds(old pieces, edge) and not gone.has(edge))
-  }
-
-  for at, piece in gone {
-    invariant is_skyline(pieces)
-    invariant every edge: Edge {
-      holds(pieces, edge) == (holds(old pieces, edge) and not gone[..at].has(edge))
-    }
-
-    _ = pieces.remove(piece.right)
-  }
-}
-
-fn put_all(edit pieces: Pieces, added: [Edge]) {
-  proved require is_skyline(pieces), skyline.is_ordered(added)
-  proved require every piece in added {
-    every other: Edge {
-      if holds(pieces, other) { not piece.overlaps(other) }
-    }
-  }
-
-  claim is_skyline(pieces)
-  claim every edge: Edge {
-    holds(pieces, edge) == (holds(old pieces, edge) or added.has(edge))
-  }
-
-  for at, piece in added {
-    invariant is_skyline(pieces)
-    invariant every edge: Edge {
-      holds(pieces, edge) == (holds(old pieces, edge) or added[..at].has(edge))
-    }
-
-    _ = pieces.put(piece.right, Box.of(piece))
-  }
+  @pieces.replace(added)
 }
 
 // Where an upper outline, given upside down, first clears the frontier as it moves down. If it
@@ -177,11 +124,11 @@ pub fn Frontier.landing(self, flipped_tops: [Edge]) -> Landing? {
 
   var furthest: Landing? = none
   for at, top in flipped_tops {
-    bottoms = @overlapping(top.left, top.right)
+    bottoms = @pieces.overlapping(top.left, top.right)
     for seen, bottom in bottoms {
       invariant every piece: Edge {
         every k in 0..at {
-          if holds(@pieces, piece) { are_clear(piece, flipped_tops[k], furthest) }
+          if @pieces.holds(piece) { are_clear(piece, flipped_tops[k], furthest) }
         }
       }
 
@@ -217,11 +164,11 @@ pub fn Frontier.landings(self, flipped_tops: [Edge]) -> List<Landing> {
 
   var found = List<Landing>()
   for at, top in flipped_tops {
-    bottoms = @overlapping(top.left, top.right)
+    bottoms = @pieces.overlapping(top.left, top.right)
     for seen, bottom in bottoms {
       invariant every piece: Edge {
         every k in 0..at {
-          if holds(@pieces, piece) and piece.overlaps(flipped_tops[k]) {
+          if @pieces.holds(piece) and piece.overlaps(flipped_tops[k]) {
             has_landing(found, piece, flipped_tops[k])
           }
         }
@@ -256,7 +203,7 @@ pub fn Frontier.overhangs(self, edge: Edge) -> List<Edge> {
 
   var found = List<Edge>()
   var start: Int = edge.left  // The columns before this one are done.
-  for piece in @overlapping(edge.left, edge.right) {
+  for piece in @pieces.overlapping(edge.left, edge.right) {
     invariant edge.left <= start and every point: Point {
       if point.x < start and edge.covers(point) and not @spans(point.x) {
         skyline.covers(found, point)
@@ -271,58 +218,32 @@ pub fn Frontier.overhangs(self, edge: Edge) -> List<Edge> {
   found
 }
 
-// Whether any piece shares a column with an edge. This looks at one piece, however many do.
+// Whether the frontier has a piece in any of an edge's columns.
 pub fn Frontier.meets(self, edge: Edge) -> Bool {
   claim result == any x in edge.left..=edge.right { @spans(x) }
 
-  var onward = @pieces.iter().at_least(edge.left)
-  proof entries_are_in_order(@pieces, edge.left, onward.entries())
-  entry = onward.next() else return false
-  prove @spans(max(entry.value.left, edge.left))
-  entry.value.left <= edge.right
-}
-
-// The pieces that have any of the columns from `left` to `right`, in order.
-fn Frontier.overlapping(self, left: Column, right: Column) -> List<Edge> {
-  claim skyline.is_ordered(result)
-  claim every piece in result {
-    holds(@pieces, piece) and piece.left <= right and left <= piece.right
+  prove every piece: Edge {
+    if @pieces.holds(piece) and piece.overlaps(edge) { @spans(max(piece.left, edge.left)) }
   }
 
-  claim every piece: Edge {
-    if holds(@pieces, piece) and piece.left <= right and left <= piece.right { result.has(piece) }
-  }
-
-  var found = List<Edge>()
-  onward = @pieces.iter().at_least(left)
-  spec entries = onward.entries()
-  proof entries_are_in_order(@pieces, left, entries)
-  for entry in onward {
-    invariant found.size <= entries.size and identical(_rest.entries(), entries[found.size..])
-    invariant every i in 0..found.size { found[i] == entries[i].value and found[i].left <= right }
-
-    if entry.value.left > right { break }
-    found.push(entry.value)
-  }
-
-  found
+  @pieces.meet(edge.left, edge.right)
 }
 
 // The claims are written in terms of these definitions, which are never compiled.
 
 // Whether the frontier has a piece in a column.
 pub spec fn Frontier.spans(self, x: Int) -> Bool {
-  any piece: Edge { holds(@pieces, piece) and piece.spans(x) }
+  any piece: Edge { @pieces.holds(piece) and piece.spans(x) }
 }
 
 // Whether a point is on the frontier, or straight above it.
 pub spec fn Frontier.covers(self, point: Point) -> Bool {
-  any piece: Edge { holds(@pieces, piece) and piece.covers(point) }
+  any piece: Edge { @pieces.holds(piece) and piece.covers(point) }
 }
 
 // Whether a point is on the frontier, in a piece that's from `source`.
 pub spec fn Frontier.has(self, point: Point, source: Source) -> Bool {
-  any piece: Edge { holds(@pieces, piece) and piece.has(point, source) }
+  any piece: Edge { @pieces.holds(piece) and piece.has(point, source) }
 }
 
 // The frontier has the edges in their columns, and is as it was before in all the others.
@@ -366,18 +287,6 @@ spec fn has_landing(landings: [Landing], bottom: Edge, flipped_top: Edge) -> Boo
   }
 }
 
-spec fn holds(pieces: Pieces, piece: Edge) -> Bool { pieces.get(piece.right) == piece }
-
-spec fn is_skyline(pieces: Pieces) -> Bool {
-  pieces.is_valid()
-    and (every key: Int {
-      if pieces.get(key) is some(piece) { piece.right == key }
-    })
-    and every a: Edge, b: Edge {
-      if holds(pieces, a) and holds(pieces, b) and a.overlaps(b) { a == b }
-    }
-}
-
 pub proof fn Frontier.columns_have_points(self) {
   claim every x: Int {
     if @spans(x) {
@@ -385,51 +294,27 @@ pub proof fn Frontier.columns_have_points(self) {
     }
   } by {
     prove every piece: Edge {
-      if holds(@pieces, piece) and piece.spans(x) {
+      if @pieces.holds(piece) and piece.spans(x) {
         @has(piece.point_at(x), piece.source) and @covers(piece.point_at(x))
       }
     }
   }
 }
 
-proof fn stays_apart(touched: [Edge], run: [Edge], merged: [Edge], piece: Edge, other: Edge) {
+// A merged skyline starts and ends in columns that one of the two had.
+proof fn merging_keeps_span(run: [Edge], touched: [Edge], merged: [Edge]) {
+  require not run.is_empty(), skyline.covers(merged, run[0].point_at(run[0].left))
   require every point: Point, source: Source {
     if skyline.has(merged, point, source) {
-      skyline.has(touched, point, source) or skyline.has(run, point, source)
+      skyline.has(run, point, source) or skyline.has(touched, point, source)
     }
   }
 
-  claim if merged.has(piece) and piece.overlaps(other) {
-    (any each in run { each.overlaps(other) }) or any each in touched { each.overlaps(other) }
+  claim not merged.is_empty() and every x in [merged[0].left, merged[merged.size - 1].right] {
+    (any edge in run { edge.spans(x) }) or any edge in touched { edge.spans(x) }
   }
 
-  x = max(piece.left, other.left)
-  if merged.has(piece) and piece.overlaps(other) {
-    prove skyline.has(merged, piece.point_at(x), piece.source)
-  }
-}
-
-// The entries from a key onward are the pieces that end there or later, from left to right.
-proof fn entries_are_in_order(pieces: Pieces, key: Int, entries: [Entry<Int, Box<Edge>>]) {
-  require is_skyline(pieces), identical(entries, sorted.entries_from(pieces.entries(), key))
-  require every entry in entries {
-    entry.key >= key and sorted.has_entry(pieces.entries(), entry)
-  }
-
-  require every entry in pieces.entries() { entry.key < key or sorted.has_entry(entries, entry) }
-  claim every entry in entries { holds(pieces, entry.value) and entry.value.right >= key }
-  claim every j in 0..entries.size {
-    every i in 0..j { entries[i].value.right < entries[j].value.left }
-  }
-
-  claim every piece: Edge {
-    if holds(pieces, piece) and piece.right >= key {
-      any entry in entries { entry.value == piece }
-    }
-  }
-
-  pieces.is_ascending_when_valid()
-  unfold sorted.is_ascending(pieces.entries())
-  unfold sorted.entries_from(pieces.entries(), key)
-  prove every entry in pieces.entries() { pieces.get(entry.key) == entry.value }
+  (first, last) = (merged[0], merged[merged.size - 1])
+  prove skyline.has(merged, first.point_at(first.left), first.source)
+  prove skyline.has(merged, last.point_at(last.right), last.source)
 }

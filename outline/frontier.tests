@@ -1,6 +1,7 @@
+import ./edges { last_column }
 import ./samples { Sample, are_left_to_right, edge, edges_of, lowest, parts_per_unit }
 
-fn Frontier.edges(self) -> List<Edge> { @pieces.values().map(piece => piece.value) }
+fn Frontier.edges(self) -> List<Edge> { @pieces.overlapping(-last_column, last_column) }
 
 test "a frontier keeps the lowest edge in every column" (samples: List<Sample>) {
   edges = edges_of(samples)
@@ -46,14 +47,14 @@ test "what has been covered over is forgotten" {
   var frontier = Frontier()
   for n in 0..100 { frontier.add([edge(n, 0, n, 0, n)]) }
   frontier.add([edge(0, 1, 99, 1, 100)])
-  expect frontier.pieces.size == 1
+  expect frontier.edges().size == 1
 }
 
 test "an edge replaces the pieces that it's level with" {
   var frontier = Frontier()
   for n in 0..100 { frontier.add([edge(n, 0, n, 0, n)]) }
   frontier.add([edge(0, 0, 99, 0, 100)])
-  expect frontier.pieces.size == 1
+  expect frontier.edges().size == 1
 }
 
 test "an edge overhangs in just the empty columns" (placed: List<Sample>, arriving: Sample) {

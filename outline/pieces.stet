@@ -1,0 +1,293 @@
+// The pieces of a skyline that keeps changing, stored so that a change costs only as much as the
+// pieces that it touches.
+//
+// They're kept in short lists, called chunks, in a sorted map. With an entry for each piece, a map
+// of millions would take quadratic time to grow leftward, since it shifts its list of blocks.
+
+import sorted { Entry, SortedMap }
+import ./edges { Column, Edge, last_column }
+import ./skyline
+
+// A longer chunk is cut into ones of half this size.
+const longest_chunk = 32
+
+// A chunk has the pieces between the key before its own, and its own. None is empty.
+type Chunks = SortedMap<Int, List<Edge>>
+
+pub type Pieces { chunks: Chunks }
+  claim are_in_order(@chunks)
+
+pub fn Pieces.new() -> Pieces {
+  claim every piece: Edge { not result.holds(piece) }
+
+  Pieces { chunks: SortedMap.new() }
+}
+
+// The pieces that have any of the columns from `left` to `right`, in order.
+pub fn Pieces.overlapping(self, left: Column, right: Column) -> List<Edge> {
+  proved require left <= right
+  claim skyline.is_ordered(result)
+  claim every piece in result { @holds(piece) and piece.meets(left, right) }
+  claim every piece: Edge {
+    if @holds(piece) and piece.meets(left, right) { result.has(piece) }
+  }
+
+  var found = List<Edge>()
+  var start: Int = left  // The chunks whose keys are before this column are done.
+  while start <= right {
+    invariant left <= start and (start == left or @chunks.has(start - 1))
+    invariant skyline.is_ordered(found) and every piece in found {
+      @holds(piece) and piece.meets(left, right) and piece.right < start and left < start
+    }
+
+    invariant every piece: Edge {
+      if @holds(piece) and piece.meets(left, right) and piece.right < start { found.has(piece) }
+    }
+
+    decreases right + 1 - start
+
+    chunk = chunk_at(@chunks, start) else break
+    (first, end) = meeting_range(chunk.value, left, right)
+    found.extend(chunk.value[first..end])
+    start = chunk.key + 1
+  }
+
+  found
+}
+
+// Whether any piece has one of the columns from `left` to `right`. It's quick, however many do.
+pub fn Pieces.meet(self, left: Column, right: Column) -> Bool {
+  proved require left <= right
+  claim result == any piece: Edge { @holds(piece) and piece.meets(left, right) }
+
+  var start: Int = left
+  while start <= right {
+    invariant left <= start and (start == left or @chunks.has(start - 1))
+    invariant every piece: Edge {
+      if @holds(piece) and piece.meets(left, right) { piece.right >= start }
+    }
+
+    decreases right + 1 - start
+
+    chunk = chunk_at(@chunks, start) else break
+    (first, end) = meeting_range(chunk.value, left, right)
+    if first < end {
+      prove @holds(chunk.value[first])
+      return true
+    }
+
+    start = chunk.key + 1
+  }
+
+  false
+}
+
+// Puts in some pieces, in place of all that have a column from their first to their last.
+pub fn Pieces.replace(edit self, added: [Edge]) {
+  proved require not added.is_empty(), skyline.is_ordered(added)
+  claim every piece: Edge {
+    @holds(piece)
+      == (added.has(piece)
+        or ((old self).holds(piece)
+          and not piece.meets(added[0].left, added[added.size - 1].right)))
+  }
+
+  (left, right) = (added[0].left, added[added.size - 1].right)
+
+  // The chunks that end among those columns give them up, so that one chunk has them all.
+  var key = key_at(@chunks, left)
+  while key < right {
+    invariant are_in_order(@chunks) and is_key_at(@chunks, left, key)
+    invariant every piece: Edge {
+      piece.meets(left, right) or holds(@chunks, piece) == holds(old @chunks, piece)
+    }
+
+    invariant every piece: Edge {
+      if holds(@chunks, piece) { holds(old @chunks, piece) }
+    }
+
+    decreases right - key
+
+    end_before(edit @chunks, key, left)
+    key = key_at(@chunks, left)
+  }
+
+  chunk: [Edge] = @chunks.get(key) else []
+  (first, end) = meeting_range(chunk, left, right)
+  var changed = List<Edge>()
+  changed.reserve(first + added.size + chunk.size - end)
+  changed.extend(chunk[..first])
+  changed.extend(added)
+  changed.extend(chunk[end..])
+  store(edit @chunks, key, changed)
+}
+
+// The chunk that a column is in, or none if it's past them all.
+fn chunk_at(chunks: Chunks, column: Column) -> read Entry<Int, List<Edge>>? {
+  proved require are_in_order(chunks)
+  claim is_key_at(chunks, column, result?.key else last_column)
+  claim chunks.get(result?.key else last_column) == result?.value
+
+  var onward = chunks.iter().at_least(column)
+  proof entries_are_in_order(chunks, column, onward.entries())
+  onward.next()
+}
+
+// A chunk that's added after all the others takes every column that's left.
+fn key_at(chunks: Chunks, column: Column) -> Int {
+  proved require are_in_order(chunks)
+
+  chunk_at(chunks, column)?.key else last_column
+}
+
+// Where the pieces that have any of the columns from `left` to `right` start and end.
+fn meeting_range(pieces: [Edge], left: Column, right: Column) -> (Size, Size) {
+  proved require skyline.is_ordered(pieces), left <= right
+  claim result.0 <= result.1 <= pieces.size
+  claim every at in 0..pieces.size {
+    (at < result.0) == (pieces[at].right < left) and (at < result.1) == (pieces[at].left <= right)
+  }
+
+  (
+    pieces.partition_point(piece => piece.right < left),
+    pieces.partition_point(piece => piece.left <= right),
+  )
+}
+
+// Drops a chunk's pieces from a column on, and gives those columns to the next chunk.
+fn end_before(edit chunks: Chunks, key: Int, column: Column) {
+  proved require are_in_order(chunks), is_key_at(chunks, column, key), chunks.has(key)
+  claim are_in_order(chunks) and not chunks.has(key)
+  claim every other: Int {
+    if other >= column and other != key { chunks.has(other) == (old chunks).has(other) }
+  }
+
+  claim every piece: Edge {
+    holds(chunks, piece) == (holds(old chunks, piece) and not column <= piece.right <= key)
+  }
+
+  var chunk = chunks.remove(key) else return
+  prove every piece: Edge {
+    holds(chunks, piece) == holds_elsewhere(old chunks, key, piece)
+  }
+
+  chunk.truncate(meeting_range(chunk, column, column).0)
+  prove every piece: Edge {
+    chunk.has(piece) == (is_in(old chunks, key, piece) and piece.right < column)
+  }
+
+  if chunk.is_empty() { return }
+  prove chunk[0].left < column and not chunks.has(column - 1)
+  put_chunk(edit chunks, column - 1, chunk)
+}
+
+// Gives a chunk new pieces, and cuts it up if they're too many.
+fn store(edit chunks: Chunks, key: Int, take pieces: List<Edge>) {
+  proved require are_in_order(chunks), can_put(chunks, key, pieces)
+  claim are_in_order(chunks)
+  claim every piece: Edge {
+    holds(chunks, piece) == ((old pieces).has(piece) or holds_elsewhere(old chunks, key, piece))
+  }
+
+  var rest_key = key
+  while pieces.size > longest_chunk {
+    invariant are_in_order(chunks) and can_put(chunks, rest_key, pieces)
+    invariant every piece: Edge {
+      (pieces.has(piece) or holds_elsewhere(chunks, rest_key, piece))
+        == ((old pieces).has(piece) or holds_elsewhere(old chunks, key, piece))
+    }
+
+    decreases pieces.size
+
+    put_chunk(edit chunks, rest_key, pieces.split_off(pieces.size - longest_chunk / 2))
+    rest_key = pieces[pieces.size - 1].right
+    prove not chunks.has(rest_key)
+  }
+
+  put_chunk(edit chunks, rest_key, pieces)
+}
+
+fn put_chunk(edit chunks: Chunks, key: Int, take pieces: List<Edge>) {
+  proved require are_in_order(chunks), can_put(chunks, key, pieces)
+  claim are_in_order(chunks)
+  claim every other: Int {
+    chunks.get(other) == if other == key { some(old pieces) } else { (old chunks).get(other) }
+  }
+
+  claim every piece: Edge {
+    holds(chunks, piece) == ((old pieces).has(piece) or holds_elsewhere(old chunks, key, piece))
+  }
+
+  _ = chunks.put(key, pieces)
+  prove every piece in old pieces { is_in(chunks, key, piece) }
+}
+
+// The claims are written in terms of these definitions, which are never compiled.
+
+pub spec fn Pieces.holds(self, piece: Edge) -> Bool { holds(@chunks, piece) }
+
+spec fn holds(chunks: Chunks, piece: Edge) -> Bool {
+  any key: Int { is_in(chunks, key, piece) }
+}
+
+spec fn holds_elsewhere(chunks: Chunks, key: Int, piece: Edge) -> Bool {
+  any other: Int { other != key and is_in(chunks, other, piece) }
+}
+
+spec fn is_in(chunks: Chunks, key: Int, piece: Edge) -> Bool {
+  chunks.get(key) is some(chunk) and chunk.has(piece)
+}
+
+// The key is the first that isn't before the column, or is the last column if there's none.
+spec fn is_key_at(chunks: Chunks, column: Int, key: Int) -> Bool {
+  column <= key and (chunks.has(key) or key == last_column) and every other: Int {
+    if chunks.has(other) { other < column or key <= other }
+  }
+}
+
+spec fn are_in_order(chunks: Chunks) -> Bool {
+  chunks.is_valid() and every key: Int {
+    if chunks.get(key) is some(chunk) { key <= last_column and is_chunk(chunks, key, chunk) }
+  }
+}
+
+// The pieces are in order, and each is between this key and the one before it.
+spec fn is_chunk(chunks: Chunks, key: Int, pieces: [Edge]) -> Bool {
+  skyline.is_ordered(pieces) and every piece in pieces {
+    piece.right <= key and every other: Int {
+      if chunks.has(other) and other < key { other < piece.left }
+    }
+  }
+}
+
+// The chunks would still be in order with these pieces under this key.
+spec fn can_put(chunks: Chunks, key: Int, pieces: [Edge]) -> Bool {
+  key <= last_column and is_chunk(chunks, key, pieces) and every other: Int, piece: Edge {
+    if other > key and is_in(chunks, other, piece) { key < piece.left }
+  }
+}
+
+pub proof fn Pieces.never_overlap(self) {
+  claim every a: Edge, b: Edge {
+    if @holds(a) and @holds(b) and a.overlaps(b) { a == b }
+  }
+}
+
+// The entries from a key onward are the chunks that have that key or a later one, in order.
+proof fn entries_are_in_order(chunks: Chunks, key: Int, entries: [Entry<Int, List<Edge>>]) {
+  require chunks.is_valid(), identical(entries, sorted.entries_from(chunks.entries(), key))
+  require every entry in entries {
+    entry.key >= key and sorted.has_entry(chunks.entries(), entry)
+  }
+
+  require every entry in chunks.entries() { entry.key < key or sorted.has_entry(entries, entry) }
+  claim every entry in entries { chunks.get(entry.key) == entry.value }
+  claim every other: Int {
+    if chunks.has(other) and other >= key { entries.size > 0 and entries[0].key <= other }
+  }
+
+  chunks.is_ascending_when_valid()
+  unfold sorted.is_ascending(chunks.entries())
+  unfold sorted.entries_from(chunks.entries(), key)
+  prove every entry in chunks.entries() { chunks.get(entry.key) == entry.value }
+}
