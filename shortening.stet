@@ -62,7 +62,6 @@ fn shorten(
 
     end = group_end(rows, start)
     lift = room_above(frontier, rows, marks, extents, packed, baselines, end, clearance)
-    proof group_is_highest(rows, marks, extents, packed, baselines, end, lift, packed, clearance)
     prove every other: List<Int> {
       if are_allowed(rows, marks, extents, packed, other, clearance) {
         every row in start..end { packed[row] - lift <= other[row] }

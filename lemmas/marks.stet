@@ -93,7 +93,6 @@ proof fn grown_box_is_level(box: Shape, clearance: Clearance) {
         and (point.y != parts(box.bottom()) or box.side_has(point, :below, clearance))
     }
   } by {
-    box_is_level(box)
     prove box.top_at(max(box.left, min(point.x, box.right))) == parts(box.top_left)
   }
 }

@@ -33,10 +33,6 @@ pub fn Frontier.add(edit self, bottoms: [Edge]) {
   // Edges that follow on from each other go in together, which saves a search for each.
   var start: Size = 0
   while start < bottoms.size {
-    invariant every point: Point {
-      if (old self).covers(point) or skyline.covers(bottoms[..start], point) { @covers(point) }
-    }
-
     decreases bottoms.size - start
 
     end = run_end(bottoms, start)
@@ -52,7 +48,6 @@ fn run_end(edges: [Edge], start: Size) -> Size {
 
   var end = start + 1
   while end < edges.size and edges[end].left == edges[end - 1].right + 1 { end += 1 }
-  proof skyline.neighbors_give_order(edges[start..end])
   end
 }
 

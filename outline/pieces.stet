@@ -71,10 +71,7 @@ pub fn Pieces.meet(self, left: Column, right: Column) -> Bool {
 
     chunk = chunk_at(@chunks, start) else break
     (first, end) = meeting_range(chunk.value, left, right)
-    if first < end {
-      prove @holds(chunk.value[first])
-      return true
-    }
+    if first < end { return true }
 
     start = chunk.key + 1
   }
@@ -129,7 +126,6 @@ fn chunk_at(chunks: Chunks, column: Column) -> read Entry<Int, List<Edge>>? {
   claim chunks.get(result?.key else last_column) == result?.value
 
   var onward = chunks.iter().at_least(column)
-  proof entries_are_in_order(chunks, column, onward.entries())
   onward.next()
 }
 
@@ -271,23 +267,4 @@ pub proof fn Pieces.never_overlap(self) {
   claim every a: Edge, b: Edge {
     if @holds(a) and @holds(b) and a.overlaps(b) { a == b }
   }
-}
-
-// The entries from a key onward are the chunks that have that key or a later one, in order.
-proof fn entries_are_in_order(chunks: Chunks, key: Int, entries: [Entry<Int, List<Edge>>]) {
-  require chunks.is_valid(), identical(entries, sorted.entries_from(chunks.entries(), key))
-  require every entry in entries {
-    entry.key >= key and sorted.has_entry(chunks.entries(), entry)
-  }
-
-  require every entry in chunks.entries() { entry.key < key or sorted.has_entry(entries, entry) }
-  claim every entry in entries { chunks.get(entry.key) == entry.value }
-  claim every other: Int {
-    if chunks.has(other) and other >= key { entries.size > 0 and entries[0].key <= other }
-  }
-
-  chunks.is_ascending_when_valid()
-  unfold sorted.is_ascending(chunks.entries())
-  unfold sorted.entries_from(chunks.entries(), key)
-  prove every entry in chunks.entries() { chunks.get(entry.key) == entry.value }
 }

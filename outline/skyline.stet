@@ -18,10 +18,7 @@ pub fn of(edges: [Edge]) -> List<Edge> {
 
   decreases edges.size
 
-  if every i in 1..edges.size { edges[i - 1].right < edges[i].left } {
-    proof neighbors_give_order(edges)
-    return copy edges
-  }
+  if every i in 1..edges.size { edges[i - 1].right < edges[i].left } { return copy edges }
 
   half = edges.size / 2
   merge(of(edges[..half]), of(edges[half..]))
@@ -166,12 +163,4 @@ pub spec fn has(edges: [Edge], point: Point, source: Source) -> Bool {
 // The pieces before `next` end before column `start`, and the rest don't.
 spec fn is_split_at(pieces: [Edge], next: Int, start: Int) -> Bool {
   0 <= next <= pieces.size and every k in 0..pieces.size { (k < next) == (pieces[k].right < start) }
-}
-
-pub proof fn neighbors_give_order(edges: [Edge]) {
-  require every i in 1..edges.size { edges[i - 1].right < edges[i].left }
-  claim is_ordered(edges)
-  decreases edges.size
-
-  if edges.size > 1 { neighbors_give_order(edges[..edges.size - 1]) }
 }
