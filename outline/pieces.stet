@@ -14,8 +14,12 @@ const longest_chunk = 32
 // A chunk has the pieces between the key before its own, and its own. None is empty.
 type Chunks = SortedMap<Int, List<Edge>>
 
-pub type Pieces { chunks: Chunks }
+// No piece is past `last_right`. Things often come from left to right, and then need no search.
+pub type Pieces { chunks: Chunks, last_right: Int = -last_column }
   claim are_in_order(@chunks)
+  claim every piece: Edge {
+    if holds(@chunks, piece) { piece.right <= @last_right }
+  }
 
 pub fn Pieces.new() -> Pieces {
   claim every piece: Edge { not result.holds(piece) }
@@ -34,7 +38,7 @@ pub fn Pieces.overlapping(self, left: Column, right: Column) -> List<Edge> {
 
   var found = List<Edge>()
   var start: Int = left  // The chunks whose keys are before this column are done.
-  while start <= right {
+  while start <= min(right, @last_right) {
     invariant left <= start and (start == left or @chunks.has(start - 1))
     invariant skyline.is_ordered(found) and every piece in found {
       @holds(piece) and piece.meets(left, right) and piece.right < start and left < start
@@ -61,7 +65,7 @@ pub fn Pieces.meet(self, left: Column, right: Column) -> Bool {
   claim result == any piece: Edge { @holds(piece) and piece.meets(left, right) }
 
   var start: Int = left
-  while start <= right {
+  while start <= min(right, @last_right) {
     invariant left <= start and (start == left or @chunks.has(start - 1))
     invariant every piece: Edge {
       if @holds(piece) and piece.meets(left, right) { piece.right >= start }
@@ -80,13 +84,13 @@ pub fn Pieces.meet(self, left: Column, right: Column) -> Bool {
 }
 
 // Puts in some pieces, in place of all that have a column from their first to their last.
-pub fn Pieces.replace(edit self, added: [Edge]) {
+pub fn Pieces.replace(edit self, take added: List<Edge>) {
+  spec new = old added
   proved require not added.is_empty(), skyline.is_ordered(added)
   claim every piece: Edge {
     @holds(piece)
-      == (added.has(piece)
-        or ((old self).holds(piece)
-          and not piece.meets(added[0].left, added[added.size - 1].right)))
+      == (new.has(piece)
+        or ((old self).holds(piece) and not piece.meets(new[0].left, new[new.size - 1].right)))
   }
 
   (left, right) = (added[0].left, added[added.size - 1].right)
@@ -109,14 +113,11 @@ pub fn Pieces.replace(edit self, added: [Edge]) {
     key = key_at(@chunks, left)
   }
 
-  chunk: [Edge] = @chunks.get(key) else []
+  var chunk = take_chunk(edit @chunks, key)
   (first, end) = meeting_range(chunk, left, right)
-  var changed = List<Edge>()
-  changed.reserve(first + added.size + chunk.size - end)
-  changed.extend(chunk[..first])
-  changed.extend(added)
-  changed.extend(chunk[end..])
-  store(edit @chunks, key, changed)
+  chunk.replace_range(first, end, added)
+  store(edit @chunks, key, chunk)
+  @last_right = max(@last_right, right)
 }
 
 // The chunk that a column is in, or none if it's past them all.
@@ -144,10 +145,12 @@ fn meeting_range(pieces: [Edge], left: Column, right: Column) -> (Size, Size) {
     (at < result.0) == (pieces[at].right < left) and (at < result.1) == (pieces[at].left <= right)
   }
 
-  (
-    pieces.partition_point(piece => piece.right < left),
-    pieces.partition_point(piece => piece.left <= right),
-  )
+  // Sorted input keeps arriving at one end.
+  if pieces.is_empty() or right < pieces[0].left { return (0, 0) }
+  if pieces[pieces.size - 1].right < left { return (pieces.size, pieces.size) }
+
+  first = pieces.partition_point(piece => piece.right < left)
+  (first, pieces.partition_point(piece => piece.left <= right))
 }
 
 // Drops a chunk's pieces from a column on, and gives those columns to the next chunk.
@@ -177,6 +180,17 @@ fn end_before(edit chunks: Chunks, key: Int, column: Column) {
   put_chunk(edit chunks, column - 1, chunk)
 }
 
+// Leaves an empty chunk under the key, which is quicker than removing it and putting it back.
+fn take_chunk(edit chunks: Chunks, key: Int) -> List<Edge> {
+  proved require are_in_order(chunks), chunks.has(key) or key == last_column
+  claim are_in_order(chunks) and result == ((old chunks).get(key) else [])
+  claim every other: Int {
+    if other != key { chunks.get(other) == (old chunks).get(other) }
+  }
+
+  chunks.put(key, []) else []
+}
+
 // Gives a chunk new pieces, and cuts it up if they're too many.
 fn store(edit chunks: Chunks, key: Int, take pieces: List<Edge>) {
   proved require are_in_order(chunks), can_put(chunks, key, pieces)
@@ -200,6 +214,7 @@ fn store(edit chunks: Chunks, key: Int, take pieces: List<Edge>) {
     prove not chunks.has(rest_key)
   }
 
+  if rest_key != key { pieces.shrink_to_fit() }
   put_chunk(edit chunks, rest_key, pieces)
 }
 
