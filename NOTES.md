@@ -1,7 +1,6 @@
 # Notes
 ## Open questions
-1. What should happen to a mark whose distance is too small for it? The ticket puts a mark "at that distance", but there it may run into its row or an earlier mark, which rule 3 forbids. For now rule 3 wins: that mark goes just as far out as it has to, and so leaves the line. The others stay at their distances, and nothing is refused. The whole line could move out with it instead.
-2. Should distances change the order in which marks of equal priority are settled? For now they don't. So if a second verse is listed before the first, the first is pushed outside it, though there's room at its own distance. Listing the nearer line first, or giving it a higher priority, avoids that.
+None.
 
 ## Rules that must always hold
 1. In every layout, shapes and marks of different rows keep their clearance, even when the rows aren't neighbors.
@@ -16,10 +15,13 @@
 10. A page is laid out as if there were no other rows, so rules 1 to 6 hold of it, and it never overruns its height. A closing page that's left short isn't stretched.
 11. Rows are refused pages only if no way of breaking them fits, and never take more pages than they have to. Of the ways with that many, the one with the least sum of squared spares is taken, and then the one with the most rows on the earliest pages.
 12. A mark has the same place in its row's drawing whether the rows are packed, fitted or paged.
-13. Programs that give no distances work as they did before marks could have one, with the same answers and speed.
+13. Programs that give no distances get the same answers as before marks could have one, at the same speed.
+14. Large inputs don't take quadratic time, whatever the order of their rows and marks. Only very many rows to a page may be slow, or a horizontal clearance far wider than the rows or marks, though today that isn't.
 
 ## Other rules
 - Boxes that only touch don't sit side by side, even with a clearance of 0. So labels from 0 to 10, 10 to 20 and 20 to 30 form a staircase, even if they have the same distance.
+- A mark with no room at its distance goes out alone, just as far as it has to. The rest of its line stays, and nothing is refused.
+- Distances don't change the order in which marks are settled. So a first verse that's listed after the second, with the same priority, is pushed outside it.
 - `distance` is a field of `Mark` like the others. So a printed mark shows it, and a pattern that takes a mark apart has to name it or end with `..`.
 - In `stack`, the first row is the anchor. The others pack up against it, and the finished stack is moved as a whole until its highest point is at y = 0.
 - A row can't pass through another, even to reach empty space behind it. Wherever two rows are in each other's way, all of the later one is below all of the earlier one.
