@@ -45,6 +45,8 @@ All numbers are whole, and slopes are compared exactly, so choose a unit as fine
 
 Where a row's peak rises above an earlier row, the tightest gaps needn't make the shortest page. So if the packed rows are too tall, `stack_to_height` starts from the *shortest layout* instead. There, each row is as high as it can be with nothing above y = 0, and keeps its order, its minimum distance and its clearance. A gap of weight 0 is exactly as wide as in `stack`, and any other may be wider or narrower. If even that's too tall, the call fails with `TooTall { needed, available }`, where `needed` is the least height that it would accept, unless that's more than you can ask for.
 
+Since a gap of weight 0 is as wide as packing makes it, removing a row can widen one, and so make a chart that fitted too tall. If rows come and go, give such gaps a weight of 1 and the others a far larger one, or catch `TooTall` and ask for its `needed`.
+
 Both functions return a `Layout`:
 
 | Field | What it is |
@@ -54,7 +56,7 @@ Both functions return a `Layout`:
 | `limits[i]` | What stops row `i + 1` from packing any closer: `:min_distance`, or `:contact(Contact { upper_row, upper, lower, x })`. That names a shape or mark of each row, and the x on the upper one. The upper row needn't be the neighbor. The limits are always those of `stack`, even where the rows have since been moved. |
 | `height` | The height of everything, including the baselines. |
 
-A million slopes or boxes take about a second, whether they're in 2 rows or 500,000. On one 4-core machine, runs took from 0.4 to 1.5 s, and up to 2.7 s while it was overloaded. 100,000 marks on 100,000 slopes take less, even if they're all in one pile. The slow case is many rows or marks with a horizontal clearance far wider than they are, since each is compared with all of the outline within that distance. With a clearance as wide as the page, 10,000 rows of small boxes take about a second, and 40,000 take 20 s. bench/main.stet times these on your machine.
+`stack` has no slow case. Its time grows about in line with the size of the input, whatever the order of the rows and marks, and however narrow or wide the horizontal clearance is. On one 4-core machine, a million slopes or boxes took from 0.4 to 1.5 s, whether they were in 2 rows or 500,000, and about 2 s as a million scattered rows. 100,000 marks on 100,000 slopes take less than a second, even if they're all in one pile, and a million scattered marks take about 6 s. bench/main.stet and bench/clearances.stet time such inputs on your machine.
 
 Fitting or refusing rows that are too tall when they're packed takes about twice as long as `stack`, which bench/fitting.stet times. With millions of very tall rows of one box each, fitting took up to five times as long.
 
@@ -95,6 +97,8 @@ A distance is a `Length`. It runs from the row's baseline, outward on the mark's
 - Keep its marks more than the horizontal clearance apart. Marks that touch are in each other's way.
 - With several verses, list the nearest first, or give it the highest priority.
 
+A mark with no distance, such as a dot, lands outside the lyrics if it's settled after a syllable that's in its way. To keep it next to the staff, list it before the syllables, or give it a higher priority.
+
 Marks with distances take about as long as those without. A line of 100,000 takes about 0.1 s, which bench/distances.stet times.
 
 ## Pages
@@ -131,15 +135,15 @@ fn main() {
 | `Page { start, end, layout }` | The page has `rows[start..end]`, which leaves out row `end`. Its layout is of those rows alone, so `layout.baselines[0]` is row `start`'s, and its limits count rows from there too. |
 | `PageTooTall { first_row, last_row, needed, available }` | The failure, if no way of breaking the rows fits. `first_row` is the latest row that may start a page with all the rows before it on pages that fit. Forbidden breaks tie it to the rows up to and including `last_row`. Those need a height of `needed`, and their page would have `available`. |
 
+To keep two rows together, as for a piano's staves, give the second both `break_before: :forbidden` and `stretch: 0`. With only the first they're still stretched apart, and with only the second a page may end between them.
+
 A page's layout is what `stack_to_height` gives for its rows at its height. So its first row's minimum distance and weight aren't used, and rows on other pages hold nothing back. A closing page that's left short isn't stretched: it has the packed layout if that fits, and otherwise the shortest one.
 
 A page's *need* is the least height that `stack_to_height` accepts for its rows, and its *spare* is its height less that. Of the ways to break the rows that obey their settings and fit, the call takes those with the fewest pages. Of those, it takes the ones with the least sum of squared spares, where a closing page that's left short counts as 0. If several remain, it takes the one with the most rows on the first page, then on the second, and so on. No rows give no pages.
 
-1,000 staves of 100 shapes and 100 marks each, about ten to a page, take about half a second. The shapes are compared once to choose the breaks and once to lay the pages out, and the rest of the time grows with the size of the input times the number of rows that fit on a page. So there are two slow cases:
-- With very many rows to a page, that product is quadratic. 100,000 one-box rows take about a second at 1,000 to a page, and a minute if they all fit on one. If you don't want any breaks, use `stack`.
-- Laying out a page has `stack`'s slow case of a very wide horizontal clearance, among that page's own rows, and so does settling a row's marks.
+1,000 staves of 100 shapes and 100 marks each, about ten to a page, take about half a second. The shapes are compared once to choose the breaks and once to lay the pages out, and the rest of the time grows with the size of the input times the number of rows that fit on a page.
 
-bench/paging.stet times these on your machine, with smaller pages.
+So the package's one slow case is very many rows to a page, where that product is quadratic. 100,000 one-box rows take a second or two at 1,000 to a page, and a minute or more if they all fit on one. If you don't want any breaks, use `stack`. bench/paging.stet times these on your machine, with smaller pages.
 
 ## What's proved
 These hold unless a call panics. The claims are on the public functions, and rules.stet and page_rules.stet define their terms. Two things are *in each other's way* where their x differ by the horizontal clearance or less, so things that touch always are.
@@ -189,7 +193,7 @@ Every call ends, and no index, sum or division in the package can fail. It has o
 - Marks, baselines and weights stay within the limits above. Only more than 100 million rows and marks can break those, or far-out mark boxes that you pass back in as shapes.
 
 ## What's only tested
-- Large inputs don't take quadratic time, unless a horizontal clearance is very wide. Nor does paging, unless very many rows fit on a page. test/large.sh, test/piles.sh, test/fitting.sh, test/paging.sh and test/distances.sh only catch a gross slowdown.
+- Large inputs don't take quadratic time, unless very many rows fit on a page. test/orders.sh draws 200 charts, with rows and marks in many orders and clearances from narrow to very wide, and compares each one's time with that of a small one. It and the other timing scripts in test/ only catch a gross slowdown.
 - The three examples above print what they say, in a project of their own. The demo and the texts of `TooTall` and `PageTooTall` are only tested too.
 
 As a check on the claims themselves, the tests compare thousands of random scenes with a plain version that tries every pair of shapes, including scenes that use the whole range of coordinates. It finds the shortest layout by moving rows down until none breaks a rule, and the best pages by trying every way of breaking the rows.

@@ -1,6 +1,6 @@
 #!/bin/sh
 # Runs sorted bars and piles with a narrow horizontal clearance, in an optimized build, and checks
-# their answers. They take about 10 s in all, and many minutes if they're quadratic.
+# their answers. They take about 5 s in all, and many minutes if they're quadratic.
 set -eu
 
 work=$(mktemp -d)

@@ -68,6 +68,15 @@ test "a later mark is settled outside one that has a distance" {
   expect places(row, roomy) == [(30, 35), (37, 42)]
 }
 
+test "a dot lands outside the lyrics unless it's settled first" {
+  shapes: List<Shape> = [Shape.box(0, 0, 100, 32)]
+  (syllable, dot) = (below(10, 25, 10, 60), below(15, 18, 3, none))
+  expect places(Row { shapes, marks: [syllable, dot] }) == [(60, 70), (70, 73)]
+  expect places(Row { shapes, marks: [dot, syllable] }) == [(32, 35), (60, 70)]
+  expect places(Row { shapes, marks: [syllable, Mark { ..dot, priority: 1 }] })
+    == [(60, 70), (32, 35)]
+}
+
 test "a mark at its distance limits a gap, and stays there when the rows are fitted" {
   rows = [square([below(0, 10, 5, 30)]), square([])]
   spacing = Spacing { between_rows: Clearance(2) }

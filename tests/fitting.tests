@@ -77,6 +77,13 @@ test "a gap of weight 0 neither widens nor narrows to make the rows fit" {
   ) fails TooTall { needed: 55, available: 54 }
 }
 
+test "removing a row can make a chart too tall, unless its gaps have some weight" {
+  rows: List<Row> = [hanging(), standing(), Row { ..footer(), stretch: 0 }]
+  expect fitted([Row { shapes: [Shape.box(50, 0, 60, 5)] }] + rows, 35) == [0, 0, 25, 30]
+  expect stack_to_height(rows, touching, 35) fails TooTall { needed: 55, available: 35 }
+  expect fitted([hanging(), Row { ..standing(), stretch: 1000 }, footer()], 35) == [0, 20, 30]
+}
+
 test "a row is held down by a later one that's joined to it" {
   rows = [
     hanging(),

@@ -99,6 +99,14 @@ test "a gap of weight 0 doesn't forbid a break" {
     == [([0, 10], 20), ([0, 10], 20)]
 }
 
+test "two rows are kept together by a forbidden break and a weight of 0" {
+  tied = Row { ..square(), break_before: :forbidden }
+  expect drawn([square(), tied], Paper { height: 100 }) == [([0, 90], 100)]
+
+  pair: List<Row> = [square(), Row { ..tied, stretch: 0 }]
+  expect drawn(pair + pair + pair, Paper { height: 50 }) == [([0, 10, 30, 40], 50), ([0, 10], 20)]
+}
+
 test "a page ends early if the next one only fits with another row" {
   rows = [
     square(),
