@@ -181,7 +181,7 @@ These hold unless a call panics. The claims are on the public functions, and rul
 Every call ends, and no index, sum or division in the package can fail. It has one panic of its own, for rows that are too large: a mark or a baseline more than 2^60 out, or weights that add up to 2^63. That never happens with up to 100 million rows and marks in all, and any number of shapes from `Shape.box` and `Shape.slope`.
 
 ### Where the proofs stop
-- They assume that Stet's own libraries, such as its sort and its SortedMap, do as they claim. `stet add` counts two calls of `panic`: the one above, and SortedMap's at 2^48 entries.
+- They assume that Stet's own libraries, such as its sort and its SortedMap, do as they claim. `stet add` counts two calls of `panic`: the one above, and SortedMap's at 2^48 entries. It also counts five loops that may not end, since it doesn't try the claims that prove they do.
 - They say nothing of time, or of running out of memory or stack.
 - After `stack`, it's the gaps that are as small as they can be, and not the height.
 - Empty space behind something doesn't count as room. A row has to be below all of an earlier row that's in its way, so a layout in which one passes through another doesn't count as one that fits. In the same way, a mark goes outside every shape and earlier mark that's in its way, even if the space at its distance is empty. So marks aren't always in the order of their distances.

@@ -30,6 +30,7 @@ pub fn Pieces.new() -> Pieces {
 // The pieces that have any of the columns from `left` to `right`, in order.
 pub fn Pieces.overlapping(self, left: Column, right: Column) -> List<Edge> {
   proved require left <= right
+  claim terminates
   claim skyline.is_ordered(result)
   claim every piece in result { @holds(piece) and piece.meets(left, right) }
   claim every piece: Edge {
@@ -62,6 +63,7 @@ pub fn Pieces.overlapping(self, left: Column, right: Column) -> List<Edge> {
 // Whether any piece has one of the columns from `left` to `right`. It's quick, however many do.
 pub fn Pieces.meet(self, left: Column, right: Column) -> Bool {
   proved require left <= right
+  claim terminates
   claim result == any piece: Edge { @holds(piece) and piece.meets(left, right) }
 
   var start: Int = left
@@ -87,6 +89,7 @@ pub fn Pieces.meet(self, left: Column, right: Column) -> Bool {
 pub fn Pieces.replace(edit self, take added: List<Edge>) {
   spec new = old added
   proved require not added.is_empty(), skyline.is_ordered(added)
+  claim terminates
   claim every piece: Edge {
     @holds(piece)
       == (new.has(piece)

@@ -27,6 +27,7 @@ pub fn of(edges: [Edge]) -> List<Edge> {
 // The skyline of two skylines together. Where they run level with each other, it has the first.
 pub fn merge(first: [Edge], second: [Edge]) -> List<Edge> {
   proved require is_ordered(first), is_ordered(second)
+  claim terminates
   claim is_ordered(result)
   claim every point: Point {
     if covers(first, point) or covers(second, point) { covers(result, point) }
