@@ -127,7 +127,7 @@ test "a distance that's out of range is a panic, like any other length" {
   expect is_refused(each(-1, 2_000_000_001))
 }
 
-// The rest are where a mark can't be at its distance without breaking rule 3 of NOTES.md.
+// In the rest, a mark at its distance wouldn't be outside its row and the marks that go before it.
 
 test "a mark goes past a distance that's too small for its row, and the others stay" {
   expect places(staff(51), roomy) == [(52, 62), (51, 61), (51, 65)]
