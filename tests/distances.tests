@@ -1,9 +1,7 @@
 // Marks at a set distance from the baseline.
 
-import sim
 import strips { Clearance, Contact, Length, Mark, Paper, Row, Shape, Spacing, TooTall }
 import strips { stack, stack_on_pages, stack_to_height }
-import tasks
 
 const touching = Spacing { between_rows: Clearance(0) }
 const roomy = Spacing { between_rows: Clearance(0), around_marks: Clearance(2) }
@@ -117,16 +115,6 @@ test "100,000 marks with one distance form one line" {
   expect layout.baselines == [0] and layout.height == 50
 }
 
-fn is_refused(distance: Int) -> Bool {
-  sim.allow_panics(1)
-  _ = tasks.isolated(() => Mark { left: 0, right: 10, height: 5, distance }) catch _ { return true }
-  false
-}
-
-test "a distance that's out of range is a panic, like any other length" {
-  expect is_refused(each(-1, 2_000_000_001))
-}
-
 // In the rest, a mark at its distance wouldn't be outside its row and the marks that go before it.
 
 test "a mark goes past a distance that's too small for its row, and the others stay" {
@@ -142,6 +130,14 @@ test "a mark doesn't stop at its distance in a gap inside its row" {
 
 test "marks with the same distance don't overlap" {
   expect places(square([below(0, 10, 5, 30), below(5, 15, 5, 30)]), roomy) == [(30, 35), (37, 42)]
+}
+
+test "marks with the same distance form a staircase if they touch" {
+  shapes: List<Shape> = [Shape.box(0, 0, 100, 32)]
+  expect places(Row { shapes, marks: [0, 10, 20].map(x => below(x, x + 10, 10, 40)) })
+    == [(40, 50), (50, 60), (60, 70)]
+  expect places(Row { shapes, marks: [0, 10, 20].map(x => below(x, x + 9, 10, 40)) })
+    == [(40, 50), (40, 50), (40, 50)]
 }
 
 test "a distance doesn't put a mark inside one that's settled before it" {

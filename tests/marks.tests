@@ -55,6 +55,27 @@ test "a mark follows its row across the baseline" {
   expect tops(row) == [119]
 }
 
+test "a mark follows a shape that's just within an odd horizontal clearance, and no further" {
+  odd = Spacing {
+    between_rows: Clearance(0),
+    around_marks: Clearance { vertical: 2, horizontal: 3 },
+  }
+
+  for (left, top, baseline, height) in [(13, 13, 0, 30), (14, -5, 5, 35)] {
+    row = Row { shapes: [Shape.box(0, 20, 10, 30)], marks: [Mark { left, right: 20, height: 5 }] }
+    layout = stack([row], odd)
+    expect layout.marks == [[Shape.box(left, top, 20, top + 5)]]
+    expect layout.baselines == [baseline] and layout.height == height
+  }
+}
+
+test "a mark may have no width" {
+  row = Row { shapes: [], marks: [Mark { left: 10, right: 10, height: 5 }] }
+  layout = stack([row], Spacing { between_rows: Clearance(0) })
+  expect layout.marks == [[Shape.box(10, -5, 10, 0)]]
+  expect layout.baselines == [5] and layout.height == 5
+}
+
 test "a mark with nothing in its way rests against the baseline" {
   marks = [mark(200, 220, :above), mark(300, 320, :below)]
   expect tops(Row { shapes: band(), marks, baseline: 100 }) == [90, 100]

@@ -1,7 +1,7 @@
 // Breaking rows into pages.
 
 import strips { Break, Clearance, Contact, Mark, Page, PageTooTall, Paper, Row, Shape, Spacing }
-import strips { stack, stack_on_pages, stack_to_height }
+import strips { TooTall, stack, stack_on_pages, stack_to_height }
 
 const touching = Spacing { between_rows: Clearance(0) }
 
@@ -92,6 +92,25 @@ test "a page is laid out as if there were no others" {
   expect pages[0].layout.limits is [:min_distance]
   expect pages[1].layout.limits is [:contact(Contact { upper_row: 0, .. })]
   expect pages[1].layout.marks[0] == [Shape.box(0, -6, 10, 0)]
+}
+
+test "rows share a page if they're just beyond the horizontal clearance" {
+  rows = [0, 17].map(x => Row { shapes: [Shape.box(x, 0, x + 10, 30)] })
+  narrow = Spacing { between_rows: Clearance { vertical: 2, horizontal: 6 } }
+  expect drawn(rows, Paper { height: 40 }, narrow) == [([0, 10], 40)]
+
+  wide = Spacing { between_rows: Clearance { vertical: 2, horizontal: 7 } }
+  expect drawn(rows, Paper { height: 40 }, wide) == [([0], 30), ([0], 30)]
+  expect stack_to_height(rows, wide, 40) fails TooTall { needed: 62, available: 40 }
+}
+
+test "a row with no shapes takes no room, whether it's packed or paged" {
+  spacing = Spacing { between_rows: Clearance(5) }
+  rows = [square(), Row { shapes: [] }, square()]
+  layout = stack(rows, spacing)
+  expect layout.baselines == [0, 0, 15] and layout.height == 25
+  expect layout.limits is [:min_distance, :contact(Contact { upper_row: 0, .. })]
+  expect drawn(rows, Paper { height: 10 }, spacing) == [([0, 0], 10), ([0], 10)]
 }
 
 test "a gap of weight 0 doesn't forbid a break" {

@@ -72,6 +72,47 @@ test "a slope is met at its lowest point within the horizontal clearance" {
   expect layout.limits[0] is :contact(Contact { x: 40, .. })
 }
 
+test "an odd horizontal clearance reaches equally far to either side" {
+  rising = [
+    Row { shapes: [Shape.slope(0, 50, 100, 0)] },
+    Row { shapes: [Shape.box(60, 0, 70, 10)] },
+  ]
+  falling = [
+    Row { shapes: [Shape.slope(0, 0, 100, 50)] },
+    Row { shapes: [Shape.box(30, 0, 40, 10)] },
+  ]
+  for (rows, x) in [(rising, 53), (falling, 47)] {
+    layout = stack(rows, spacing(2, 7))
+    expect layout.baselines == [0, 26] and layout.height == 50
+    expect layout.limits
+      == [:contact(Contact { upper_row: 0, upper: :shape(0), lower: :shape(0), x })]
+  }
+}
+
+test "the widest clearance reaches across the whole range of coordinates" {
+  far = 1_000_000_000
+  rows = [-far, far].map(x => Row { shapes: [Shape.box(x, 0, x, 10)] })
+  widest = stack(rows, spacing(2, 2 * far))
+  expect widest.baselines == [0, 12] and widest.height == 22
+  expect widest.limits is [:contact(Contact { x: -1_000_000_000, .. })]
+
+  narrower = stack(rows, spacing(2, 2 * far - 1))
+  expect narrower.baselines == [0, 0] and narrower.height == 10
+  expect narrower.limits is [:min_distance]
+}
+
+test "a row of many shapes is still met on both sides of a row that hides its middle" {
+  comb = Row { shapes: List.filled_by(100, i => Shape.box(10 * i, 0, 10 * i + 5, i + 1)) }
+  boxes = [Shape.box(200, 0, 700, 10), Shape.box(190, -60, 195, 0), Shape.box(710, -20, 715, 0)]
+  layout = stack([comb] + boxes.map(box => Row { shapes: [box] }), spacing(0))
+  expect layout.baselines == [0, 71, 80, 92] and layout.height == 100
+  expect layout.limits is [
+    :contact(Contact { upper_row: 0, upper: :shape(70), .. }),
+    :contact(Contact { upper_row: 0, upper: :shape(19), .. }),
+    :contact(Contact { upper_row: 0, upper: :shape(71), .. }),
+  ]
+}
+
 test "rows that never meet stay in order" {
   rows = [
     Row { shapes: [Shape.box(0, 0, 1, 9)] },
