@@ -161,17 +161,13 @@ fn Hull.add(edit self, box: Shape, side: Side, clearance: Clearance) {
 
   claim every point: Point, outline: Side {
     if @has(point, outline) {
-      (old self).has(point, outline) or box.side_has(point, outline, clearance)
+      (old self).has(point, outline) or box.facing(outline).grown_bottom_has(point, clearance, 0)
     }
   }
 
-  proof box_is_level(box)
-  proof grown_box_is_level(box, clearance)
   source = Source { row: 0, index: 0 }
-  margin = clearance.of_bottoms().horizontal
-  (left, right) = (box.left - margin, box.right + margin)
-  top = level_edge(left, right, -box.top(), source)
-  bottom = level_edge(left, right, box.bottom(), source)
+  top = grown_box_bottom(box.flipped(), source, clearance)
+  bottom = grown_box_bottom(box, source, clearance)
   match side {
     :above => {
       @lower.add(@upper.overhangs(bottom))
@@ -205,7 +201,7 @@ fn Hull.settle(
         inner_y(result, mark.side) == baseline
           and (not is_supported or @is_aside_from(result, clearance))
       } by {
-    passing_is_aside(self, mark, result, clearance)
+    passing_is_aside(self, result, mark.side, clearance)
   }
 
   claim is_supported or is_beyond(result, mark.side, baseline)
@@ -231,14 +227,14 @@ fn hang(
   clearance: Clearance,
 ) -> Shape {
   claim mark.is_placed_as(result)
-  claim clears(result, :below, outline, clearance)
+  claim result.is_under(outline, clearance, 0)
   claim (any point: Point, source: Source {
-    outline.has(point, source) and is_held_by(result, :below, point, clearance)
+    outline.has(point, source) and result.is_stopped_by(point, clearance, 0)
   })
     or if mark.distance is some(distance) {
       result.top_left == baseline + distance
     } else {
-      result.top_left == baseline and (not is_supported or passes(mark, outline, clearance))
+      result.top_left == baseline and (not is_supported or result.passes(outline, clearance))
     }
 
   claim is_supported or result.top_left >= baseline

@@ -93,7 +93,7 @@ fn contact_of(
     upper_row,
     upper,
     lower: part_at(landing.lower, rows),
-    x: shape.lowest_near(landing.column, clearance.of_bottoms().horizontal),
+    x: shape.lowest_near(landing.column, clearance),
   }
 }
 

@@ -51,14 +51,15 @@ fn land_on_each(
 ) -> List<Landing> {
   claim are_landings_of(result, shapes, frontier, clearance)
 
-  tops = upper_skyline(shapes, row, clearance.of_tops())
+  tops = upper_skyline(shapes, row, clearance)
   prove every shape in shapes {
     every column: Int, x: Int {
-      if shape.spans(x) and clearance.of_tops().joins(x, column) {
-        top = Point { x: column, y: parts(clearance.vertical) - shape.top_at(x) }
-        shape.flipped_zone_has(top, clearance.of_tops(), 0) and skyline.covers(tops, top)
+      if shape.spans(x) and clearance.top_margin().joins(x, column) {
+        skyline.covers(tops, Point { x: column, y: parts(clearance.vertical) - shape.top_at(x) })
       }
     }
+  } by {
+    tops_are_grown(shape, clearance, 0)
   }
 
   frontier.landings(tops)

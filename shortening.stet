@@ -171,7 +171,7 @@ fn group_skyline(
 
     solids = rows[index].shapes + marks[index]
     shift = packed[index] - rows[index].baseline
-    tops.append(upper_skyline(solids, index, clearance.of_tops(), shift))
+    tops.append(upper_skyline(solids, index, clearance, shift))
   }
 
   skyline.of(tops)

@@ -36,6 +36,7 @@ part lemmas/needs
 part lemmas/packing
 part lemmas/pages
 part lemmas/profiles
+part lemmas/shapes
 part lemmas/shortening
 part lemmas/sides
 part lemmas/sizes

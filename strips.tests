@@ -4,7 +4,7 @@ import tasks
 import ./outline/samples { Sample, lowest, parts_per_unit }
 import ./tests/scenes { Scene, ragged_scene, random_scene }
 
-type Margin = Int where 0 <= it <= 4
+type Narrow = Int where 0 <= it <= 8
 
 fn slopes_of(samples: [Sample]) -> List<Shape> {
   samples.map(each => Shape.slope(each.x1, each.y1, each.x2, each.y2, thickness: 2))
@@ -18,10 +18,14 @@ test "the lower skyline follows the bottoms" {
   expect lowest(outline, 9) is none
 }
 
-test "the upper skyline has the highest top that's near" (samples: List<Sample>, margin: Margin) {
+test "the upper skyline has the highest top that's near" (
+  samples: List<Sample>,
+  horizontal: Narrow,
+) {
+  margin = horizontal.ceil_div(2)
   shapes = slopes_of(samples)
   exact = lower_skyline(shapes.map(shape => shape.flipped()), 0, Clearance(0))
-  grown = upper_skyline(shapes, 0, Clearance { vertical: 3, horizontal: margin })
+  grown = upper_skyline(shapes, 0, Clearance { vertical: 3, horizontal })
   for x in -17..=17 {
     nearby = List.filled_by(2 * margin + 1, step => x - margin + step)
     highest = nearby.filter_map(column => lowest(exact, column)).max()

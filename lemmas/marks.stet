@@ -2,41 +2,29 @@
 
 part of strips
 
+// The shape as one side's outline has it, so that this side is its bottom.
+spec fn Shape.facing(self, side: Side) -> Shape {
+  if side is :above { @flipped() } else { self }
+}
+
+spec fn Hull.outline(self, side: Side) -> Frontier {
+  if side is :above { @upper } else { @lower }
+}
+
 // No part of the grown shape sticks out of either outline.
 spec fn Hull.encloses(self, shape: Shape, clearance: Clearance) -> Bool {
-  every x: Int, column: Int {
-    if shape.spans(x) and clearance.of_bottoms().joins(x, column) {
-      @upper.covers(Point { x: column, y: -shape.top_at(x) })
-        and @lower.covers(Point { x: column, y: shape.bottom_at(x) })
-    }
-  }
+  shape.flipped().is_hidden_by(@upper, clearance, 0) and shape.is_hidden_by(@lower, clearance, 0)
 }
 
-// Whether a point is on the outline of one side. The upper one is upside down.
 spec fn Hull.has(self, point: Point, side: Side) -> Bool {
-  any source: Source {
-    match side {
-      :above => @upper.has(point, source)
-      :below => @lower.has(point, source)
-    }
-  }
-}
-
-// Whether a point is on the shape's grown top, upside down, or on its grown bottom.
-spec fn Shape.side_has(self, point: Point, side: Side, clearance: Clearance) -> Bool {
-  any x: Int {
-    @spans(x) and clearance.of_bottoms().joins(x, point.x) and match side {
-      :above => point.y == -@top_at(x)
-      :below => point.y == @bottom_at(x)
-    }
-  }
+  any source: Source { @outline(side).has(point, source) }
 }
 
 // Every point of either outline is on one of the shapes.
 spec fn Hull.is_made_of(self, shapes: [Shape], clearance: Clearance) -> Bool {
   every point: Point, side: Side {
     if @has(point, side) {
-      any shape in shapes { shape.side_has(point, side, clearance) }
+      any shape in shapes { shape.facing(side).grown_bottom_has(point, clearance, 0) }
     }
   }
 }
@@ -44,7 +32,7 @@ spec fn Hull.is_made_of(self, shapes: [Shape], clearance: Clearance) -> Bool {
 // Wherever the outline of the box's own side has something, the other one is already past the box.
 spec fn Hull.is_behind(self, box: Shape, side: Side, clearance: Clearance) -> Bool {
   every x: Int, column: Int {
-    if box.spans(x) and clearance.of_bottoms().joins(x, column) {
+    if box.spans(x) and clearance.bottom_margin().joins(x, column) {
       match side {
         :above =>
           not @upper.spans(column) or @lower.covers(Point { x: column, y: box.bottom_at(x) })
@@ -73,7 +61,7 @@ proof fn outside_is_in_front(
 
   // Whatever shares a grown column with the box is in its way, so the box is outside it.
   prove every point: Point, x: Int {
-    if hull.has(point, side) and box.spans(x) and clearance.of_bottoms().joins(x, point.x) {
+    if hull.has(point, side) and box.spans(x) and clearance.bottom_margin().joins(x, point.x) {
       match side {
         :above => hull.lower.covers(Point { x: point.x, y: box.bottom_at(x) })
         :below => hull.upper.covers(Point { x: point.x, y: -box.top_at(x) })
@@ -82,34 +70,7 @@ proof fn outside_is_in_front(
   }
 }
 
-proof fn grown_box_is_level(box: Shape, clearance: Clearance) {
-  spec margin = clearance.of_bottoms().horizontal
-
-  require box.top_left == box.top_right
-
-  claim every point: Point {
-    if box.left - margin <= point.x <= box.right + margin {
-      (point.y != parts(-box.top()) or box.side_has(point, :above, clearance))
-        and (point.y != parts(box.bottom()) or box.side_has(point, :below, clearance))
-    }
-  } by {
-    prove box.top_at(max(box.left, min(point.x, box.right))) == parts(box.top_left)
-  }
-}
-
-// The box keeps its clearance from every point of its side's outline.
-spec fn clears(box: Shape, side: Side, outline: Frontier, clearance: Clearance) -> Bool {
-  every point: Point, x: Int {
-    if outline.covers(point) and box.spans(x) and clearance.of_tops().joins(point.x, x) {
-      match side {
-        :above => point.y + parts(clearance.vertical) <= -box.bottom_at(x)
-        :below => point.y + parts(clearance.vertical) <= box.top_at(x)
-      }
-    }
-  }
-}
-
-// A box that clears its side's outline is outside every shape within the hull.
+// A box that's clear of its side's outline is outside every shape within the hull.
 proof fn enclosed_is_cleared(
   hull: Hull,
   shape: Shape,
@@ -117,37 +78,16 @@ proof fn enclosed_is_cleared(
   side: Side,
   clearance: Clearance,
 ) {
-  require hull.encloses(shape, clearance)
-  require clears(box, side, if side is :above { hull.upper } else { hull.lower }, clearance)
+  require hull.encloses(shape, clearance),
+    box.facing(side).is_under(hull.outline(side), clearance, 0)
   claim is_outside(box, side, shape, clearance)
 
-  prove every shape_x: Int, box_x: Int {
-    if shape.spans(shape_x) and box.spans(box_x) and clearance.joins(shape_x, box_x) {
-      match side {
-        :above => box.bottom_at(box_x) + parts(clearance.vertical) <= shape.top_at(shape_x)
-        :below => shape.bottom_at(shape_x) + parts(clearance.vertical) <= box.top_at(box_x)
-      }
-    }
-  } by {
-    spec column = clearance.meeting_column(shape_x, box_x)
-    prove hull.upper.covers(Point { x: column, y: -shape.top_at(shape_x) })
-      and hull.lower.covers(Point { x: column, y: shape.bottom_at(shape_x) })
-  }
-}
-
-// If the box moved inward by 1, it would be too close to this point of its side's outline.
-spec fn is_held_by(box: Shape, side: Side, point: Point, clearance: Clearance) -> Bool {
-  any x: Int {
-    box.spans(x) and clearance.of_tops().joins(point.x, x) and match side {
-      :above => point.y + parts(clearance.vertical) > -box.bottom_at(x) - parts(1)
-      :below => point.y + parts(clearance.vertical) > box.top_at(x) - parts(1)
-    }
-  }
+  hidden_is_cleared(hull.outline(side), shape.facing(side), 0, box.facing(side), 0, clearance)
 }
 
 spec fn Hull.holds(self, box: Shape, side: Side, clearance: Clearance) -> Bool {
   any point: Point {
-    @has(point, side) and is_held_by(box, side, point, clearance)
+    @has(point, side) and box.facing(side).is_stopped_by(point, clearance, 0)
   }
 }
 
@@ -176,31 +116,22 @@ spec fn Hull.is_aside_from(self, box: Shape, clearance: Clearance) -> Bool {
   }
 }
 
-// No point of the outline is in the mark's way.
-spec fn passes(mark: Mark, outline: Frontier, clearance: Clearance) -> Bool {
-  every point: Point, x: Int {
-    if outline.covers(point) and mark.left <= x <= mark.right {
-      not clearance.of_tops().joins(point.x, x)
-    }
-  }
-}
-
-// A mark that passes either outline passes every shape within them.
-proof fn passing_is_aside(hull: Hull, mark: Mark, box: Shape, clearance: Clearance) {
-  require mark.is_placed_as(box)
+// A box that passes its side's outline passes every shape within the hull.
+proof fn passing_is_aside(hull: Hull, box: Shape, side: Side, clearance: Clearance) {
   claim every shape: Shape {
-    if hull.encloses(shape, clearance)
-        and (passes(mark, hull.upper, clearance) or passes(mark, hull.lower, clearance)) {
+    if hull.encloses(shape, clearance) and box.facing(side).passes(hull.outline(side), clearance) {
       are_aside(box, shape, clearance)
     }
   } by {
     // These are the two columns that are nearest each other.
-    spec shape_x = max(shape.left, min(mark.left, shape.right))
-    spec mark_x = max(mark.left, min(shape_x, mark.right))
-    spec column = clearance.meeting_column(shape_x, mark_x)
-    prove hull.upper.covers(Point { x: column, y: -shape.top_at(shape_x) })
-      and hull.lower.covers(Point { x: column, y: shape.bottom_at(shape_x) })
-    prove not clearance.joins(shape_x, mark_x)
+    spec shape_x = max(shape.left, min(box.left, shape.right))
+    spec box_x = max(box.left, min(shape_x, box.right))
+    spec column = clearance.meeting_column(shape_x, box_x)
+    prove shape.facing(side).spans(shape_x) and box.facing(side).spans(box_x)
+    prove shape.facing(side).is_hidden_by(hull.outline(side), clearance, 0)
+    prove hull.outline(side).covers(Point { x: column, y: shape.facing(side).bottom_at(shape_x) })
+    prove not clearance.top_margin().joins(box_x, column)
+    prove not clearance.joins(shape_x, box_x)
   }
 }
 

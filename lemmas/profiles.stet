@@ -102,25 +102,6 @@ spec fn Profile.allows(self, baselines: [Int], index: Int, baseline: Int) -> Boo
   }
 }
 
-spec fn are_grown_bottoms_of(
-  edges: [Edge],
-  shapes: [Shape],
-  row: Int,
-  clearance: Clearance,
-) -> Bool {
-  skyline.is_ordered(edges)
-    and (every shape in shapes {
-      every point: Point {
-        if shape.grown_bottom_has(point, clearance, 0) { skyline.covers(edges, point) }
-      }
-    })
-    and every point: Point, source: Source {
-      if skyline.has(edges, point, source) {
-        source.row == row and any shape in shapes { shape.grown_bottom_has(point, clearance, 0) }
-      }
-    }
-}
-
 // In each column, the frontier has the grown bottom of the latest of the first `count` rows that
 // has one there.
 spec fn has_latest_bottoms(
@@ -167,7 +148,9 @@ spec fn are_landings_of(
 ) -> Bool {
   (every shape in shapes {
     every point: Point, source: Source, x: Int {
-      if frontier.has(point, source) and shape.spans(x) and clearance.of_tops().joins(x, point.x) {
+      if frontier.has(point, source)
+          and shape.spans(x)
+          and clearance.top_margin().joins(x, point.x) {
         any landing in landings {
           landing.upper == source
             and point.y + parts(clearance.vertical) <= shape.top_at(x) + parts(landing.distance)
@@ -177,11 +160,9 @@ spec fn are_landings_of(
   })
     and every landing in landings {
       any shape in shapes {
-        any point: Point, x: Int {
+        any point: Point {
           frontier.has(point, landing.upper)
-            and shape.spans(x)
-            and clearance.of_tops().joins(x, point.x)
-            and point.y + parts(clearance.vertical) > shape.top_at(x) + parts(landing.distance - 1)
+            and shape.is_stopped_by(point, clearance, landing.distance)
         }
       }
     }
@@ -197,7 +178,8 @@ proof fn latest_bottoms_are_kept(
   clearance: Clearance,
 ) {
   require row < rows.size, has_latest_bottoms(before, rows, marks, row, clearance)
-  require are_grown_bottoms_of(bottoms, solids_of(rows, marks, row), row, clearance)
+  require skyline.is_ordered(bottoms),
+    traces_bottoms(bottoms, solids_of(rows, marks, row), row, clearance, 0)
   require after.is_overlaid(before, bottoms)
   claim has_latest_bottoms(after, rows, marks, row + 1, clearance)
 
@@ -269,7 +251,7 @@ proof fn landings_hold_under(
         point = Point { x: clearance.meeting_column(upper_x, lower_x), y: upper.bottom_at(upper_x) }
 
         upper.grown_bottom_has(point, clearance, 0)
-          and clearance.of_tops().joins(lower_x, point.x)
+          and clearance.top_margin().joins(lower_x, point.x)
           and supersedes(frontier, point, earlier)
       }
     }

@@ -199,27 +199,16 @@ spec fn are_tops_of(
   has_every_row(rows, marks, packed)
     and 0 <= start <= end <= rows.size
     and (every row in start..end {
-      covers_tops(tops, solids_of(rows, marks, row), packed[row] - rows[row].baseline, clearance)
+      covers_tops(tops, solids_of(rows, marks, row), clearance, packed[row] - rows[row].baseline)
     })
     and every point: Point, source: Source {
       if skyline.has(tops, point, source) {
         start <= source.row < end
           and source.index < solids_of(rows, marks, source.row).size
-          and solids_of(rows, marks, source.row)[source.index].flipped_zone_has(
-            point,
-            clearance.of_tops(),
-            packed[source.row] - rows[source.row].baseline,
-          )
+          and solids_of(rows, marks, source.row)[source.index]
+            .grown_top_has(point, clearance, packed[source.row] - rows[source.row].baseline)
       }
     }
-}
-
-spec fn covers_tops(tops: [Edge], shapes: [Shape], shift: Int, clearance: Clearance) -> Bool {
-  every shape in shapes {
-    every point: Point {
-      if shape.flipped_zone_has(point, clearance.of_tops(), shift) { skyline.covers(tops, point) }
-    }
-  }
 }
 
 // Two rows are clear of each other if the outlines that they're behind are.
@@ -233,8 +222,8 @@ proof fn outlines_keep_clear(
   lift: Int,
   clearance: Clearance,
 ) {
-  require hides(frontier, uppers, upper_shift, clearance),
-    covers_tops(tops, lowers, lower_shift, clearance)
+  require every upper in uppers { upper.is_hidden_by(frontier, clearance, upper_shift) }
+  require covers_tops(tops, lowers, clearance, lower_shift)
   require every bottom: Point, top: Point {
     if frontier.covers(bottom) and skyline.covers(tops, top) and bottom.x == top.x {
       bottom.y + top.y <= parts(-lift)
@@ -243,18 +232,11 @@ proof fn outlines_keep_clear(
 
   claim all_keep_clear(uppers, lowers, lower_shift - lift - upper_shift, clearance)
 
-  prove every lower in lowers {
-    every upper_x: Int, lower_x: Int {
-      if lower.spans(lower_x) and clearance.joins(upper_x, lower_x) {
-        top = Point {
-          x: clearance.meeting_column(upper_x, lower_x),
-          y: parts(clearance.vertical - lower_shift) - lower.top_at(lower_x),
-        }
-
-        lower.flipped_zone_has(top, clearance.of_tops(), lower_shift) and skyline.covers(tops, top)
-      }
-    }
+  prove every lower in lowers { lower.is_under(frontier, clearance, lower_shift - lift) } by {
+    tops_are_grown(lower, clearance, lower_shift)
   }
+
+  all_hidden_are_cleared(frontier, uppers, upper_shift, lowers, lower_shift - lift, clearance)
 }
 
 // The two rows that a landing names would be too close with 1 less.

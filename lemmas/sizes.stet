@@ -39,7 +39,7 @@ proof fn hull_is_within(hull: Hull, shapes: [Shape], limit: Int, clearance: Clea
 
   prove every shape in shapes {
     every point: Point, side: Side {
-      if shape.is_within(limit) and shape.side_has(point, side, clearance) {
+      if shape.is_within(limit) and shape.facing(side).grown_bottom_has(point, clearance, 0) {
         -parts(limit) <= point.y <= parts(limit)
       }
     }
