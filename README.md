@@ -56,9 +56,9 @@ Both functions return a `Layout`:
 | `limits[i]` | What stops row `i + 1` from packing any closer: `:min_distance`, or `:contact(Contact { upper_row, upper, lower, x })`. That names a shape or mark of each row, and the x on the upper one. The upper row needn't be the neighbor. The limits are always those of `stack`, even where the rows have since been moved. |
 | `height` | The height of everything, including the baselines. |
 
-`stack` has no slow case. Its time grows about in line with the size of the input, whatever the order of the rows and marks, and however narrow or wide the horizontal clearance is. On one 4-core machine, a million slopes or boxes took from 0.4 to 1.5 s, whether they were in 2 rows or 500,000, and about 2 s as a million scattered rows. 100,000 marks on 100,000 slopes take less than a second, even if they're all in one pile, and a million scattered marks take about 6 s. bench/main.stet and bench/clearances.stet time such inputs on your machine.
+`stack` has no slow case. Its time grows about in line with the size of the input, whatever the order of the rows and marks, and however narrow or wide the horizontal clearance is. On one 4-core machine, a million slopes or boxes took from 0.4 to 1.5 s, whether they were in 2 rows or 500,000, and about 2 s as a million scattered rows. 100,000 marks on 100,000 slopes take less than a second, even if they're all in one pile, and a million scattered marks take about 6 s. bench/calls/packing.stet and bench/varied/clearances.stet time such inputs on your machine.
 
-Fitting or refusing rows that are too tall when they're packed takes about twice as long as `stack`, which bench/fitting.stet times. With millions of very tall rows of one box each, fitting took up to five times as long.
+Fitting or refusing rows that are too tall when they're packed takes about twice as long as `stack`, which bench/calls/fitting.stet times. With millions of very tall rows of one box each, fitting took up to five times as long.
 
 ## Lining marks up
 Give marks the same `distance` to put them in one straight line, as for lyrics.
@@ -99,7 +99,7 @@ A distance is a `Length`. It runs from the row's baseline, outward on the mark's
 
 A mark with no distance, such as a dot, lands outside the lyrics if it's settled after a syllable that's in its way. To keep it next to the staff, list it before the syllables, or give it a higher priority.
 
-Marks with distances take about as long as those without. A line of 100,000 takes about 0.1 s, which bench/distances.stet times.
+Marks with distances take about as long as those without. A line of 100,000 takes about 0.1 s, which bench/varied/distances.stet times.
 
 ## Pages
 `stack_on_pages(rows, spacing, paper)` breaks the rows into pages, and lays each one out.
@@ -143,7 +143,7 @@ A page's *need* is the least height that `stack_to_height` accepts for its rows,
 
 1,000 staves of 100 shapes and 100 marks each, about ten to a page, take about half a second. The shapes are compared once to choose the breaks and once to lay the pages out, and the rest of the time grows with the size of the input times the number of rows that fit on a page.
 
-So the package's one slow case is very many rows to a page, where that product is quadratic. 100,000 one-box rows take a second or two at 1,000 to a page, and a minute or more if they all fit on one. If you don't want any breaks, use `stack`. bench/paging.stet times these on your machine, with smaller pages.
+So the package's one slow case is very many rows to a page, where that product is quadratic. 100,000 one-box rows take a second or two at 1,000 to a page, and a minute or more if they all fit on one. If you don't want any breaks, use `stack`. bench/calls/paging.stet times these on your machine, with smaller pages.
 
 ## What's proved
 These hold unless a call panics. The claims are on the public functions, and rules.stet and page_rules.stet define their terms. Two things are *in each other's way* where their x differ by the horizontal clearance or less, so things that touch always are.
@@ -193,7 +193,7 @@ Every call ends, and no index, sum or division in the package can fail. It has o
 - Marks, baselines and weights stay within the limits above. Only more than 100 million rows and marks can break those, or far-out mark boxes that you pass back in as shapes.
 
 ## What's only tested
-- Large inputs don't take quadratic time, unless very many rows fit on a page. test/orders.sh draws 200 charts, with rows and marks in many orders and clearances from narrow to very wide, and compares each one's time with that of a small one. It and the other timing scripts in test/ only catch a gross slowdown.
+- Large inputs don't take quadratic time, unless very many rows fit on a page. bench/varied/orders.stet draws 200 charts, with rows and marks in many orders and clearances from narrow to very wide, and compares each one's time with that of a small one. It and the other suites that test/speed.sh runs only catch a gross slowdown.
 - The three examples above print what they say, in a project of their own. The demo and the texts of `TooTall` and `PageTooTall` are only tested too.
 
 As a check on the claims themselves, the tests compare thousands of random scenes with a plain version that tries every pair of shapes, including scenes that use the whole range of coordinates. It finds the shortest layout by moving rows down until none breaks a rule, and the best pages by trying every way of breaking the rows.

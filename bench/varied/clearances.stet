@@ -1,29 +1,20 @@
 // Times sorted bars, and piles on a ridge, with a narrow horizontal clearance and with none. Each
 // has many pieces of outline just past the ends of what's being placed. It checks the answers too.
-import strips { Clearance, Layout, Length, Mark, Paper, Row, Shape, Side, Spacing, TooTall }
+import strips { Clearance, Layout, Length, Mark, Paper, Row, Shape, Side, Spacing }
+import ../rows { Grid, bar, ridge }
+import ../timing { check, time }
+import /tests/heights { least_height }
 
-fn bar(left: Int, right: Int) -> Row { Row { shapes: [Shape.box(left, 0, right, 10)] } }
-
-fn ridge() -> Row {
-  Row {
-    shapes: List.filled_by(100_000, i => {
-      Shape.slope(10 * i, 6 * (i % 2), 10 * i + 10, 6 - 6 * (i % 2))
-    }),
-  }
-}
+fn ground() -> Row { ridge(Grid { count: 100_000, step: 10 }, depth: 6) }
 
 fn between_rows(clearance: Clearance) -> Spacing { Spacing { between_rows: clearance } }
 
 // Runs a call with no horizontal clearance and then with one. The answer is the same for both.
-fn time(name: Str, horizontal: Length, is_right: fn(Clearance) -> Bool) {
-  var times = List<Int>()
+fn compare<E>(name: Str, horizontal: Length, is_right: fn(Clearance) -> Bool fails E) {
   for each in [0, horizontal] {
-    start = Clock.monotonic()
-    if not is_right(Clearance { vertical: 2, horizontal: each }) { panic("an answer is wrong") }
-    times.push((Clock.monotonic() - start).ms())
+    clearance = Clearance { vertical: 2, horizontal: each }
+    check(time("{name}, with a horizontal clearance of {each}", () => is_right(clearance)))
   }
-
-  Console.print("{name}: {times[1]} ms, and {times[0]} ms with no horizontal clearance")
 }
 
 fn has_even_gaps(layout: Layout, count: Size, gap: Int) -> Bool {
@@ -32,7 +23,7 @@ fn has_even_gaps(layout: Layout, count: Size, gap: Int) -> Bool {
 }
 
 fn time_packing(name: Str, rows: [Row], horizontal: Length) {
-  time(name, horizontal, clearance => {
+  compare(name, horizontal, clearance => {
     layout = strips.stack(rows, between_rows(clearance))
     has_even_gaps(layout, rows.size, 12) and every gap in 0..rows.size - 1 {
       layout.limits[gap] is :contact(contact) and contact.upper_row == gap
@@ -41,27 +32,20 @@ fn time_packing(name: Str, rows: [Row], horizontal: Length) {
 }
 
 fn time_fitting(name: Str, rows: [Row]) {
-  time("{name}, fitted", 10_000, clearance => {
-    layout = strips.stack_to_height(rows, between_rows(clearance), 2_999_995) catch _ {
-      return false
-    }
-
+  compare("{name}, fitted", 10_000, clearance => {
+    layout = strips.stack_to_height(rows, between_rows(clearance), 2_999_995)
     has_even_gaps(layout, rows.size, 15)
   })
 
-  time("{name}, refused", 10_000, clearance => {
-    _ = strips.stack_to_height(rows, between_rows(clearance), 2_399_997) catch TooTall(refusal) {
-      return refusal.needed == 2_399_998
-    }
-
-    false
+  compare("{name}, refused", 10_000, clearance => {
+    least_height(rows, between_rows(clearance), from: 2_399_997) == 2_399_998
   })
 
   // No break is allowed, so only one page is tried, and it has all the rows.
   tied = rows.map(row => Row { ..row, break_before: :forbidden })
-  time("{name}, on one page", 10_000, clearance => {
+  compare("{name}, on one page", 10_000, clearance => {
     paper = Paper { height: 2_999_995 }
-    pages = strips.stack_on_pages(tied, between_rows(clearance), paper) catch _ { return false }
+    pages = strips.stack_on_pages(tied, between_rows(clearance), paper)
     pages.size == 1 and has_even_gaps(pages[0].layout, rows.size, 15)
   })
 }
@@ -69,7 +53,7 @@ fn time_fitting(name: Str, rows: [Row]) {
 // The marks form a pile, in which the first one's top is at `first_top`.
 fn time_pile(name: Str, row: Row, first_top: Int, baseline: Int, height: Int) {
   step = if row.marks[0].side is :above { -12 } else { 12 }
-  time(name, 10_000, clearance => {
+  compare(name, 10_000, clearance => {
     layout = strips.stack([row], Spacing { between_rows: Clearance(0), around_marks: clearance })
     layout.baselines == [baseline] and layout.height == height and every i in 0..row.marks.size {
       top = first_top + step * i
@@ -78,7 +62,7 @@ fn time_pile(name: Str, row: Row, first_top: Int, baseline: Int, height: Int) {
   })
 }
 
-fn main() {
+pub fn run() {
   for (name, sign) in [("sorted", 1), ("mirrored", -1)] {
     span = 1_000_000
     end = if sign > 0 { 0 } else { span }
@@ -101,8 +85,8 @@ fn main() {
     }
   }
 
-  rows = [ridge()] + List.filled(100_000, bar(250_000, 750_000))
-  time("100,000 bars under a ridge", 10_000, clearance => {
+  rows = [ground()] + List.filled(100_000, bar(250_000, 750_000))
+  compare("100,000 bars under a ridge", 10_000, clearance => {
     layout = strips.stack(rows, between_rows(clearance))
     layout.baselines == [0] + List.filled_by(100_000, i => 12 * i + 8)
       and layout.height == 1_200_006
@@ -110,12 +94,7 @@ fn main() {
 
   for (side, first_top, baseline) in [(Side.above, -12, 1_200_000), (Side.below, 8, 0)] {
     marks = List.filled(100_000, Mark { left: 250_000, right: 750_000, height: 10, side })
-    time_pile(
-      "100,000 marks {side} a ridge",
-      Row { ..ridge(), marks },
-      first_top,
-      baseline,
-      1_200_006,
-    )
+    row = Row { ..ground(), marks }
+    time_pile("100,000 marks {side} a ridge", row, first_top, baseline, 1_200_006)
   }
 }

@@ -1,8 +1,10 @@
 // Draws charts of many kinds, and checks that each call's time grows about in line with their size,
 // whatever the order of their rows or marks, and whatever the horizontal clearance.
 import random { Rng }
-import strips { Clearance, Mark, Paper, Row, Shape, Side, Spacing }
+import strips { Clearance, Mark, Row, Shape, Side, Spacing }
 import tasks
+import ../rows { Grid, ridge, separate_boxes, small_marks }
+import ../timing { Call, check }
 
 // Each chart is run at both sizes, and the small one has no horizontal clearance. The large one
 // would take 20 times as long if time were linear, and 400 times if it were quadratic.
@@ -18,8 +20,8 @@ type Drift = level | inward | outward | scattered | zigzag
 
 type Body = boxes | rising_slopes | falling_slopes | marks_above | marks_below | marks_on_both_sides
 
-// Fitting needs the shortest layout, and paging has one page, so that it's laid out in one piece.
-type Call = packed | fitted | refused | paged
+// The third is a refusal. Paging has one page, so that it's laid out in one piece.
+const calls: List<Call> = [:packed, :squeezed, :fitted(0), :paged(1 << 40)]
 
 data Chart {
   ground: Ground,
@@ -45,25 +47,18 @@ fn draw(edit rng: Rng) -> Chart {
     is_narrow: rng.chance(0.25),
     horizontal: pick(edit rng, [16_000, 40_000, 200_000, 100_000_000]) + rng.below(2),
     group_size: pick(edit rng, [1, 2, 100, large]),
-    call: pick(edit rng, Call.all),
+    call: pick(edit rng, calls),
   }
 }
 
 // It runs from -20 * count to 20 * count, and wide rows or marks cover about the middle half.
 fn Ground.row(self, count: Int) -> Row {
-  lefts = List.filled_by(count, at => 40 * at - 20 * count)
+  grid = Grid { count, step: 40, left: -20 * count }
   match self {
     :nothing => Row { shapes: [] }
-    :ridge => Row {
-      shapes: List.filled_by(count, at => {
-        Shape.slope(lefts[at], 6 * (at % 2), lefts[at] + 40, 6 - 6 * (at % 2))
-      }),
-    }
-    :separate_boxes => Row { shapes: lefts.map(x => Shape.box(x, 0, x + 1, x.floor_mod(7))) }
-    :small_marks => Row {
-      shapes: [],
-      marks: lefts.map(x => Mark { left: x, right: x + 1, height: 3, priority: 1 }),
-    }
+    :ridge => ridge(grid, depth: 6)
+    :separate_boxes => separate_boxes(grid, at => grid.x(at).floor_mod(7))
+    :small_marks => small_marks(grid, _ => 3)
   }
 }
 
@@ -105,28 +100,20 @@ fn Chart.rows(self, count: Int) -> List<Row> {
   rows.map(row => Row { ..row, break_before: :forbidden })
 }
 
-// Returns a height, so that the work can't be left out.
-fn Call.run(self, rows: [Row], horizontal: Int) -> Int {
+// Returns a height, so that the work can't be left out. It's 0 if the rows are refused.
+fn height_by(call: Call, rows: [Row], horizontal: Int) -> Int {
   clearance = Clearance { vertical: 2, horizontal }
-  spacing = Spacing { between_rows: clearance, around_marks: clearance }
-  match self {
-    :packed => strips.stack(rows, spacing).height
-    :fitted => strips.stack_to_height(rows, spacing, strips.stack(rows, spacing).height - 1).height
-    :refused => strips.stack_to_height(rows, spacing, 0).height
-    :paged => strips.stack_on_pages(rows, spacing, Paper { height: 1 << 40 })[0].layout.height
-  } catch _ {
-    0
-  }
+  call.run(rows, Spacing { between_rows: clearance, around_marks: clearance }).height catch _ { 0 }
 }
 
 fn Chart.is_linear(self) -> Bool {
   (few, many) = (@rows(small), @rows(large))
   start = Clock.monotonic()
-  _ = @call.run(few, 0)
+  _ = height_by(@call, few, 0)
 
   // This only counts the time on a processor, so a busy machine can't make a chart fail.
   limits = tasks.Limits { cpu: :total((Clock.monotonic() - start) * slowest_ratio + 300ms) }
-  _ = tasks.isolated(limits, f: () => @call.run(many, @horizontal)) catch stop {
+  _ = tasks.isolated(limits, f: () => height_by(@call, many, @horizontal)) catch stop {
     Console.print("{self}: {stop}")
     return false
   }
@@ -147,9 +134,9 @@ fn long_chart(direction: Int) -> List<Row> {
 // The drawn charts are too small to show what it costs to keep a huge outline in order.
 fn is_either_direction_linear() -> Bool {
   start = Clock.monotonic()
-  _ = Call.packed.run(long_chart(1), 10)
+  _ = height_by(:packed, long_chart(1), 10)
   limits = tasks.Limits { cpu: :total((Clock.monotonic() - start) * 3) }
-  _ = tasks.isolated(limits, f: () => Call.packed.run(long_chart(-1), 10)) catch stop {
+  _ = tasks.isolated(limits, f: () => height_by(:packed, long_chart(-1), 10)) catch stop {
     Console.print("a long chart that grows leftward: {stop}")
     return false
   }
@@ -157,10 +144,10 @@ fn is_either_direction_linear() -> Bool {
   true
 }
 
-fn main() -> u8 {
+pub fn run() {
   var rng = random.new(1)
   charts = List.filled_by(200, _ => draw(edit rng))
   stopped = charts.count(chart => not chart.is_linear())
   Console.print("{stopped} of {charts.size} charts were stopped")
-  if stopped == 0 and is_either_direction_linear() { 0 } else { 1 }
+  check(stopped == 0 and is_either_direction_linear())
 }
