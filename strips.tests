@@ -2,6 +2,8 @@ import runtime
 import sim
 import tasks
 import ./outline/samples { Sample, lowest, parts_per_unit }
+import ./tests/heights { least_height }
+import ./tests/helpers { touching }
 import ./tests/scenes { Scene, ragged_scene, random_scene }
 
 type Narrow = Int where 0 <= it <= 8
@@ -38,8 +40,6 @@ test "the upper skyline has the highest top that's near" (
 fn far_line(y: Int) -> Shape {
   Shape { left: 0, right: 9, top_left: y, top_right: y, thickness: 0 }
 }
-
-const touching = Spacing { between_rows: Clearance(0) }
 
 fn is_too_large(rows: [Row]) -> Bool {
   sim.allow_panics(1)
@@ -124,11 +124,6 @@ test "a wide clearance doesn't give a row a hold on every earlier one" {
   rows = List.filled_by(200, i => Row { shapes: [Shape.box(10 * i, 0, 10 * i + 5, 5)] })
   spacing = Spacing { between_rows: Clearance { vertical: 0, horizontal: 10_001 } }
   expect profiles_in(Scene { rows, spacing }).all(profile => profile.holds.size <= 3)
-}
-
-fn least_height(rows: [Row], spacing: Spacing) -> Size {
-  _ = stack_to_height(rows, spacing, 0) catch TooTall(refusal) { return refusal.needed }
-  0
 }
 
 fn check_needs(scene: Scene) {

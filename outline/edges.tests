@@ -1,7 +1,4 @@
-fn edge(left: Column, y_left: Int, right: Column, y_right: Int) -> Edge {
-  line = Line { x: left, y: y_left, rise: y_right - y_left, run: right - left }
-  Edge { left, right, line, source: Source { row: 0, index: 0 } }
-}
+import ./samples { edge }
 
 test "crossing lines change places between two columns" {
   falling = edge(0, 10, 10, 0).line

@@ -2,8 +2,8 @@
 
 import strips { Clearance, Contact, Length, Mark, Paper, Row, Shape, Spacing, TooTall }
 import strips { stack, stack_on_pages, stack_to_height }
+import ./helpers { packed, square_row, touching }
 
-const touching = Spacing { between_rows: Clearance(0) }
 const roomy = Spacing { between_rows: Clearance(0), around_marks: Clearance(2) }
 
 fn above(left: Int, right: Int, height: Length, distance: Length?) -> Mark {
@@ -13,8 +13,6 @@ fn above(left: Int, right: Int, height: Length, distance: Length?) -> Mark {
 fn below(left: Int, right: Int, height: Length, distance: Length?) -> Mark {
   Mark { left, right, height, side: :below, distance }
 }
-
-fn square(marks: [Mark]) -> Row { Row { shapes: [Shape.box(0, 0, 10, 10)], marks } }
 
 fn staff(distance: Length?) -> Row {
   Row {
@@ -28,25 +26,19 @@ fn places(row: Row, spacing: Spacing = touching) -> List<(Int, Int)> {
   stack([row], spacing).marks[0].map(box => (box.top(), box.bottom()))
 }
 
-// The row's baseline on the page, and the page's height.
-fn drawn(row: Row, spacing: Spacing = touching) -> (List<Int>, Int) {
-  layout = stack([row], spacing)
-  (layout.baselines, layout.height)
-}
-
 test "marks below with the same distance line up by their tops" {
   expect places(staff(none), roomy) == [(52, 62), (42, 52), (34, 48)]
   expect places(staff(60), roomy) == [(60, 70), (60, 70), (60, 74)]
-  expect drawn(staff(60), roomy) == ([0], 74)
+  expect packed([staff(60)], roomy) == ([0], 74)
   expect places(staff(52), roomy) == [(52, 62), (52, 62), (52, 66)]
-  expect drawn(staff(52), roomy) == ([0], 66)
+  expect packed([staff(52)], roomy) == ([0], 66)
 }
 
 test "marks above with the same distance line up by their bottoms" {
   marks = [above(0, 10, 6, 30), above(20, 30, 12, 30)]
   row = Row { shapes: [Shape.box(0, 90, 50, 100)], marks, baseline: 100 }
   expect stack([row], touching).marks == [[Shape.box(0, 64, 10, 70), Shape.box(20, 58, 30, 70)]]
-  expect drawn(row) == ([42], 42)
+  expect packed([row]) == ([42], 42)
 }
 
 fn sunken_row(distance: Length?) -> Row {
@@ -56,13 +48,13 @@ fn sunken_row(distance: Length?) -> Row {
 
 test "a distance of 0 isn't the same as none" {
   expect Mark { left: 0, right: 10, height: 5 }.distance is none
-  expect places(sunken_row(none)) == [(15, 20), (0, 5)] and drawn(sunken_row(none)) == ([0], 30)
-  expect places(sunken_row(0)) == [(-5, 0), (0, 5)] and drawn(sunken_row(0)) == ([5], 35)
-  expect places(sunken_row(7)) == [(-12, -7), (7, 12)] and drawn(sunken_row(7)) == ([12], 42)
+  expect places(sunken_row(none)) == [(15, 20), (0, 5)] and packed([sunken_row(none)]) == ([0], 30)
+  expect places(sunken_row(0)) == [(-5, 0), (0, 5)] and packed([sunken_row(0)]) == ([5], 35)
+  expect places(sunken_row(7)) == [(-12, -7), (7, 12)] and packed([sunken_row(7)]) == ([12], 42)
 }
 
 test "a later mark is settled outside one that has a distance" {
-  row = square([Mark { ..below(0, 10, 5, 30), priority: 1 }, below(5, 15, 5, none)])
+  row = square_row([Mark { ..below(0, 10, 5, 30), priority: 1 }, below(5, 15, 5, none)])
   expect places(row, roomy) == [(30, 35), (37, 42)]
 }
 
@@ -76,11 +68,10 @@ test "a dot lands outside the lyrics unless it's settled first" {
 }
 
 test "a mark at its distance limits a gap, and stays there when the rows are fitted" {
-  rows = [square([below(0, 10, 5, 30)]), square([])]
+  rows = [square_row([below(0, 10, 5, 30)]), square_row()]
   spacing = Spacing { between_rows: Clearance(2) }
-  packed = stack(rows, spacing)
-  expect packed.baselines == [0, 37] and packed.height == 47
-  expect packed.limits
+  expect packed(rows, spacing) == ([0, 37], 47)
+  expect stack(rows, spacing).limits
     is [:contact(Contact { upper_row: 0, upper: :mark(0), lower: :shape(0), .. })]
 
   fitted = stack_to_height(rows, spacing, 60)
@@ -90,10 +81,10 @@ test "a mark at its distance limits a gap, and stays there when the rows are fit
 
 test "a mark's distance counts toward its page's need" {
   paper = Paper { height: 60 }
-  near = stack_on_pages(List.filled(4, square([below(0, 10, 5, none)])), touching, paper)
+  near = stack_on_pages(List.filled(4, square_row([below(0, 10, 5, none)])), touching, paper)
   expect near.map(page => page.layout.baselines) == [[0, 15, 30, 45]]
 
-  far = stack_on_pages(List.filled(4, square([below(0, 10, 5, 15)])), touching, paper)
+  far = stack_on_pages(List.filled(4, square_row([below(0, 10, 5, 15)])), touching, paper)
   expect far.size == 2
   for page in far {
     expect page.layout.baselines == [0, 40] and page.layout.height == 60
@@ -105,7 +96,7 @@ test "the greatest distance and height may be used together" {
   marks = [above(0, 10, 2_000_000_000, 2_000_000_000)]
   row = Row { shapes: [], marks, baseline: -1_000_000_000 }
   expect places(row) == [(-5_000_000_000, -3_000_000_000)]
-  expect drawn(row) == ([4_000_000_000], 4_000_000_000)
+  expect packed([row]) == ([4_000_000_000], 4_000_000_000)
 }
 
 test "100,000 marks with one distance form one line" {
@@ -120,7 +111,7 @@ test "100,000 marks with one distance form one line" {
 test "a mark goes past a distance that's too small for its row, and the others stay" {
   expect places(staff(51), roomy) == [(52, 62), (51, 61), (51, 65)]
   expect places(staff(0), roomy) == places(staff(none), roomy)
-  expect places(Row { ..square([above(0, 10, 5, 3)]), baseline: 10 }) == [(-5, 0)]
+  expect places(Row { ..square_row([above(0, 10, 5, 3)]), baseline: 10 }) == [(-5, 0)]
 }
 
 test "a mark doesn't stop at its distance in a gap inside its row" {
@@ -129,7 +120,8 @@ test "a mark doesn't stop at its distance in a gap inside its row" {
 }
 
 test "marks with the same distance don't overlap" {
-  expect places(square([below(0, 10, 5, 30), below(5, 15, 5, 30)]), roomy) == [(30, 35), (37, 42)]
+  expect places(square_row([below(0, 10, 5, 30), below(5, 15, 5, 30)]), roomy)
+    == [(30, 35), (37, 42)]
 }
 
 test "marks with the same distance form a staircase if they touch" {
@@ -142,9 +134,10 @@ test "marks with the same distance form a staircase if they touch" {
 
 test "a distance doesn't put a mark inside one that's settled before it" {
   (first_verse, second_verse) = (below(0, 10, 5, 20), below(0, 10, 5, 40))
-  expect places(square([first_verse, second_verse])) == [(20, 25), (40, 45)]
-  expect places(square([second_verse, first_verse])) == [(40, 45), (45, 50)]
-  expect places(square([second_verse, Mark { ..first_verse, priority: 1 }])) == [(40, 45), (20, 25)]
+  expect places(square_row([first_verse, second_verse])) == [(20, 25), (40, 45)]
+  expect places(square_row([second_verse, first_verse])) == [(40, 45), (45, 50)]
+  expect places(square_row([second_verse, Mark { ..first_verse, priority: 1 }]))
+    == [(40, 45), (20, 25)]
 }
 
 test "a mark with a distance gives way to an earlier one of the other side" {

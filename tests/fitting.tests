@@ -1,20 +1,7 @@
 // Heights that are less than that of the packed rows.
 
 import strips { Clearance, Contact, Mark, Row, Shape, Spacing, TooTall, stack, stack_to_height }
-
-const touching = Spacing { between_rows: Clearance(0) }
-
-fn hill(left: strips.Coordinate, height: strips.Coordinate) -> Row {
-  Row {
-    shapes: [
-      Shape.slope(left, 0, left + 50, -height),
-      Shape.slope(left + 50, -height, left + 100, 0),
-    ],
-    min_distance: 12,
-  }
-}
-
-fn hills() -> List<Row> { [hill(0, 40), hill(200, 100), hill(50, 60)] }
+import ./helpers { hills, packed, touching }
 
 // The second of these stands beside the other two.
 fn hanging() -> Row { Row { shapes: [Shape.box(0, 0, 10, 30)] } }
@@ -23,14 +10,9 @@ fn footer() -> Row { Row { shapes: [Shape.box(0, 0, 10, 5)] } }
 
 // The baselines at a height, which the rows have to fill with the marks and limits of `stack`.
 fn fitted(rows: [Row], height: Size, spacing: Spacing = touching) -> List<Int> {
-  (packed, layout) = (stack(rows, spacing), stack_to_height(rows, spacing, height))
-  expect layout.height == height and layout.marks == packed.marks and layout.limits == packed.limits
+  (tight, layout) = (stack(rows, spacing), stack_to_height(rows, spacing, height))
+  expect layout.height == height and layout.marks == tight.marks and layout.limits == tight.limits
   layout.baselines
-}
-
-fn packed(rows: [Row], spacing: Spacing = touching) -> (List<Int>, Int) {
-  layout = stack(rows, spacing)
-  (layout.baselines, layout.height)
 }
 
 test "hills that have room on the page are fitted" {

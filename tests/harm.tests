@@ -1,7 +1,8 @@
 // Looks for what a reader of the page would see as wrong, by measuring it in floats. The plain
 // version only looks at whole values of x, so this looks between them too.
 
-import strips { Clearance, Layout, Paper, Row, Shape, Spacing, TooTall, stack_to_height }
+import strips { Clearance, Layout, Paper, Row, Shape, Spacing, stack_to_height }
+import ./heights { least_height }
 import ./scenes { Scene, ragged_scene, random_scene, with_distances }
 
 data Dot { x: F64, y: F64 }
@@ -55,17 +56,15 @@ test "no two rows come closer than the clearance in any direction, or leave the 
   }
 }
 
-fn needed_for(rows: [Row], spacing: Spacing, height: Size) -> Int? {
-  _ = stack_to_height(rows, spacing, height) catch TooTall(refusal) { return refusal.needed }
-  none
-}
-
 test "every height from the one that's needed is accepted, and gives a sound page" {
   for seed in 0..300 {
     scene = ragged_scene(seed, 6, 20)
     spacing = Spacing { ..scene.spacing, between_rows: Clearance(2) }
-    needed = needed_for(scene.rows, spacing, 0) else 0
-    for height in 0..needed { expect needed_for(scene.rows, spacing, height) == needed }
+    needed = least_height(scene.rows, spacing)
+    for height in 0..needed {
+      expect least_height(scene.rows, spacing, from: height) == needed
+    }
+
     for height in needed..=strips.stack(scene.rows, spacing).height + 1 {
       check_page(scene.rows, stack_to_height(scene.rows, spacing, height), height)
     }
@@ -78,13 +77,13 @@ test "every row is drawn once, on a sound page, if each would fit on a page of i
     spacing = Spacing { ..scene.spacing, between_rows: Clearance(2) }
     tallest = scene.rows.map(row => strips.stack([row], spacing).height).max() else 0
     paper = Paper { height: tallest + seed % 20, short_closing_pages: seed % 3 == 0 }
-    var drawn = List<Row>()
+    var on_pages = List<Row>()
     for page in strips.stack_on_pages(scene.rows, spacing, paper) {
       check_page(scene.rows[page.start..page.end], page.layout, paper.height)
-      drawn.extend(scene.rows[page.start..page.end])
+      on_pages.extend(scene.rows[page.start..page.end])
     }
 
-    expect drawn == scene.rows
+    expect on_pages == scene.rows
   }
 }
 
@@ -107,7 +106,7 @@ test "a mark has the same place whether its rows are packed, fitted or paged" {
   for seed in 0..300 {
     Scene { rows, spacing } = with_distances(random_scene(seed, 6, 10), seed, 40)
     packed = strips.stack(rows, spacing)
-    for height in [needed_for(rows, spacing, 0) else 0, packed.height + 50] {
+    for height in [least_height(rows, spacing), packed.height + 50] {
       expect stack_to_height(rows, spacing, height).marks == packed.marks
     }
 

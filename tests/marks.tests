@@ -1,4 +1,5 @@
 import strips { Clearance, Contact, Mark, Row, Shape, Side, Spacing, stack }
+import ./helpers { touching }
 
 const spacing = Spacing { between_rows: Clearance(5), around_marks: Clearance(1) }
 
@@ -71,7 +72,7 @@ test "a mark follows a shape that's just within an odd horizontal clearance, and
 
 test "a mark may have no width" {
   row = Row { shapes: [], marks: [Mark { left: 10, right: 10, height: 5 }] }
-  layout = stack([row], Spacing { between_rows: Clearance(0) })
+  layout = stack([row], touching)
   expect layout.marks == [[Shape.box(10, -5, 10, 0)]]
   expect layout.baselines == [5] and layout.height == 5
 }
