@@ -52,7 +52,7 @@ fn settle_marks(row: Row, clearance: Clearance) -> List<Shape> {
 
     invariant settled.size == turn and every done in 0..turn { settled[done] == boxes[order[done]] }
 
-    // The hull has nothing but real shapes in it, so whatever holds a mark out is one of them.
+    // The hull has nothing but real shapes in it, so whatever stops a mark is one of them.
     invariant hull.is_made_of(row.shapes + settled, clearance)
 
     // Each mark is snug against what was there on its turn.
@@ -71,7 +71,7 @@ fn settle_marks(row: Row, clearance: Clearance) -> List<Shape> {
 
     proof hull_is_within(hull, row.shapes + settled, reach_after(turn), clearance)
     box = hull.settle(row.marks[index], row.baseline, supported[index], clearance)
-    proof held_is_resting(hull, row.shapes + settled, box, row.marks[index].side, clearance)
+    proof stopped_is_resting(hull, row.shapes + settled, box, row.marks[index].side, clearance)
     prove is_snug(
       box,
       row.marks[index],
@@ -194,7 +194,7 @@ fn Hull.settle(
     enclosed_is_cleared(self, shape, result, mark.side, clearance)
   }
 
-  claim @holds(result, mark.side, clearance)
+  claim @stops(result, mark.side, clearance)
       or if mark.distance is some(distance) {
         distance_of(result, mark.side, baseline) == distance
       } else {

@@ -21,7 +21,7 @@ fn pack(rows: [Row], marks: [List<Shape>], clearance: Clearance) -> Packing {
   for index, row in rows {
     invariant baselines.size == index
       and is_frontier_of(frontier, rows, marks, baselines, clearance)
-    invariant if are_modest(rows, marks) { have_room(rows, baselines) }
+    invariant if are_modest(rows, marks) { are_within_allowance(rows, baselines) }
 
     // Both skylines have the marks of both sides, since a mark may stick out past the row's ends.
     solids = row.shapes + marks[index]
@@ -29,7 +29,7 @@ fn pack(rows: [Row], marks: [List<Shape>], clearance: Clearance) -> Packing {
       baselines.push(0)
     } else {
       (baseline, limit) = place_next(frontier, rows, marks, baselines, solids, clearance)
-      proof next_has_room(rows, marks, baselines, baseline, limit, clearance)
+      proof next_is_within_allowance(rows, marks, baselines, baseline, limit, clearance)
       if baseline > max_reach { too_large() }
       baselines.push(baseline)
       limits.push(limit)

@@ -1,7 +1,7 @@
 // Finds the shortest layout, in which the top of the page is one more limit on each row.
 //
 // The rows that gaps of weight 0 join make a group, which moves as one. Only the top of the page
-// and the rows before it can hold a group down, so one pass puts each as high as it can go.
+// and the rows before it can stop a group, so one pass puts each as high as it can go.
 
 part of strips
 
@@ -125,7 +125,7 @@ fn room_above(
   var room = min(to_top, packed[start] - previous - rows[start].min_distance)
   tops = group_skyline(rows, marks, packed, start, end, clearance)
   if frontier.landing(tops) is some(landing) {
-    proof landing_holds_group(
+    proof landing_stops_group(
       frontier, tops, landing, rows, marks, packed, baselines, end, clearance,
     )
     room = min(room, -landing.distance)
@@ -133,7 +133,7 @@ fn room_above(
 
   prove every row in start..end {
     every earlier in 0..start {
-      are_clear(rows, marks, earlier, baselines[earlier], row, packed[row] - room, clearance)
+      rows_keep_clear(rows, marks, earlier, baselines[earlier], row, packed[row] - room, clearance)
     }
   } by {
     outlines_keep_clear(

@@ -100,7 +100,7 @@ proof fn holds_keep_clear(
   }
 
   claim every earlier in from..row {
-    are_clear(rows, marks, earlier, baselines[earlier], row, baseline, clearance)
+    rows_keep_clear(rows, marks, earlier, baselines[earlier], row, baseline, clearance)
   }
 
   decreases row - from
@@ -108,11 +108,11 @@ proof fn holds_keep_clear(
   if from < row {
     holds_keep_clear(rows, marks, profile, baselines, from + 1, row, baseline, clearance)
     prove every middle in from + 1..row {
-      are_clear(rows, marks, from, baselines[from], middle, baselines[middle], clearance)
+      rows_keep_clear(rows, marks, from, baselines[from], middle, baselines[middle], clearance)
     }
 
     unfold is_held_under(rows, marks, from, row, profile, clearance)
-    prove are_clear(rows, marks, from, baselines[from], row, baseline, clearance)
+    prove rows_keep_clear(rows, marks, from, baselines[from], row, baseline, clearance)
   }
 }
 

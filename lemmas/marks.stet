@@ -1,4 +1,4 @@
-// What the hull holds while a row's marks are being settled.
+// What the hull has while a row's marks are being settled.
 
 part of strips
 
@@ -85,13 +85,13 @@ proof fn enclosed_is_cleared(
   hidden_is_cleared(hull.outline(side), shape.facing(side), 0, box.facing(side), 0, clearance)
 }
 
-spec fn Hull.holds(self, box: Shape, side: Side, clearance: Clearance) -> Bool {
+spec fn Hull.stops(self, box: Shape, side: Side, clearance: Clearance) -> Bool {
   any point: Point {
     @has(point, side) and box.facing(side).is_stopped_by(point, clearance, 0)
   }
 }
 
-proof fn held_is_resting(
+proof fn stopped_is_resting(
   hull: Hull,
   shapes: [Shape],
   box: Shape,
@@ -99,7 +99,7 @@ proof fn held_is_resting(
   clearance: Clearance,
 ) {
   require hull.is_made_of(shapes, clearance)
-  claim if hull.holds(box, side, clearance) {
+  claim if hull.stops(box, side, clearance) {
     any shape in shapes { rests_on(box, side, shape, clearance) }
   }
 }

@@ -1,4 +1,4 @@
-// What the frontier holds while the rows are being packed.
+// What the frontier has while the rows are being packed.
 
 part of strips
 

@@ -48,7 +48,7 @@ spec fn Hold.is_needed(
 
   @back > row
     or @is_min_distance(rows[row])
-    or not are_clear(rows, marks, row - @back, 0, row, @distance - 1, clearance)
+    or not rows_keep_clear(rows, marks, row - @back, 0, row, @distance - 1, clearance)
 }
 
 // Wherever the two rows are in each other's way, a hold keeps them apart or a third row lies

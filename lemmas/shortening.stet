@@ -65,12 +65,21 @@ spec fn has_room_above(
     and (every row in start..end { packed[row] - lift + extents[row].top >= 0 })
     and every row in start..end {
       every earlier in 0..start {
-        are_clear(rows, marks, earlier, baselines[earlier], row, packed[row] - lift, clearance)
+        rows_keep_clear(
+          rows,
+          marks,
+          earlier,
+          baselines[earlier],
+          row,
+          packed[row] - lift,
+          clearance,
+        )
       }
     }
 }
 
-spec fn are_clear(
+// With these baselines, every shape and mark of one row keeps clear of those of a later one.
+spec fn rows_keep_clear(
   rows: [Row],
   marks: [List<Shape>],
   upper: Int,
@@ -120,7 +129,15 @@ proof fn group_is_highest(
   if packed[start] - lift > other[start] {
     prove every row in start..end {
       every earlier in 0..start {
-        are_clear(rows, marks, earlier, baselines[earlier], row, packed[row] - lift - 1, clearance)
+        rows_keep_clear(
+          rows,
+          marks,
+          earlier,
+          baselines[earlier],
+          row,
+          packed[row] - lift - 1,
+          clearance,
+        )
       }
     } by {
       prove clears_earlier_rows(rows, marks, other, row, other[row], clearance)
@@ -240,7 +257,7 @@ proof fn outlines_keep_clear(
 }
 
 // The two rows that a landing names would be too close with 1 less.
-proof fn landing_holds_group(
+proof fn landing_stops_group(
   frontier: Frontier,
   tops: [Edge],
   landing: Landing,
@@ -259,7 +276,7 @@ proof fn landing_holds_group(
   require are_tops_of(tops, rows, marks, packed, baselines.size, end, clearance)
 
   claim upper < baselines.size <= lower < end
-    and not are_clear(
+    and not rows_keep_clear(
       rows,
       marks,
       upper,

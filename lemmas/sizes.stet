@@ -56,12 +56,12 @@ spec fn are_modest(rows: [Row], marks: [List<Shape>]) -> Bool {
 }
 
 // Each row so far ends within the allowance for it and the rows before it.
-spec fn have_room(rows: [Row], baselines: [Int]) -> Bool {
+spec fn are_within_allowance(rows: [Row], baselines: [Int]) -> Bool {
   baselines.size <= rows.size
-    and every row in 0..baselines.size { has_room(rows, row, baselines[row]) }
+    and every row in 0..baselines.size { is_within_allowance(rows, row, baselines[row]) }
 }
 
-spec fn has_room(rows: [Row], row: Int, baseline: Int) -> Bool {
+spec fn is_within_allowance(rows: [Row], row: Int, baseline: Int) -> Bool {
   require 0 <= row < rows.size
 
   baseline + mark_step * (1 + rows[row].marks.size) <= 10_000_000_000 * count_of(rows[..row + 1])
@@ -82,8 +82,8 @@ proof fn counts_add_up(rows: [Row]) {
   claim every row in rows { row.marks.size < count_of(rows) }
 }
 
-// A row is right up against something that has room, so it has room too.
-proof fn next_has_room(
+// A row is right up against one that's within its allowance, so it's within its own too.
+proof fn next_is_within_allowance(
   rows: [Row],
   marks: [List<Shape>],
   baselines: [Int],
@@ -95,8 +95,8 @@ proof fn next_has_room(
 
   require 0 < next < rows.size, is_against(rows, marks, baselines, next, baseline, limit, clearance)
 
-  claim if are_modest(rows, marks) and have_room(rows, baselines) {
-    has_room(rows, next, baseline) and baseline <= max_reach
+  claim if are_modest(rows, marks) and are_within_allowance(rows, baselines) {
+    is_within_allowance(rows, next, baseline) and baseline <= max_reach
   }
 
   counts_add_up(rows)

@@ -112,7 +112,9 @@ fn Frontier.overlay_edge(edit self, bottom: Edge) {
 // meets the frontier in several places, this names the first. Returns none if they share no column.
 pub fn Frontier.landing(self, flipped_tops: [Edge]) -> Landing? {
   claim every bottom: Point, top: Point {
-    if @covers(bottom) and skyline.covers(flipped_tops, top) { is_cleared(bottom, top, result) }
+    if @covers(bottom) and skyline.covers(flipped_tops, top) {
+      is_point_cleared(bottom, top, result)
+    }
   }
 
   claim if result is some(found) { @is_needed(found, flipped_tops) }
@@ -123,11 +125,11 @@ pub fn Frontier.landing(self, flipped_tops: [Edge]) -> Landing? {
     for seen, bottom in bottoms {
       invariant every piece: Edge {
         every k in 0..at {
-          if @pieces.holds(piece) { are_clear(piece, flipped_tops[k], furthest) }
+          if @pieces.contains(piece) { is_edge_cleared(piece, flipped_tops[k], furthest) }
         }
       }
 
-      invariant every k in 0..seen { are_clear(bottoms[k], top, furthest) }
+      invariant every k in 0..seen { is_edge_cleared(bottoms[k], top, furthest) }
 
       drop = drop_to_clear(bottom, top)
       if furthest is some(found) and found.distance >= drop.distance { continue }
@@ -163,7 +165,7 @@ pub fn Frontier.landings(self, flipped_tops: [Edge]) -> List<Landing> {
     for seen, bottom in bottoms {
       invariant every piece: Edge {
         every k in 0..at {
-          if @pieces.holds(piece) and piece.overlaps(flipped_tops[k]) {
+          if @pieces.contains(piece) and piece.overlaps(flipped_tops[k]) {
             has_landing(found, piece, flipped_tops[k])
           }
         }
@@ -218,7 +220,7 @@ pub fn Frontier.meets(self, edge: Edge) -> Bool {
   claim result == any x in edge.left..=edge.right { @spans(x) }
 
   prove every piece: Edge {
-    if @pieces.holds(piece) and piece.overlaps(edge) { @spans(max(piece.left, edge.left)) }
+    if @pieces.contains(piece) and piece.overlaps(edge) { @spans(max(piece.left, edge.left)) }
   }
 
   @pieces.meet(edge.left, edge.right)
@@ -228,17 +230,17 @@ pub fn Frontier.meets(self, edge: Edge) -> Bool {
 
 // Whether the frontier has a piece in a column.
 pub spec fn Frontier.spans(self, x: Int) -> Bool {
-  any piece: Edge { @pieces.holds(piece) and piece.spans(x) }
+  any piece: Edge { @pieces.contains(piece) and piece.spans(x) }
 }
 
 // Whether a point is on the frontier, or straight above it.
 pub spec fn Frontier.covers(self, point: Point) -> Bool {
-  any piece: Edge { @pieces.holds(piece) and piece.covers(point) }
+  any piece: Edge { @pieces.contains(piece) and piece.covers(point) }
 }
 
 // Whether a point is on the frontier, in a piece that's from `source`.
 pub spec fn Frontier.has(self, point: Point, source: Source) -> Bool {
-  any piece: Edge { @pieces.holds(piece) and piece.has(point, source) }
+  any piece: Edge { @pieces.contains(piece) and piece.has(point, source) }
 }
 
 // The frontier has the edges in their columns, and is as it was before in all the others.
@@ -251,9 +253,19 @@ pub spec fn Frontier.is_overlaid(self, before: Frontier, edges: [Edge]) -> Bool 
 }
 
 // If two points are in the same column, the landing moves the top one to the bottom one or past it.
-pub spec fn is_cleared(bottom: Point, flipped_top: Point, landing: Landing?) -> Bool {
+pub spec fn is_point_cleared(bottom: Point, flipped_top: Point, landing: Landing?) -> Bool {
   bottom.x != flipped_top.x
     or (landing is some(found) and bottom.y + flipped_top.y <= parts(found.distance))
+}
+
+// The same, in every column that two edges share.
+spec fn is_edge_cleared(bottom: Edge, flipped_top: Edge, landing: Landing?) -> Bool {
+  every x: Int {
+    if bottom.spans(x) and flipped_top.spans(x) {
+      landing is some(found)
+        and bottom.line.y_at(x) + flipped_top.line.y_at(x) <= parts(found.distance)
+    }
+  }
 }
 
 // With 1 less, the two edges that the landing names would cross in its column.
@@ -267,18 +279,9 @@ pub spec fn Frontier.is_needed(self, landing: Landing, flipped_tops: [Edge]) -> 
   }
 }
 
-spec fn are_clear(bottom: Edge, flipped_top: Edge, landing: Landing?) -> Bool {
-  every x: Int {
-    if bottom.spans(x) and flipped_top.spans(x) {
-      landing is some(found)
-        and bottom.line.y_at(x) + flipped_top.line.y_at(x) <= parts(found.distance)
-    }
-  }
-}
-
 spec fn has_landing(landings: [Landing], bottom: Edge, flipped_top: Edge) -> Bool {
   any landing in landings {
-    landing.upper == bottom.source and are_clear(bottom, flipped_top, landing)
+    landing.upper == bottom.source and is_edge_cleared(bottom, flipped_top, landing)
   }
 }
 
@@ -289,7 +292,7 @@ pub proof fn Frontier.columns_have_points(self) {
     }
   } by {
     prove every piece: Edge {
-      if @pieces.holds(piece) and piece.spans(x) {
+      if @pieces.contains(piece) and piece.spans(x) {
         @has(piece.point_at(x), piece.source) and @covers(piece.point_at(x))
       }
     }

@@ -16,13 +16,13 @@ type Chunks = SortedMap<Int, List<Edge>>
 
 // No piece is past `last_right`. Things often come from left to right, and then need no search.
 pub type Pieces { chunks: Chunks, last_right: Int = -last_column }
-  claim are_in_order(@chunks)
+  claim is_well_formed(@chunks)
   claim every piece: Edge {
-    if holds(@chunks, piece) { piece.right <= @last_right }
+    if contains(@chunks, piece) { piece.right <= @last_right }
   }
 
 pub fn Pieces.new() -> Pieces {
-  claim every piece: Edge { not result.holds(piece) }
+  claim every piece: Edge { not result.contains(piece) }
 
   Pieces { chunks: SortedMap.new() }
 }
@@ -32,9 +32,9 @@ pub fn Pieces.overlapping(self, left: Column, right: Column) -> List<Edge> {
   proved require left <= right
   claim terminates
   claim skyline.is_ordered(result)
-  claim every piece in result { @holds(piece) and piece.meets(left, right) }
+  claim every piece in result { @contains(piece) and piece.meets(left, right) }
   claim every piece: Edge {
-    if @holds(piece) and piece.meets(left, right) { result.has(piece) }
+    if @contains(piece) and piece.meets(left, right) { result.has(piece) }
   }
 
   var found = List<Edge>()
@@ -42,11 +42,11 @@ pub fn Pieces.overlapping(self, left: Column, right: Column) -> List<Edge> {
   while start <= min(right, @last_right) {
     invariant left <= start and (start == left or @chunks.has(start - 1))
     invariant skyline.is_ordered(found) and every piece in found {
-      @holds(piece) and piece.meets(left, right) and piece.right < start and left < start
+      @contains(piece) and piece.meets(left, right) and piece.right < start and left < start
     }
 
     invariant every piece: Edge {
-      if @holds(piece) and piece.meets(left, right) and piece.right < start { found.has(piece) }
+      if @contains(piece) and piece.meets(left, right) and piece.right < start { found.has(piece) }
     }
 
     decreases right + 1 - start
@@ -64,13 +64,13 @@ pub fn Pieces.overlapping(self, left: Column, right: Column) -> List<Edge> {
 pub fn Pieces.meet(self, left: Column, right: Column) -> Bool {
   proved require left <= right
   claim terminates
-  claim result == any piece: Edge { @holds(piece) and piece.meets(left, right) }
+  claim result == any piece: Edge { @contains(piece) and piece.meets(left, right) }
 
   var start: Int = left
   while start <= min(right, @last_right) {
     invariant left <= start and (start == left or @chunks.has(start - 1))
     invariant every piece: Edge {
-      if @holds(piece) and piece.meets(left, right) { piece.right >= start }
+      if @contains(piece) and piece.meets(left, right) { piece.right >= start }
     }
 
     decreases right + 1 - start
@@ -91,9 +91,9 @@ pub fn Pieces.replace(edit self, take added: List<Edge>) {
   proved require not added.is_empty(), skyline.is_ordered(added)
   claim terminates
   claim every piece: Edge {
-    @holds(piece)
+    @contains(piece)
       == (new.has(piece)
-        or ((old self).holds(piece) and not piece.meets(new[0].left, new[new.size - 1].right)))
+        or ((old self).contains(piece) and not piece.meets(new[0].left, new[new.size - 1].right)))
   }
 
   (left, right) = (added[0].left, added[added.size - 1].right)
@@ -101,13 +101,13 @@ pub fn Pieces.replace(edit self, take added: List<Edge>) {
   // The chunks that end among those columns give them up, so that one chunk has them all.
   var key = key_at(@chunks, left)
   while key < right {
-    invariant are_in_order(@chunks) and is_key_at(@chunks, left, key)
+    invariant is_well_formed(@chunks) and is_key_at(@chunks, left, key)
     invariant every piece: Edge {
-      piece.meets(left, right) or holds(@chunks, piece) == holds(old @chunks, piece)
+      piece.meets(left, right) or contains(@chunks, piece) == contains(old @chunks, piece)
     }
 
     invariant every piece: Edge {
-      if holds(@chunks, piece) { holds(old @chunks, piece) }
+      if contains(@chunks, piece) { contains(old @chunks, piece) }
     }
 
     decreases right - key
@@ -125,7 +125,7 @@ pub fn Pieces.replace(edit self, take added: List<Edge>) {
 
 // The chunk that a column is in, or none if it's past them all.
 fn chunk_at(chunks: Chunks, column: Column) -> read Entry<Int, List<Edge>>? {
-  proved require are_in_order(chunks)
+  proved require is_well_formed(chunks)
   claim is_key_at(chunks, column, result?.key else last_column)
   claim chunks.get(result?.key else last_column) == result?.value
 
@@ -135,7 +135,7 @@ fn chunk_at(chunks: Chunks, column: Column) -> read Entry<Int, List<Edge>>? {
 
 // A chunk that's added after all the others takes every column that's left.
 fn key_at(chunks: Chunks, column: Column) -> Int {
-  proved require are_in_order(chunks)
+  proved require is_well_formed(chunks)
 
   chunk_at(chunks, column)?.key else last_column
 }
@@ -158,19 +158,19 @@ fn meeting_range(pieces: [Edge], left: Column, right: Column) -> (Size, Size) {
 
 // Drops a chunk's pieces from a column on, and gives those columns to the next chunk.
 fn end_before(edit chunks: Chunks, key: Int, column: Column) {
-  proved require are_in_order(chunks), is_key_at(chunks, column, key), chunks.has(key)
-  claim are_in_order(chunks) and not chunks.has(key)
+  proved require is_well_formed(chunks), is_key_at(chunks, column, key), chunks.has(key)
+  claim is_well_formed(chunks) and not chunks.has(key)
   claim every other: Int {
     if other >= column and other != key { chunks.has(other) == (old chunks).has(other) }
   }
 
   claim every piece: Edge {
-    holds(chunks, piece) == (holds(old chunks, piece) and not column <= piece.right <= key)
+    contains(chunks, piece) == (contains(old chunks, piece) and not column <= piece.right <= key)
   }
 
   var chunk = chunks.remove(key) else return
   prove every piece: Edge {
-    holds(chunks, piece) == holds_elsewhere(old chunks, key, piece)
+    contains(chunks, piece) == contains_elsewhere(old chunks, key, piece)
   }
 
   chunk.truncate(meeting_range(chunk, column, column).0)
@@ -185,8 +185,8 @@ fn end_before(edit chunks: Chunks, key: Int, column: Column) {
 
 // Leaves an empty chunk under the key, which is quicker than removing it and putting it back.
 fn take_chunk(edit chunks: Chunks, key: Int) -> List<Edge> {
-  proved require are_in_order(chunks), chunks.has(key) or key == last_column
-  claim are_in_order(chunks) and result == ((old chunks).get(key) else [])
+  proved require is_well_formed(chunks), chunks.has(key) or key == last_column
+  claim is_well_formed(chunks) and result == ((old chunks).get(key) else [])
   claim every other: Int {
     if other != key { chunks.get(other) == (old chunks).get(other) }
   }
@@ -196,18 +196,19 @@ fn take_chunk(edit chunks: Chunks, key: Int) -> List<Edge> {
 
 // Gives a chunk new pieces, and cuts it up if they're too many.
 fn store(edit chunks: Chunks, key: Int, take pieces: List<Edge>) {
-  proved require are_in_order(chunks), can_put(chunks, key, pieces)
-  claim are_in_order(chunks)
+  proved require is_well_formed(chunks), can_put(chunks, key, pieces)
+  claim is_well_formed(chunks)
   claim every piece: Edge {
-    holds(chunks, piece) == ((old pieces).has(piece) or holds_elsewhere(old chunks, key, piece))
+    contains(chunks, piece)
+      == ((old pieces).has(piece) or contains_elsewhere(old chunks, key, piece))
   }
 
   var rest_key = key
   while pieces.size > longest_chunk {
-    invariant are_in_order(chunks) and can_put(chunks, rest_key, pieces)
+    invariant is_well_formed(chunks) and can_put(chunks, rest_key, pieces)
     invariant every piece: Edge {
-      (pieces.has(piece) or holds_elsewhere(chunks, rest_key, piece))
-        == ((old pieces).has(piece) or holds_elsewhere(old chunks, key, piece))
+      (pieces.has(piece) or contains_elsewhere(chunks, rest_key, piece))
+        == ((old pieces).has(piece) or contains_elsewhere(old chunks, key, piece))
     }
 
     decreases pieces.size
@@ -222,14 +223,15 @@ fn store(edit chunks: Chunks, key: Int, take pieces: List<Edge>) {
 }
 
 fn put_chunk(edit chunks: Chunks, key: Int, take pieces: List<Edge>) {
-  proved require are_in_order(chunks), can_put(chunks, key, pieces)
-  claim are_in_order(chunks)
+  proved require is_well_formed(chunks), can_put(chunks, key, pieces)
+  claim is_well_formed(chunks)
   claim every other: Int {
     chunks.get(other) == if other == key { some(old pieces) } else { (old chunks).get(other) }
   }
 
   claim every piece: Edge {
-    holds(chunks, piece) == ((old pieces).has(piece) or holds_elsewhere(old chunks, key, piece))
+    contains(chunks, piece)
+      == ((old pieces).has(piece) or contains_elsewhere(old chunks, key, piece))
   }
 
   _ = chunks.put(key, pieces)
@@ -238,13 +240,13 @@ fn put_chunk(edit chunks: Chunks, key: Int, take pieces: List<Edge>) {
 
 // The claims are written in terms of these definitions, which are never compiled.
 
-pub spec fn Pieces.holds(self, piece: Edge) -> Bool { holds(@chunks, piece) }
+pub spec fn Pieces.contains(self, piece: Edge) -> Bool { contains(@chunks, piece) }
 
-spec fn holds(chunks: Chunks, piece: Edge) -> Bool {
+spec fn contains(chunks: Chunks, piece: Edge) -> Bool {
   any key: Int { is_in(chunks, key, piece) }
 }
 
-spec fn holds_elsewhere(chunks: Chunks, key: Int, piece: Edge) -> Bool {
+spec fn contains_elsewhere(chunks: Chunks, key: Int, piece: Edge) -> Bool {
   any other: Int { other != key and is_in(chunks, other, piece) }
 }
 
@@ -259,7 +261,8 @@ spec fn is_key_at(chunks: Chunks, column: Int, key: Int) -> Bool {
   }
 }
 
-spec fn are_in_order(chunks: Chunks) -> Bool {
+// Every chunk has its pieces in order, and in its own columns.
+spec fn is_well_formed(chunks: Chunks) -> Bool {
   chunks.is_valid() and every key: Int {
     if chunks.get(key) is some(chunk) { key <= last_column and is_chunk(chunks, key, chunk) }
   }
@@ -274,7 +277,7 @@ spec fn is_chunk(chunks: Chunks, key: Int, pieces: [Edge]) -> Bool {
   }
 }
 
-// The chunks would still be in order with these pieces under this key.
+// The chunks would still be well formed with these pieces under this key.
 spec fn can_put(chunks: Chunks, key: Int, pieces: [Edge]) -> Bool {
   key <= last_column and is_chunk(chunks, key, pieces) and every other: Int, piece: Edge {
     if other > key and is_in(chunks, other, piece) { key < piece.left }
@@ -283,6 +286,6 @@ spec fn can_put(chunks: Chunks, key: Int, pieces: [Edge]) -> Bool {
 
 pub proof fn Pieces.never_overlap(self) {
   claim every a: Edge, b: Edge {
-    if @holds(a) and @holds(b) and a.overlaps(b) { a == b }
+    if @contains(a) and @contains(b) and a.overlaps(b) { a == b }
   }
 }
