@@ -14,10 +14,12 @@ import ./outline/frontier { Frontier, Landing }
 import ./outline/skyline
 import ./waste { Waste, square }
 
+part bounds
 part shapes
 part outlines
 part marks
 part packing
+part extents
 part shortening
 part stretching
 part profiles
@@ -26,13 +28,15 @@ part breaking
 part pages
 part rules
 part page_rules
-part lemmas/outlines
 part lemmas/between_columns
-part lemmas/marks
 part lemmas/breaking
+part lemmas/clearances
 part lemmas/distances
+part lemmas/extents
 part lemmas/holds
+part lemmas/marks
 part lemmas/needs
+part lemmas/outlines
 part lemmas/packing
 part lemmas/pages
 part lemmas/profiles
@@ -211,18 +215,4 @@ pub proof fn marks_keep_their_places(rows: [Row], spacing: Spacing, height: Size
       every row in page.start..page.end { page.layout.marks[row - page.start] == packed.marks[row] }
     }
   }
-}
-
-// Moves the rows together until their highest point is at y = 0.
-fn on_page(
-  baselines: [Int],
-  extents: [Extent],
-  take marks: List<List<Shape>>,
-  take limits: List<Limit>,
-) -> Layout {
-  proved require baselines.size == extents.size, have_baselines(extents)
-  proved require are_within(baselines, 3 * max_reach)
-
-  whole = total_extent(extents, baselines)
-  Layout { baselines: baselines.map(y => y - whole.top), marks, limits, height: whole.height() }
 }

@@ -23,11 +23,3 @@ proof fn snug_marks_line_up(row: Row, boxes: [Shape], clearance: Clearance) {
     box_is_level(nearer)
   }
 }
-
-proof fn box_is_level(box: Shape) {
-  claim every x: Int {
-    if box.top_left == box.top_right { box.top_at(x) == parts(box.top_left) }
-  }
-
-  top_is_straight(box)
-}

@@ -63,7 +63,3 @@ proof fn clearing_frontier_clears_rows(
     }
   }
 }
-
-spec fn are_within(baselines: [Int], limit: Int) -> Bool {
-  every baseline in baselines { 0 <= baseline <= limit }
-}

@@ -8,6 +8,13 @@ spec fn top_numerator(shape: Shape, x: Int) -> Int {
   shape.top_left * width_of(shape) + (shape.top_right - shape.top_left) * (x - shape.left)
 }
 
+spec fn Shape.is_flipped(self, other: Shape) -> Bool {
+  @left == other.left
+    and @right == other.right
+    and @thickness == other.thickness
+    and every x: Int { @top_at(x) == -other.bottom_at(x) }
+}
+
 proof fn line_is_bottom(shape: Shape, line: Line, x: Int) {
   require line.x == shape.left, line.y == shape.top_left + shape.thickness
   require line.rise == shape.top_right - shape.top_left, line.run == width_of(shape)
@@ -53,9 +60,20 @@ proof fn top_keeps_direction(shape: Shape, a: Int, b: Int) {
   fractions.order_is_kept(top_numerator(shape, a), width, top_numerator(shape, b), width)
 }
 
-spec fn Shape.is_flipped(self, other: Shape) -> Bool {
-  @left == other.left
-    and @right == other.right
-    and @thickness == other.thickness
-    and every x: Int { @top_at(x) == -other.bottom_at(x) }
+proof fn box_is_level(box: Shape) {
+  claim every x: Int {
+    if box.top_left == box.top_right { box.top_at(x) == parts(box.top_left) }
+  }
+
+  top_is_straight(box)
+}
+
+proof fn corners_bound_shape(shape: Shape, limit: Int) {
+  claim every x: Int {
+    if shape.is_within(limit) and shape.spans(x) {
+      -parts(limit) <= shape.top_at(x) and shape.bottom_at(x) <= parts(limit)
+    }
+  }
+
+  top_is_straight(shape)
 }

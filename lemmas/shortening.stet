@@ -78,22 +78,6 @@ spec fn has_room_above(
     }
 }
 
-// With these baselines, every shape and mark of one row keeps clear of those of a later one.
-spec fn rows_keep_clear(
-  rows: [Row],
-  marks: [List<Shape>],
-  upper: Int,
-  upper_baseline: Int,
-  lower: Int,
-  lower_baseline: Int,
-  clearance: Clearance,
-) -> Bool {
-  require 0 <= upper < lower < rows.size, marks.size == rows.size
-
-  drop = (lower_baseline - rows[lower].baseline) - (upper_baseline - rows[upper].baseline)
-  all_keep_clear(solids_of(rows, marks, upper), solids_of(rows, marks, lower), drop, clearance)
-}
-
 // A group's rows all move by the same amount.
 proof fn group_moves_as_one(rows: [Row], packed: [Int], other: [Int], start: Int, end: Int) {
   require 0 <= start < end <= rows.size, keep_rigid_gaps(rows, packed, other)

@@ -23,16 +23,6 @@ spec fn Hull.is_within(self, limit: Int) -> Bool {
   stays_within(@upper, limit) and stays_within(@lower, limit)
 }
 
-proof fn corners_bound_shape(shape: Shape, limit: Int) {
-  claim every x: Int {
-    if shape.is_within(limit) and shape.spans(x) {
-      -parts(limit) <= shape.top_at(x) and shape.bottom_at(x) <= parts(limit)
-    }
-  }
-
-  top_is_straight(shape)
-}
-
 proof fn hull_is_within(hull: Hull, shapes: [Shape], limit: Int, clearance: Clearance) {
   require hull.is_made_of(shapes, clearance)
   claim if are_all_within(shapes, limit) { hull.is_within(limit) }

@@ -1,38 +1,6 @@
-// Why the rows lie on the page, and why stretching ends on the height that was asked for.
+// Why stretching ends on the height that was asked for.
 
 part of strips
-
-// The shapes and the baseline lie within the extent, and it has no room to spare.
-spec fn Extent.is_extent_of(self, shapes: [Shape], baseline: Int) -> Bool {
-  lie_within(shapes, baseline, @top, @bottom)
-    and @bottom <= 2 * max_reach
-    and reach(shapes, baseline, @top)
-    and reach(shapes, baseline, @bottom)
-}
-
-spec fn are_extents_of(rows: [Row], marks: [List<Shape>], extents: [Extent]) -> Bool {
-  marks.size == rows.size and extents.size == rows.size and every row in 0..rows.size {
-    extents[row].is_extent_of(solids_of(rows, marks, row), rows[row].baseline)
-  }
-}
-
-spec fn have_baselines(extents: [Extent]) -> Bool {
-  every extent in extents { extent.top <= 0 <= extent.bottom <= 2 * max_reach }
-}
-
-// The rows lie between `top` and `bottom`, and reach both.
-spec fn span_exactly(extents: [Extent], baselines: [Int], top: Int, bottom: Int) -> Bool {
-  if extents.size == 0 { return top == 0 and bottom == 0 }
-  are_between(extents, baselines, top, bottom)
-    and (any row in 0..extents.size { top == baselines[row] + extents[row].top })
-    and any row in 0..extents.size { bottom == baselines[row] + extents[row].bottom }
-}
-
-spec fn are_between(extents: [Extent], baselines: [Int], top: Int, bottom: Int) -> Bool {
-  baselines.size == extents.size and every row in 0..extents.size {
-    top <= baselines[row] + extents[row].top and baselines[row] + extents[row].bottom <= bottom
-  }
-}
 
 // No row's bottom is more than `height` below any row's top.
 spec fn fit(extents: [Extent], baselines: [Int], height: Int) -> Bool {
@@ -71,29 +39,6 @@ spec fn are_running_totals(weights: [Int]) -> Bool {
   (weights.size == 0 or weights[0] == 0) and every row in 0..weights.size {
     every earlier in 0..=row { 0 <= weights[earlier] <= weights[row] }
   }
-}
-
-proof fn extents_bound_rows(rows: [Row], layout: Layout, extents: [Extent]) {
-  require are_extents_of(rows, layout.marks, extents), layout.baselines.size == rows.size
-  require span_exactly(extents, layout.baselines, 0, layout.height)
-  claim is_on_page(rows, layout) and fills_page(rows, layout)
-}
-
-proof fn rows_bound_extents(rows: [Row], layout: Layout, extents: [Extent]) {
-  require are_extents_of(rows, layout.marks, extents)
-  require is_on_page(rows, layout), fills_page(rows, layout)
-  claim span_exactly(extents, layout.baselines, 0, layout.height)
-}
-
-proof fn moving_apart_keeps_clear(
-  rows: [Row],
-  marks: [List<Shape>],
-  before: [Int],
-  after: [Int],
-  clearance: Clearance,
-) {
-  require keep_clear(rows, marks, before, clearance), are_no_closer(before, after)
-  claim keep_clear(rows, marks, after, clearance)
 }
 
 proof fn later_rows_move_further(weights: [Int], total: Int, spare: Int) {
