@@ -46,7 +46,7 @@ fn land(shapes: [Shape], row: Size, frontier: Frontier, clearance: Clearance) ->
     }
   }
 
-  frontier.landing(upper_skyline(shapes, row, clearance))
+  frontier.furthest_landing(upper_skyline(shapes, row, clearance))
 }
 
 // The skyline of the shapes' bottoms once they've been moved down by `shift`, and grown by the

@@ -62,7 +62,7 @@ fn land_on_each(
     tops_are_grown(shape, clearance, 0)
   }
 
-  frontier.landings(tops)
+  frontier.all_landings(tops)
 }
 
 fn hold_of(landing: Landing, rows: [Row], row: Size) -> Hold {

@@ -124,7 +124,7 @@ fn room_above(
   previous = baselines.last() else return to_top
   var room = min(to_top, packed[start] - previous - rows[start].min_distance)
   tops = group_skyline(rows, marks, packed, start, end, clearance)
-  if frontier.landing(tops) is some(landing) {
+  if frontier.furthest_landing(tops) is some(landing) {
     proof landing_stops_group(
       frontier, tops, landing, rows, marks, packed, baselines, end, clearance,
     )

@@ -1,7 +1,7 @@
 // The lower outline of all that has been placed so far. It's a skyline that grows a piece at a
 // time, and a change costs only as much as the pieces that it touches.
 
-import ./edges { Column, Distance, Edge, Point, Source, drop_to_clear }
+import ./edges { Column, Distance, Drop, Edge, Point, Source, drop_to_clear }
 import ./fractions { parts }
 import ./pieces { Pieces }
 import ./skyline
@@ -110,7 +110,10 @@ fn Frontier.overlay_edge(edit self, bottom: Edge) {
 
 // Where an upper outline, given upside down, first clears the frontier as it moves down. If it
 // meets the frontier in several places, this names the first. Returns none if they share no column.
-pub fn Frontier.landing(self, flipped_tops: [Edge]) -> Landing? {
+//
+// It's the furthest of `all_landings`, but has its own loops for speed. Listing them all first
+// makes packing take up to 4% more instructions.
+pub fn Frontier.furthest_landing(self, flipped_tops: [Edge]) -> Landing? {
   claim every bottom: Point, top: Point {
     if @covers(bottom) and skyline.covers(flipped_tops, top) {
       is_point_cleared(bottom, top, result)
@@ -131,16 +134,9 @@ pub fn Frontier.landing(self, flipped_tops: [Edge]) -> Landing? {
 
       invariant every k in 0..seen { is_edge_cleared(bottoms[k], top, furthest) }
 
-      drop = drop_to_clear(bottom, top)
-      if furthest is some(found) and found.distance >= drop.distance { continue }
-      prove @has(bottom.point_at(drop.column), bottom.source)
-      prove skyline.has(flipped_tops, top.point_at(drop.column), top.source)
-      furthest = Landing {
-        distance: drop.distance,
-        column: drop.column,
-        upper: bottom.source,
-        lower: top.source,
-      }
+      landing = landing_between(bottom, top)
+      if furthest is some(found) and found.distance >= landing.distance { continue }
+      furthest = landing
     }
   }
 
@@ -148,7 +144,7 @@ pub fn Frontier.landing(self, flipped_tops: [Edge]) -> Landing? {
 }
 
 // Where an upper outline, given upside down, would land on each piece if there were no others.
-pub fn Frontier.landings(self, flipped_tops: [Edge]) -> List<Landing> {
+pub fn Frontier.all_landings(self, flipped_tops: [Edge]) -> List<Landing> {
   claim every bottom: Point, source: Source, top: Point {
     if @has(bottom, source) and skyline.covers(flipped_tops, top) and bottom.x == top.x {
       any landing in result {
@@ -173,19 +169,25 @@ pub fn Frontier.landings(self, flipped_tops: [Edge]) -> List<Landing> {
 
       invariant every k in 0..seen { has_landing(found, bottoms[k], top) }
 
-      drop = drop_to_clear(bottom, top)
-      prove @has(bottom.point_at(drop.column), bottom.source)
-      prove skyline.has(flipped_tops, top.point_at(drop.column), top.source)
-      found.push(Landing {
-        distance: drop.distance,
-        column: drop.column,
-        upper: bottom.source,
-        lower: top.source,
-      })
+      found.push(landing_between(bottom, top))
     }
   }
 
   found
+}
+
+inline fn landing_between(bottom: Edge, flipped_top: Edge) -> Landing {
+  proved require bottom.overlaps(flipped_top)
+  claim is_edge_cleared(bottom, flipped_top, result)
+
+  // With 1 less, the two edges would cross at these points.
+  claim bottom.has(bottom.point_at(result.column), result.upper)
+    and flipped_top.has(flipped_top.point_at(result.column), result.lower)
+    and bottom.point_at(result.column).y + flipped_top.point_at(result.column).y
+      > parts(result.distance - 1)
+
+  Drop { distance, column } = drop_to_clear(bottom, flipped_top)
+  Landing { distance, column, upper: bottom.source, lower: flipped_top.source }
 }
 
 // The parts of an edge that are in columns where the frontier has no piece.

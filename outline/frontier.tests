@@ -32,13 +32,14 @@ test "a landing is set by the worst column" (placed: List<Sample>, arriving: Lis
     }
   }
 
-  expect frontier.landing(tops)?.distance == distances.max()
+  expect frontier.furthest_landing(tops)?.distance == distances.max()
 }
 
 test "a landing names the two edges that meet" {
   var frontier = Frontier()
   frontier.add([edge(0, 1, 9, 1, 0), edge(4, 1, 6, 5, 1)])
-  landing = frontier.landing([edge(0, 2, 3, 2, 7), edge(5, 0, 9, 0, 8)]) else panic("they overlap")
+  landing =
+    frontier.furthest_landing([edge(0, 2, 3, 2, 7), edge(5, 0, 9, 0, 8)]) else panic("they overlap")
   expect (landing.distance, landing.column) == (5, 6)
   expect (landing.upper.index, landing.lower.index) == (1, 8)
 }
@@ -83,7 +84,7 @@ test "overlaying keeps the latest edge in every column" (samples: List<Sample>) 
 test "there's a landing on each piece that's in the way" {
   var frontier = Frontier()
   frontier.overlay([edge(0, 9, 9, 9, 0), edge(4, 1, 6, 5, 1), edge(20, 0, 29, 0, 2)])
-  landings = frontier.landings([edge(0, 2, 5, 2, 7), edge(6, 0, 12, 0, 8)])
+  landings = frontier.all_landings([edge(0, 2, 5, 2, 7), edge(6, 0, 12, 0, 8)])
   expect landings.map(each => (each.upper.index, each.lower.index, each.distance))
     == [(0, 7, 11), (1, 7, 5), (1, 8, 5), (0, 8, 9)]
 }

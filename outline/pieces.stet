@@ -38,9 +38,9 @@ pub fn Pieces.overlapping(self, left: Column, right: Column) -> List<Edge> {
   }
 
   var found = List<Edge>()
-  var start: Int = left  // The chunks whose keys are before this column are done.
-  while start <= min(right, @last_right) {
-    invariant left <= start and (start == left or @chunks.has(start - 1))
+  var start: Int = left
+  loop {
+    invariant left <= start and (start == left or @is_cut_before(start))
     invariant skyline.is_ordered(found) and every piece in found {
       @contains(piece) and piece.meets(left, right) and piece.right < start and left < start
     }
@@ -51,13 +51,10 @@ pub fn Pieces.overlapping(self, left: Column, right: Column) -> List<Edge> {
 
     decreases right + 1 - start
 
-    chunk = chunk_at(@chunks, start) else break
-    (first, end) = meeting_range(chunk.value, left, right)
-    found.extend(chunk.value[first..end])
-    start = chunk.key + 1
+    batch = @next_batch(edit start, right)
+    if batch.is_empty() { return found }
+    found.extend(batch)
   }
-
-  found
 }
 
 // Whether any piece has one of the columns from `left` to `right`. It's quick, however many do.
@@ -67,6 +64,27 @@ pub fn Pieces.meet(self, left: Column, right: Column) -> Bool {
   claim result == any piece: Edge { @contains(piece) and piece.meets(left, right) }
 
   var start: Int = left
+  not @next_batch(edit start, right).is_empty()
+}
+
+// Finds the first chunk with any pieces in the columns from `start` to `right`, returns those
+// pieces, and moves `start` past that chunk. It only returns no pieces if there are none.
+inline fn Pieces.next_batch(self, edit start: Int, right: Column) -> [Edge] {
+  spec left = old start
+  proved require -last_column <= start
+  claim terminates
+  claim skyline.is_ordered(result)
+  claim result.is_empty() or (left <= right and left < start and @is_cut_before(start))
+  claim every piece in result {
+    @contains(piece) and piece.meets(left, right) and piece.right < start
+  }
+
+  claim every piece: Edge {
+    if left <= right and @contains(piece) and piece.meets(left, right) {
+      not result.is_empty() and (result.has(piece) or start <= piece.left)
+    }
+  }
+
   while start <= min(right, @last_right) {
     invariant left <= start and (start == left or @chunks.has(start - 1))
     invariant every piece: Edge {
@@ -76,13 +94,12 @@ pub fn Pieces.meet(self, left: Column, right: Column) -> Bool {
     decreases right + 1 - start
 
     chunk = chunk_at(@chunks, start) else break
-    (first, end) = meeting_range(chunk.value, left, right)
-    if first < end { return true }
-
+    (first, end) = meeting_range(chunk.value, start, right)
     start = chunk.key + 1
+    if first < end { return chunk.value[first..end] }
   }
 
-  false
+  []
 }
 
 // Puts in some pieces, in place of all that have a column from their first to their last.
@@ -241,6 +258,13 @@ fn put_chunk(edit chunks: Chunks, key: Int, take pieces: List<Edge>) {
 // The claims are written in terms of these definitions, which are never compiled.
 
 pub spec fn Pieces.contains(self, piece: Edge) -> Bool { contains(@chunks, piece) }
+
+// No piece has both this column and the one before.
+spec fn Pieces.is_cut_before(self, column: Int) -> Bool {
+  every piece: Edge {
+    if @contains(piece) { piece.right < column or column <= piece.left }
+  }
+}
 
 spec fn contains(chunks: Chunks, piece: Edge) -> Bool {
   any key: Int { is_in(chunks, key, piece) }
