@@ -12,15 +12,23 @@ fn extents_of(rows: [Row], marks: [List<Shape>]) -> List<Extent> {
   require marks.size == rows.size
   claim are_extents_of(rows, marks, result)
 
-  List.filled_by(rows.size, i => extent_of(rows[i].shapes + marks[i], rows[i].baseline))
+  List.filled_by(rows.size, i => extent_of(rows[i], marks[i]))
 }
 
 // The baseline counts as part of the row.
-fn extent_of(solids: [Shape], baseline: Coordinate) -> Extent {
-  claim result.is_extent_of(solids, baseline)
+fn extent_of(row: Row, marks: [Shape]) -> Extent {
+  claim result.is_extent_of(row.shapes + marks, row.baseline)
+
+  // Joining the two lists first would cost more than measuring them does.
+  (inner, outer) = (extent_from(row.baseline, row.shapes), extent_from(row.baseline, marks))
+  Extent { top: min(inner.top, outer.top), bottom: max(inner.bottom, outer.bottom) }
+}
+
+fn extent_from(baseline: Coordinate, shapes: [Shape]) -> Extent {
+  claim result.is_extent_of(shapes, baseline)
 
   var top = 0, bottom = 0
-  for shape in solids {
+  for shape in shapes {
     top = min(top, shape.top() - baseline)
     bottom = max(bottom, shape.bottom() - baseline)
   }

@@ -27,7 +27,7 @@ fn profiles_of(rows: [Row], marks: [List<Shape>], clearance: Clearance) -> List<
       + landings.map(landing => hold_of(landing, rows, index))
     profile = Profile {
       holds,
-      extent: extent_of(solids, row.baseline),
+      extent: extent_from(row.baseline, solids),
       is_joined: row.stretch == 0,
     }
 

@@ -5,6 +5,21 @@
 
 part of strips
 
+// The packed layout if that fits, and otherwise the shortest one.
+fn unstretched_layout(rows: [Row], spacing: Spacing, height: Size) -> Layout fails TooTall {
+  claim before too_large() { not are_ordinary(rows) }
+  claim if succeeds { is_unstretched(rows, spacing, height, result) }
+  claim if fails TooTall { needed, available } {
+    available == height and height < needed and is_need(rows, spacing, needed)
+  }
+
+  packed = stack(rows, spacing)
+  if packed.height <= height { return packed }
+  shortest = shortest_layout(rows, extents_of(rows, packed.marks), packed, spacing.between_rows)
+  if shortest.height > height { fail TooTall { needed: shortest.height, available: height } }
+  shortest
+}
+
 fn shortest_layout(rows: [Row], extents: [Extent], packed: Layout, clearance: Clearance) -> Layout {
   proved require are_extents_of(rows, packed.marks, extents),
     is_allowed(rows, packed, packed, clearance)

@@ -168,15 +168,8 @@ pub fn stack_to_height(rows: [Row], spacing: Spacing, height: Size) -> Layout fa
     }
   }
 
-  packed = stack(rows, spacing)
-  extents = extents_of(rows, packed.marks)
-  start = if packed.height <= height {
-    packed
-  } else {
-    shortest_layout(rows, extents, packed, spacing.between_rows)
-  }
-
-  if start.height > height { fail TooTall { needed: start.height, available: height } }
+  start = unstretched_layout(rows, spacing, height)
+  extents = extents_of(rows, start.marks)
   spec before = start
   layout = stretched_layout(rows, extents, start, height)
   proof moving_apart_keeps_clear(
