@@ -7,7 +7,7 @@ pub module
 
 must only panic explicitly
 
-import ./outline/edges { Column, Edge, Line, Point, Source, level_edge }
+import ./outline/edges { Column, Edge, Line, Point, Source, level_edge, no_row, no_source }
 import ./outline/footprint { Footprint }
 import ./outline/fractions { fine, parts }
 import ./outline/frontier { Frontier, Landing }
@@ -17,6 +17,7 @@ import ./waste { Waste, square }
 part bounds
 part shapes
 part outlines
+part hull
 part marks
 part packing
 part extents
@@ -34,6 +35,7 @@ part lemmas/clearances
 part lemmas/distances
 part lemmas/extents
 part lemmas/holds
+part lemmas/hull
 part lemmas/marks
 part lemmas/needs
 part lemmas/outlines

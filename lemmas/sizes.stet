@@ -19,22 +19,19 @@ spec fn stays_within(outline: Frontier, limit: Int) -> Bool {
   }
 }
 
-spec fn Hull.is_within(self, limit: Int) -> Bool {
-  stays_within(@upper, limit) and stays_within(@lower, limit)
-}
+proof fn hull_is_within(hull: Hull, limit: Int) {
+  claim if are_all_within(hull.solids, limit) {
+    stays_within(hull.upper, limit) and stays_within(hull.lower, limit)
+  }
 
-proof fn hull_is_within(hull: Hull, shapes: [Shape], limit: Int, clearance: Clearance) {
-  require hull.is_made_of(shapes, clearance)
-  claim if are_all_within(shapes, limit) { hull.is_within(limit) }
-
-  prove every shape in shapes {
+  prove every solid in hull.solids {
     every point: Point, side: Side {
-      if shape.is_within(limit) and shape.facing(side).grown_bottom_has(point, clearance, 0) {
+      if solid.is_within(limit) and solid.facing(side).grown_bottom_has(point, hull.clearance, 0) {
         -parts(limit) <= point.y <= parts(limit)
       }
     }
   } by {
-    corners_bound_shape(shape, limit)
+    corners_bound_shape(solid, limit)
   }
 }
 

@@ -29,6 +29,11 @@ pub data Line { x: Column, y: Depth, rise: Rise = 0, run: Run = 1 }
 // Which shape of which row an edge belongs to.
 pub data Source { row: Size, index: Size }
 
+// For the outlines of marks and footprints, where nobody asks whose an edge is. These numbers are
+// never looked up. A skyline only compares them, to join pieces of the same edge.
+pub const no_row: Size = 0
+pub const no_source = Source { row: no_row, index: 0 }
+
 // The part of a line from column `left` to column `right`, including both. A sloping edge stays
 // within its line's first run, so its y is never far from the line's own.
 pub data Edge { left: Column, right: Column, line: Line, source: Source }

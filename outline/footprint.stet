@@ -1,7 +1,7 @@
-// A set of columns. It's kept as a frontier of edges that all lie on one line, so those that
-// overlap join into one piece.
+// A set of columns. It's kept as a frontier of edges that all lie on one line and have one
+// source, so those that overlap join into one piece.
 
-import ./edges { Column, Edge, Line, Source }
+import ./edges { Column, Edge, Line, no_source }
 import ./frontier { Frontier }
 
 pub type Footprint { frontier: Frontier }
@@ -36,7 +36,7 @@ pub fn Footprint.meets(self, left: Column, right: Column) -> Bool {
 fn edge_over(left: Column, right: Column) -> Edge {
   proved require left <= right
 
-  Edge { left, right, line: Line { x: 0, y: 0 }, source: Source { row: 0, index: 0 } }
+  Edge { left, right, line: Line { x: 0, y: 0 }, source: no_source }
 }
 
 pub spec fn Footprint.spans(self, x: Int) -> Bool { @frontier.spans(x) }
