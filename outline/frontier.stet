@@ -1,5 +1,5 @@
-// The lower outline of all that has been placed so far. It's a skyline that grows a piece at a
-// time, and a change costs only as much as the pieces that it touches.
+// The lower outline of all that has been placed so far. It's a skyline that takes in a run of
+// adjoining edges at a time, and a change costs only as much as the pieces that it touches.
 
 import ./edges { Column, Distance, Drop, Edge, Point, Source, drop_to_clear }
 import ./fractions { parts }

@@ -11,7 +11,8 @@ import ./skyline
 // A longer chunk is cut into ones of half this size.
 const longest_chunk = 32
 
-// A chunk has the pieces between the key before its own, and its own. None is empty.
+// A chunk has the pieces between the key before its own, and its own. One is only empty while
+// `replace` has its pieces out. The speed depends on that, but no claim does.
 type Chunks = SortedMap<Int, List<Edge>>
 
 // No piece is past `last_right`. Things often come from left to right, and then need no search.
