@@ -57,6 +57,7 @@ fn lower_skyline(shapes: [Shape], row: Size, clearance: Clearance, shift: Int = 
 
   var bottoms = List<Edge>()
   for index, shape in shapes {
+    // The loose edges already trace the bottoms, and `skyline.of` only drops what's hidden.
     invariant traces_bottoms(bottoms, shapes[..index], row, clearance, shift)
 
     add_grown_bottom(edit bottoms, shape, Source { row, index }, clearance.bottom_margin(), shift)
@@ -95,7 +96,6 @@ fn grown_box_bottom(box: Shape, source: Source, clearance: Clearance) -> Edge {
   claim every point: Point {
     result.has(point, source) == box.grown_bottom_has(point, clearance, 0)
   } by {
-    box_is_level(box)
     prove box.top_at(max(box.left, min(point.x, box.right))) == parts(box.top_left)
   }
 

@@ -58,8 +58,6 @@ fn land_on_each(
         skyline.covers(tops, Point { x: column, y: parts(clearance.vertical) - shape.top_at(x) })
       }
     }
-  } by {
-    tops_are_grown(shape, clearance, 0)
   }
 
   frontier.all_landings(tops)

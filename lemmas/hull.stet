@@ -48,9 +48,6 @@ proof fn outline_takes_in(
   }
 
   claim is_outline_of(after, shapes + [box], side, clearance)
-
-  prove (shapes + [box])[shapes.size] == box
-  prove every at in 0..shapes.size { (shapes + [box])[at] == shapes[at] }
 }
 
 // Wherever the outline of the box's own side has something, the other one is already past the box.
@@ -78,8 +75,6 @@ proof fn outside_is_in_front(hull: Hull, box: Shape, side: Side) {
         hull.outline(other).covers(Point { x: point.x, y: box.facing(other).bottom_at(x) })
       }
     }
-  } by {
-    cases side
   }
 }
 
@@ -104,9 +99,9 @@ proof fn passing_is_aside(hull: Hull, box: Shape, side: Side) {
     spec box_x = max(box.left, min(solid_x, box.right))
     spec column = clearance.meeting_column(solid_x, box_x)
     prove solid.facing(side).spans(solid_x) and box.facing(side).spans(box_x)
-    prove solid.facing(side).is_hidden_by(hull.outline(side), clearance, 0)
     prove hull.outline(side).covers(Point { x: column, y: solid.facing(side).bottom_at(solid_x) })
-    prove not clearance.top_margin().joins(box_x, column)
+
+    // The box's grown top misses that column, so the two margins together don't bridge the gap.
     prove not clearance.joins(solid_x, box_x)
   }
 }

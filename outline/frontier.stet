@@ -158,7 +158,7 @@ pub fn Frontier.all_landings(self, flipped_tops: [Edge]) -> List<Landing> {
   var found = List<Landing>()
   for at, top in flipped_tops {
     bottoms = @pieces.overlapping(top.left, top.right)
-    for seen, bottom in bottoms {
+    for bottom in bottoms {
       invariant every piece: Edge {
         every k in 0..at {
           if @pieces.contains(piece) and piece.overlaps(flipped_tops[k]) {
@@ -166,8 +166,6 @@ pub fn Frontier.all_landings(self, flipped_tops: [Edge]) -> List<Landing> {
           }
         }
       }
-
-      invariant every k in 0..seen { has_landing(found, bottoms[k], top) }
 
       found.push(landing_between(bottom, top))
     }
