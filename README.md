@@ -1,7 +1,8 @@
 # strips
-A Stet package that stacks rows with uneven outlines, such as ridge lines, staves or annotated tracks, as closely as their shapes allow. It settles each row's marks outside it, lets peaks fit into the valleys above them, and returns the baselines, along with what limits each gap. It can also break the rows into pages.
+This Stet package stacks rows with uneven outlines, such as ridge lines, staves or annotated tracks, as closely as their shapes allow, where treating each as a rectangle would waste height. It settles each row's marks outside it, lets peaks fit into the valleys above them, and returns the baselines, along with what limits each gap. It can also fit the rows to a height, or break them into pages.
 
-Add it to your project with `stet add PATH/TO/THIS/FOLDER local/strips`.
+## Getting started
+Add the package to your project with `stet add PATH/TO/THIS/FOLDER local/strips`. Then save this as src/main.stet, and run it with `stet run src/main.stet`. It stacks two hills, and prints what its comments say.
 
 ```stet
 import local/strips { Clearance, Mark, Row, Shape, Spacing }
@@ -26,7 +27,7 @@ fn main() {
 }
 ```
 
-To draw row `i`, move its shapes and `layout.marks[i]` down by `layout.baselines[i] - rows[i].baseline`. demo/main.stet does that for a labeled chart, and prints it as SVG: `stet build demo/main.stet -o tmp/demo && tmp/demo > tmp/walks.svg`.
+To draw row `i`, move its shapes and `layout.marks[i]` down by `layout.baselines[i] - rows[i].baseline`. demo/main.stet does that for a labeled chart, and prints it as SVG. To see it, run `stet build demo/main.stet -o tmp/demo && tmp/demo > tmp/walks.svg` in this folder.
 
 ## What you pass in
 | Name | What it is |
@@ -38,14 +39,16 @@ To draw row `i`, move its shapes and `layout.marks[i]` down by `layout.baselines
 | `Clearance { vertical, horizontal }` | Points whose x differ by `horizontal` or less are kept `vertical` apart in y. `Clearance(n)` sets both, so nothing comes within `n` in any direction. |
 | `Spacing { between_rows, around_marks }` | The clearance between rows, and the one that a mark keeps within its own row, which is 0 unless you set it. |
 
-All numbers are whole, and slopes are compared exactly, so choose a unit as fine as you need, such as a hundredth of a pixel. A `Coordinate` is within ±1,000,000,000, and a `Length` is from 0 to 2,000,000,000. A `stretch` is a u32, and any height that you ask for is from 0 to 2^56. A number outside its range is a panic, and so is a mark whose `left` is past its `right`. Check outside data first, as with `Coordinate.of(n)`.
+Two things are *in each other's way* where their x differ by the horizontal clearance or less, so things that touch always are.
+
+All numbers are whole, and slopes are compared exactly, so choose a unit as fine as you need, such as a hundredth of a pixel. Positions are whole too, so a row or a mark that rests on a slope may be a fraction further from it than its clearance. A `Coordinate` is within ±1,000,000,000, and a `Length` is from 0 to 2,000,000,000. A `stretch` is a u32, and any height that you ask for is from 0 to 2^56. A number outside its range is a panic, and so is a mark whose `left` is past its `right`. Check outside data first, as with `Coordinate.of(n)`.
 
 ## What you get back
-`stack(rows, spacing)` packs the rows, and puts the highest point at y = 0. `stack_to_height(rows, spacing, height)` then widens the gaps by weight until the rows fill the height, or leaves them packed if no gap has any weight.
+`stack(rows, spacing)` packs each row up against those before it, and then moves them all together until the highest point is at y = 0. That makes each gap as small as it can be, which doesn't always give the least height. A row never passes through another to reach empty space behind it: wherever two are in each other's way, all of the later one is below all of the earlier one.
+
+`stack_to_height(rows, spacing, height)` packs the rows too, and then widens the gaps by weight until they fill the height. It leaves them packed if no gap has any weight. Each gap's share is rounded up or down to a whole number.
 
 Where a row's peak rises above an earlier row, the tightest gaps needn't make the shortest page. So if the packed rows are too tall, `stack_to_height` starts from the *shortest layout* instead. There, each row is as high as it can be with nothing above y = 0, and keeps its order, its minimum distance and its clearance. A gap of weight 0 is exactly as wide as in `stack`, and any other may be wider or narrower. If even that's too tall, the call fails with `TooTall { needed, available }`, where `needed` is the least height that it would accept, unless that's more than you can ask for.
-
-Since a gap of weight 0 is as wide as packing makes it, removing a row can widen one, and so make a chart that fitted too tall. If rows come and go, give such gaps a weight of 1 and the others a far larger one, or catch `TooTall` and ask for its `needed`.
 
 Both functions return a `Layout`:
 
@@ -53,12 +56,8 @@ Both functions return a `Layout`:
 |-|-|
 | `baselines[i]` | Where row `i`'s baseline is on the page. |
 | `marks[i][k]` | The box of row `i`'s mark `k`, in the row's own drawing. |
-| `limits[i]` | What stops row `i + 1` from packing any closer: `:min_distance`, or `:contact(Contact { upper_row, upper, lower, x })`. That names a shape or mark of each row, and the x on the upper one. The upper row needn't be the neighbor. The limits are always those of `stack`, even where the rows have since been moved. |
+| `limits[i]` | What stops row `i + 1` from packing any closer: `:min_distance`, or `:contact(Contact { upper_row, upper, lower, x })`. That names a shape or mark of each row, and the x on the upper one. The upper row needn't be the neighbor. A contact is named if it ties with the minimum distance, and any one of them is if several tie. The limits are always those of `stack`, even where the rows have since been moved. |
 | `height` | The height of everything, including the baselines. |
-
-`stack` has no slow case. Its time grows about in line with the size of the input, whatever the order of the rows and marks, and however narrow or wide the horizontal clearance is. On one 4-core machine, a million slopes or boxes took from 0.4 to 1.5 s, whether they were in 2 rows or 500,000, and about 2 s as a million scattered rows. 100,000 marks on 100,000 slopes take less than a second, even if they're all in one pile, and a million scattered marks take about 6 s. bench/calls/packing.stet and bench/varied/clearances.stet time such inputs on your machine.
-
-Fitting or refusing rows that are too tall when they're packed takes about twice as long as `stack`, which bench/calls/fitting.stet times. With millions of very tall rows of one box each, fitting took up to five times as long.
 
 ## Lining marks up
 Give marks the same `distance` to put them in one straight line, as for lyrics.
@@ -92,14 +91,7 @@ fn main() {
 
 A distance is a `Length`. It runs from the row's baseline, outward on the mark's side, to the edge that faces the row: the top of a mark below, and the bottom of a mark above. No clearance is added to it, and 0 means against the baseline, which isn't the same as `none`. The rows are spaced for where the marks end up, in all three calls.
 
-**A mark is still settled outside its row, and outside the marks that go before it.** If it wouldn't be at its distance, with the clearance around marks, it goes just as far out as that takes, and the rest of the line stays. So to keep a line straight:
-- Choose a distance that clears the row's lowest note.
-- Keep its marks more than the horizontal clearance apart. Marks that touch are in each other's way.
-- With several verses, list the nearest first, or give it the highest priority.
-
-A mark with no distance, such as a dot, lands outside the lyrics if it's settled after a syllable that's in its way. To keep it next to the staff, list it before the syllables, or give it a higher priority.
-
-Marks with distances take about as long as those without. A line of 100,000 takes about 0.1 s, which bench/varied/distances.stet times.
+A mark with a distance is still settled outside every shape and earlier mark that's in its way, with the clearance around marks. If that takes it past its distance, it goes just as far out as it has to, and the rest of the line stays. Like any mark, it never slips into empty space behind one of them, such as a gap between two of the row's shapes. Distances don't change the order in which marks are settled, so marks aren't always in the order of their distances.
 
 ## Pages
 `stack_on_pages(rows, spacing, paper)` breaks the rows into pages, and lays each one out.
@@ -135,18 +127,43 @@ fn main() {
 | `Page { start, end, layout }` | The page has `rows[start..end]`, which leaves out row `end`. Its layout is of those rows alone, so `layout.baselines[0]` is row `start`'s, and its limits count rows from there too. |
 | `PageTooTall { first_row, last_row, needed, available }` | The failure, if no way of breaking the rows fits. `first_row` is the latest row that may start a page with all the rows before it on pages that fit. Forbidden breaks tie it to the rows up to and including `last_row`. Those need a height of `needed`, and their page would have `available`. |
 
-To keep two rows together, as for a piano's staves, give the second both `break_before: :forbidden` and `stretch: 0`. With only the first they're still stretched apart, and with only the second a page may end between them.
-
 A page's layout is what `stack_to_height` gives for its rows at its height. So its first row's minimum distance and weight aren't used, and rows on other pages hold nothing back. A closing page that's left short isn't stretched: it has the packed layout if that fits, and otherwise the shortest one.
 
 A page's *need* is the least height that `stack_to_height` accepts for its rows, and its *spare* is its height less that. Of the ways to break the rows that obey their settings and fit, the call takes those with the fewest pages. Of those, it takes the ones with the least sum of squared spares, where a closing page that's left short counts as 0. If several remain, it takes the one with the most rows on the first page, then on the second, and so on. No rows give no pages.
 
-1,000 staves of 100 shapes and 100 marks each, about ten to a page, take about half a second. The shapes are compared once to choose the breaks and once to lay the pages out, and the rest of the time grows with the size of the input times the number of rows that fit on a page.
+## What to watch for
+**Lyrics only line up where each syllable has room.** A mark that has none goes further out, and only its box tells you so. To keep a line straight:
+- Choose a distance that clears the row's lowest note.
+- Keep its marks more than the horizontal clearance apart. Even with a clearance of 0, marks from 0 to 10, 10 to 20 and 20 to 30 touch, and so form a staircase.
+- With several verses, list the nearest first, or give it the highest priority. Otherwise it's pushed outside the others.
 
-So the package's one slow case is very many rows to a page, where that product is quadratic. 100,000 one-box rows take a second or two at 1,000 to a page, and a minute or more if they all fit on one. If you don't want any breaks, use `stack`. bench/calls/paging.stet times these on your machine, with smaller pages.
+**A mark with no distance can land outside the lyrics.** A dot does that if it's settled after a syllable that's in its way. To keep it next to the staff, list it before the syllables, or give it a higher priority.
+
+**Removing a row can widen a gap of weight 0.** Such a gap is as wide as packing makes it, so a chart that fitted can become too tall. If rows come and go, give those gaps a weight of 1 and the others a far larger one, or catch `TooTall` and ask for its `needed`.
+
+**Keeping two rows together takes two settings.** For a pair such as a piano's staves, give the second row both `break_before: :forbidden` and `stretch: 0`. With only the first setting they're still stretched apart, and with only the second a page may end between them.
+
+## Speed
+The time that a call takes grows about in line with the size of its input, whatever the order of the rows and marks, and however narrow or wide the horizontal clearance is.
+
+**The one slow case is very many rows to a page.** `stack_on_pages` tries every row as the start of a page, so its time also grows with the number of rows that fit on one. If you don't want any breaks, use `stack` or `stack_to_height`.
+
+These times are from one 4-core machine. `sh test/speed.sh` times such inputs on yours.
+
+| Call | Input | Time |
+|-|-|-|
+| `stack` | A million slopes or boxes, in 2 rows or in 500,000 | 0.4 to 1.5 s |
+| `stack` | A million scattered rows | About 2 s |
+| `stack` | 100,000 marks on 100,000 slopes, even in one pile | Less than 1 s |
+| `stack` | A line of 100,000 marks, with or without a distance | About 0.1 s |
+| `stack` | A million scattered marks | About 6 s |
+| `stack_to_height` | Rows that are too tall when they're packed, whether they're then fitted or refused | About twice as long as `stack`, and up to five times for millions of very tall rows of one box each |
+| `stack_on_pages` | 1,000 staves of 100 shapes and 100 marks each, about ten to a page | About 0.5 s |
+| `stack_on_pages` | 100,000 one-box rows, 1,000 to a page | 1 to 2 s |
+| `stack_on_pages` | The same rows, if they all fit on one page | A minute or more |
 
 ## What's proved
-These hold unless a call panics. The claims are on the public functions, and rules.stet and page_rules.stet define their terms. Two things are *in each other's way* where their x differ by the horizontal clearance or less, so things that touch always are.
+These hold unless a call panics. The claims are on the public functions, and rules.stet and page_rules.stet define their terms.
 
 **Every layout**
 - `Shape.box` and `Shape.slope` make a shape with exactly the corners and thickness that you gave.
@@ -165,7 +182,7 @@ These hold unless a call panics. The claims are on the public functions, and rul
 - No row but the first could move up by 1: it would break the very contact or minimum distance that's named for its gap. If both limit the gap, it's the contact that's named.
 
 **Fitting, with `stack_to_height`**
-- Rows are refused only if no layout fits that keeps their order, minimum distances, clearance and gaps of weight 0, with the marks where `stack` put them. `needed` is the height of the shortest such layout. Every smaller height is refused, and no other is.
+- Rows are refused only if no layout fits that keeps their order, minimum distances, clearance and gaps of weight 0, with the marks where `stack` put them and no row passing through another. `needed` is the height of the shortest such layout. Every smaller height is refused, and no other is.
 - Stretching starts from the packed rows if they fit. If they don't, it starts from the shortest layout, which has each row at least as high as any other that keeps those rules.
 - Stretching brings no two rows closer together, and the marks and limits stay as `stack` gave them.
 - The layout never overruns the height that you asked for. If any gap has weight, it has exactly that height.
@@ -183,10 +200,7 @@ Every call ends, and no index, sum or division in the package can fail. It has o
 ### Where the proofs stop
 - They assume that Stet's own libraries, such as its sort and its SortedMap, do as they claim. `stet add` counts two calls of `panic`: the one above, and SortedMap's at 2^48 entries. It also counts five loops that may not end, since it doesn't try the claims that prove they do.
 - They say nothing of time, or of running out of memory or stack.
-- After `stack`, it's the gaps that are as small as they can be, and not the height.
-- Empty space behind something doesn't count as room. A row has to be below all of an earlier row that's in its way, so a layout in which one passes through another doesn't count as one that fits. In the same way, a mark goes outside every shape and earlier mark that's in its way, even if the space at its distance is empty. So marks aren't always in the order of their distances.
-- Positions are whole numbers, so a row or a mark that rests on a slope may have less than 1 to spare.
-- Where several contacts limit a gap, any of them may be named. Nor is it proved which gaps get the odd units when shares don't divide evenly.
+- They don't say which of several tied contacts is named, or which gaps get the odd units when shares don't divide evenly.
 
 ## What's checked at run time
 - The numbers that you pass in are in their ranges, and a mark's `left` isn't past its `right`.
@@ -197,3 +211,17 @@ Every call ends, and no index, sum or division in the package can fail. It has o
 - The three examples above print what they say, in a project of their own. The demo and the texts of `TooTall` and `PageTooTall` are only tested too.
 
 As a check on the claims themselves, the tests compare thousands of random scenes with a plain version that tries every pair of shapes, including scenes that use the whole range of coordinates. It finds the shortest layout by moving rows down until none breaks a rule, and the best pages by trying every way of breaking the rows.
+
+## What's in each folder
+| Folder | What it holds |
+|-|-|
+| The top | The package's code, starting from strips.stet. rules.stet and page_rules.stet define the terms of its claims, and NOTES.md lists the rules that every change has to keep. |
+| outline/ | The geometry underneath, such as edges and skylines, with its own tests. It knows nothing of marks or pages. |
+| lemmas/ | The reasoning that the proofs need. None of it is compiled. |
+| proofs/ | Proofs that took a long search, which `stet prove` saves and removes by itself. |
+| tests/ | Tests in Stet of what callers see, and the plain version. `stet test` runs them, along with the .tests files that sit beside the code. |
+| test/ | Two shell scripts, which `stet test --scripts` runs too. One runs the benchmarks under time limits, and the other runs this page's examples. |
+| bench/ | Large scenes to time, in suites. bench/main.stet runs one, and says where a new scene belongs. |
+| demo/ | The program that draws a chart as SVG. |
+
+To check a change, run `stet prove --thorough`, and then `stet test --thorough --scripts`.
