@@ -28,8 +28,8 @@ run clearances      90     34 &  # 17 scenes, each with and without a horizontal
 run distances       60     18 &  # 3 scenes through 3 calls, with and without a distance
 run piles           60     32 &  # 4 piles of 2 heights on 4 grounds
 
-# This one takes about 30 s and 2 GB. Each of its charts has a limit of its own, so it has none here,
-# and it only prints a total.
+# This one takes about 30 s and 2 GB. Each of its charts has a limit of its own, so it has none
+# here, which is what 0 means. It only prints a total.
 run orders           0      1 &
 wait
 
